@@ -1,0 +1,51 @@
+// A set of sequence numbers, kept as runs of consecutive ones. It outlives the log, so it has to
+// stay small: a crane that skips no number needs one run for its whole life.
+import bytes { Bytes }
+import ./lift { Sequence }
+
+data Run { first: Sequence, last: Sequence } where first <= last
+
+pub type SequenceSet { runs: List<Run> = [] }
+  // The runs are in order, with a gap between each two.
+  claim every i in 1..@runs.size { @runs[i - 1].last < @runs[i].first - 1 }
+
+pub SequenceSet is Bytes
+
+pub fn SequenceSet.new() -> SequenceSet {
+  claim every number: Sequence { not result.has(number) }
+
+  SequenceSet {}
+}
+
+pub spec fn SequenceSet.has(self, number: Int) -> Bool {
+  any run in @runs { run.first <= number <= run.last }
+}
+
+// Returns false if the set already had the number.
+pub fn SequenceSet.add(edit self, number: Sequence) -> Bool {
+  claim result == not (old self).has(number)
+  claim every other: Sequence { @has(other) == (other == number or (old self).has(other)) }
+  claim result or self == old self
+
+  prove every j in 0..@runs.size {
+    every i in 0..j { @runs[i].last < @runs[j].first - 1 }
+  }
+
+  at = @runs.partition_point(run => run.last < number)
+  if at < @runs.size and @runs[at].first <= number { return false }
+
+  joins_earlier = at > 0 and @runs[at - 1].last == number - 1
+  joins_later = at < @runs.size and @runs[at].first - 1 == number
+  if joins_earlier and joins_later {
+    @runs[at - 1].last = @runs[at].last
+    @runs.remove(at)
+  } else if joins_earlier {
+    @runs[at - 1].last = number
+  } else if joins_later {
+    @runs[at].first = number
+  } else {
+    @runs.insert(at, Run { first: number, last: number })
+  }
+
+  true
+}
