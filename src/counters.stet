@@ -1,0 +1,83 @@
+// Lifetime counts by load class. They know which lifts they include, so adding a lift again changes
+// nothing, whether it was sent again or read from a log that a checkpoint didn't get to trim.
+import bytes { Bytes }
+import ./classes { Limits, class_of, is_in_class }
+import ./lift { Lift, Sequence }
+import ./sequences { SequenceSet }
+
+pub type Counters { pub readonly limits: Limits, counts: List<Size>, included: SequenceSet }
+  claim @counts.size == @limits.size + 1
+
+pub Counters is Bytes { is_saved = true }
+
+pub fn Counters.new(limits: Limits) -> Counters {
+  claim result.limits == limits and result.counts.all(count => count == 0)
+  claim every number: Sequence { not result.includes(number) }
+
+  Counters { limits, counts: List.filled(limits.size + 1, 0), included: SequenceSet.new() }
+}
+
+pub spec fn Counters.includes(self, number: Int) -> Bool { @included.has(number) }
+
+// Counts the lift, unless it's already included. Returns whether it was new.
+fn Counters.add(edit self, lift: Lift) -> Bool {
+  claim result == not (old self).includes(lift.sequence)
+  claim result or self == old self
+  claim @limits == old @limits
+  claim every number: Sequence {
+    @includes(number) == (number == lift.sequence or (old self).includes(number))
+  }
+
+  claim every class, count in @counts {
+    count
+      == (old @counts)[class]
+        + if result and is_in_class(@limits, class, lift.weight) { 1 } else { 0 }
+  }
+
+  if not @included.add(lift.sequence) { return false }
+  @counts[class_of(@limits, lift.weight)] += 1
+  true
+}
+
+// Counts the lifts that aren't included yet. Returns, for each lift, whether it was new.
+pub fn Counters.add_all(edit self, lifts: [Lift]) -> List<Bool> {
+  // A lift is new if its number is neither in the counters nor earlier in the list.
+  claim result.size == lifts.size
+  claim every at, lift in lifts {
+    result[at] == not ((old self).includes(lift.sequence) or has_number(lifts[..at], lift.sequence))
+  }
+
+  // Each new lift adds one to its own class, and nothing else changes a count.
+  claim @limits == old @limits
+  claim every class, count in @counts {
+    count
+      == (old @counts)[class] + range_list(0, lifts.size)
+        .count(at => result[at] and is_in_class(@limits, class, lifts[at].weight))
+  }
+
+  // Whatever the limits and weights are, no new lift is left out of the total or is in it twice.
+  claim @counts.sum() == (old @counts).sum() + result.count(is_new => is_new)
+
+  // No number is forgotten, and none is taken as counted unless it was sent.
+  claim every number: Sequence {
+    @includes(number) == ((old self).includes(number) or has_number(lifts, number))
+  }
+
+  // Lifts that are all included change nothing.
+  claim if every lift in lifts { (old self).includes(lift.sequence) } { self == old self }
+
+  var are_new = List<Bool>()
+  for lift in lifts { are_new.push(@add(lift)) }
+  are_new
+}
+
+pub spec fn has_number(lifts: [Lift], number: Int) -> Bool {
+  any lift in lifts { lift.sequence == number }
+}
+
+// A line for each class, and one for them all.
+pub fn Counters.report(self) -> Text {
+  var report = ""
+  for class, count in @counts { report.add("{classes.label(@limits, class)}: {count}\n") }
+  report + "total: {@counts.sum(count => Int(count))}\n"
+}
