@@ -1,17 +1,31 @@
-// The storage engine. A store is a folder, whose file `counters` is only ever replaced whole.
+// The storage engine. A store is a folder with two files: `counters`, as of the last checkpoint,
+// and `log`, which has the lifts since. A checkpoint replaces the counters and then empties the
+// log, each by a rename. If it's killed in between, both files have the same lifts, and the
+// counters' sequence numbers say so.
+//
+// Each call takes the lock and reads both files afresh, so several processes can share a store.
 import bytes
 import io
 import ./checksum
 import ./classes { Limits }
 import ./counters { Counters }
+import ./lift { Lift }
+import ./lift_log
 
 pub table Problem  | message: LogLine {
   no_store         | "there's no store here, so run init first"
   other_limits     | "there's already a store here, with other limits"
   damaged_counters | "the counters file is damaged"
+  missing_counters | "there's a log here, but the counters file is missing"
+  damaged_log      | "the log is damaged before its last batch"
+  missing_log      | "the log is missing"
 }
 
-pub type Store { folder: Path }
+// `synced_log` is what this Store has itself written and synced since its last checkpoint.
+pub type Store { folder: Path, synced_log: List<u8> = [] }
+
+// What the files hold: the log's bytes, and the saved counters with the logged lifts folded in.
+type Contents { log: List<u8>, counters: Counters }
 
 pub fn Store.at(folder: Path) -> Store { Store { folder } }
 
@@ -19,14 +33,50 @@ pub fn Store.at(folder: Path) -> Store { Store { folder } }
 pub fn Store.init(self, limits: Limits) {
   io.make_folders(@folder)
   _lock = @lock()
-  counters = if io.exists(@counters_path()) { @load_counters() } else { Counters.new(limits) }
-  if counters.limits != limits { fail Problem.other_limits }
-  @save_counters(counters)
+  if io.exists(@counters_path()) {
+    if @load().counters.limits != limits { fail Problem.other_limits }
+    io.sync(@folder)  // The run that made it may have been killed before it did this.
+    return
+  }
+
+  // The log comes first, so that no crash leaves counters without one.
+  if io.open_to_write(@log_path()).size() > 0 { fail Problem.missing_counters }
+  @save_counters(Counters.new(limits))
 }
 
+// Logs the lifts that are new, and returns for each lift whether it was. Once this returns, all of
+// them are on the disk and may be confirmed. It first takes a checkpoint if the log has
+// `checkpoint_after` lifts, or needs recovery.
+pub fn Store.record(edit self, lifts: [Lift], checkpoint_after: Int) -> List<Bool> {
+  _lock = @lock()
+  var contents = @load()
+
+  // Bytes that another run left may be torn, or may read back without being on the disk. So nothing
+  // is added to them or confirmed from them until a checkpoint has saved their lifts anew.
+  needs_recovery = contents.log != @synced_log
+  if needs_recovery or contents.log.size / lift_log.entry_size >= checkpoint_after {
+    @save_and_trim(contents.counters)
+  }
+
+  are_new = contents.counters.add_all(lifts)
+  var new_lifts = List<Lift>()
+  for at, lift in lifts {
+    if are_new[at] { new_lifts.push(lift) }
+  }
+
+  @append(lift_log.encode_batch(new_lifts))
+  are_new
+}
+
+pub fn Store.checkpoint(edit self) {
+  _lock = @lock()
+  @save_and_trim(@load().counters)
+}
+
+// Changes no file, so it works on a full disk.
 pub fn Store.totals(self) -> Counters {
   _lock = @lock(shared: true)
-  @load_counters()
+  @load().counters
 }
 
 // The lock is on the folder, since its files get replaced.
@@ -37,6 +87,16 @@ fn Store.lock(self, shared: Bool = false) -> io.Lock {
 }
 
 fn Store.counters_path(self) -> Path { "{@folder}/counters" }
+
+fn Store.log_path(self) -> Path { "{@folder}/log" }
+
+fn Store.load(self) -> Contents {
+  var counters = @load_counters()
+  log = io.read(@log_path()) catch io.Error { reason: :missing, .. } { fail Problem.missing_log }
+  logged = lift_log.decode(log) else fail Problem.damaged_log
+  _ = counters.add_all(logged)
+  Contents { log, counters }
+}
 
 fn Store.load_counters(self) -> Counters {
   stored = io.read(@counters_path()) catch io.Error { reason: :missing, .. } {
@@ -49,4 +109,22 @@ fn Store.load_counters(self) -> Counters {
 
 fn Store.save_counters(self, counters: Counters) {
   io.save(@counters_path(), checksum.append_to(bytes.encode(counters)))
+}
+
+fn Store.save_and_trim(edit self, counters: Counters) {
+  @save_counters(counters)
+  @trim_log()
+}
+
+fn Store.trim_log(edit self) {
+  io.save(@log_path(), [])
+  @synced_log.clear()
+}
+
+fn Store.append(edit self, batch: [u8]) {
+  // Opening it also syncs its name, in case a run was killed just after renaming it into place.
+  log = io.open_to_write(@log_path())
+  log.add(batch)
+  log.sync()
+  @synced_log.extend(batch)
 }
