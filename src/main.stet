@@ -2,20 +2,81 @@
 import cli
 import io
 import ./classes { Limits }
+import ./feed { Feed, Rejection }
+import ./lift { Lift }
 import ./store { Store }
 
 // Keeps a crane's lifetime lift counts by load class.
 type Command =
   | init(folder: cli.File, limits: Limits)  // make a store, given each class's heaviest weight
+  | record(folder: cli.File, Recording)     // record each "SEQUENCE WEIGHT" line of standard input
+  | checkpoint(folder: cli.File)            // fold the log into the counters, and trim it
   | totals(folder: cli.File)                // print the count in each class
+
+data Recording {
+  checkpoint_after: LiftCount = 10_000,  // take a checkpoint once the log has this many lifts
+}
+
+type LiftCount = Int where it >= 1
 
 Command is cli.Cli
 
+const exit_rejected: u8 = 1
 const exit_failed: u8 = 3
+
+// Records whatever has arrived as one batch, so a long backlog shares its syncs, and a sender that
+// waits for each confirmation gets it at once. Returns false if a line was rejected.
+fn record_input(edit store: Store, checkpoint_after: LiftCount) -> Bool {
+  // An empty batch recovers the store, and reports a problem with it before any lift is waiting.
+  _ = store.record([], checkpoint_after)
+
+  var feed = Feed.new(), all_accepted = true
+  while io.read_stdin_chunk() is some(chunk) {
+    batch = feed.read(chunk)
+    for rejection in batch.rejections {
+      report_rejection(rejection)
+      all_accepted = false
+    }
+
+    if not batch.lifts.is_empty() {
+      record_and_confirm(edit store, batch.lifts, checkpoint_after)
+    }
+  }
+
+  rejection = feed.finish() else return all_accepted
+  report_rejection(rejection)
+  false
+}
+
+fn record_and_confirm(edit store: Store, lifts: [Lift], checkpoint_after: LiftCount) {
+  are_new = store.record(lifts, checkpoint_after)
+  io.write_stdout(confirmations(lifts, are_new))
+}
+
+fn confirmations(lifts: [Lift], are_new: [Bool]) -> Text {
+  var lines = ""
+  for at, lift in lifts {
+    lines.add("{if are_new[at] { "recorded" } else { "duplicate" }} {lift.sequence}\n")
+  }
+
+  lines
+}
+
+fn report_rejection(rejection: Rejection) {
+  Log.line("lifts: line {rejection.line_number}: {rejection.problem.message}")
+}
 
 fn run(command: Command) -> u8 {
   match command {
     :init(folder, limits) => Store.at(folder.path()).init(limits)
+    :record(folder, options) => {
+      var store = Store.at(folder.path())
+      if not record_input(edit store, options.checkpoint_after) { return exit_rejected }
+    }
+    :checkpoint(folder) => {
+      var store = Store.at(folder.path())
+      store.checkpoint()
+    }
     :totals(folder) => io.write_stdout(Store.at(folder.path()).totals().report())
   }
 

@@ -1,6 +1,9 @@
 // These tests run the real main on a simulated machine.
-import server/scenarios { CommandResult, check_all_or_nothing, read_file, run_command, write_file }
-import ./scenes { expect_totals, with_machine, with_store }
+import server/scenarios {
+  CommandResult, becomes_true, check_all_or_nothing, read_file, run_command, start_command,
+  write_file,
+}
+import ./scenes { expect_totals, record, with_machine, with_store }
 
 with scenarios
 
@@ -29,11 +32,80 @@ test "init refuses limits that don't make classes" {
 test "a folder with no store is refused" {
   with_machine(() => {
     write_file("other/notes", "")
-    expect run_command("totals {each("crane", "other")}")
+    expect run_command("{each("totals", "record", "checkpoint")} {each("crane", "other")}")
       == failure("there's no store here, so run init first")
   })
 }
 
 test "whatever fails, init makes a whole store or none" {
   with_machine(() => check_all_or_nothing("init crane 2.5 5", reads: ["totals crane"]))
+}
+
+test "lifts are confirmed, and count once before and after a checkpoint" {
+  with_store(() => {
+    expect record("1 2.5\n3 9\n1 2.5\n")
+      == CommandResult { stdout: "recorded 1\nrecorded 3\nduplicate 1\n" }
+    expect_totals(1, 0, 1)
+
+    expect run_command("checkpoint crane") == CommandResult {}
+    expect read_file("crane/log") == ""
+    expect_totals(1, 0, 1)
+
+    expect record("3 9\n2 4\n") == CommandResult { stdout: "duplicate 3\nrecorded 2\n" }
+    expect_totals(1, 1, 1)
+  })
+}
+
+test "a bad line is reported, and the others are recorded" {
+  with_store(() => {
+    expect record("1 2\n2\n3 4\n") == CommandResult {
+      exit_code: 1,
+      stdout: "recorded 1\nrecorded 3\n",
+      stderr: "lifts: line 2: expected a sequence number and a weight\n",
+    }
+
+    expect_totals(1, 1, 0)
+  })
+}
+
+test "a line that was cut short doesn't count with the wrong weight" {
+  with_store(() => {
+    expect record("17 2") == CommandResult {
+      exit_code: 1,
+      stderr: "lifts: line 1: the line has no newline, so it may have been cut short\n",
+    }
+
+    expect record("17 25\n") == CommandResult { stdout: "recorded 17\n" }
+    expect_totals(0, 0, 1)
+  })
+}
+
+test "a recorder confirms each lift as it comes, and lets other commands run meanwhile" {
+  with_store(() => {
+    recorder = start_command("record crane")
+    recorder.type_text("1 1\n")
+    expect becomes_true(1s, () => recorder.stdout() == "recorded 1\n")
+    expect_totals(1, 0, 0)
+
+    // This leaves a log of the size that the recorder last saw, with another lift in it.
+    expect run_command("checkpoint crane") == CommandResult {}
+    expect record("2 3\n") == CommandResult { stdout: "recorded 2\n" }
+
+    recorder.type_text("2 3\n3 9\n")
+    recorder.close_input()
+    expect recorder.wait_for_exit(1s) == 0
+    expect recorder.stdout() == "recorded 1\nduplicate 2\nrecorded 3\n"
+    expect_totals(1, 1, 1)
+  })
+}
+
+test "a lift whose confirmation had no reader counts once when it's sent again" {
+  with_store(() => {
+    recorder = start_command("record crane")
+    recorder.close_output()
+    recorder.type_text("1 1\n")
+    expect recorder.wait_for_exit(1s) == 3
+    expect record("1 1\n") == CommandResult { stdout: "duplicate 1\n" }
+    expect_totals(1, 0, 0)
+  })
 }

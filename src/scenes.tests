@@ -12,6 +12,8 @@ pub fn with_store(scene: fn()) {
   })
 }
 
+pub fn record(input: Str) -> CommandResult { run_command("record crane", input: input) }
+
 pub fn expect_totals(light: Int, medium: Int, heavy: Int) {
   stdout = """
     up to 2.5: {light}
