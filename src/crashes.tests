@@ -1,0 +1,135 @@
+// These tests kill the real main, cut its power and fail its disk, at each of its file operations.
+import sim
+import server/scenarios {
+  CommandResult, check_all_or_nothing, kill, power_loss, read_file_bytes, run_command,
+  set_disk_fault, start_command, wait, write_file,
+}
+import ./scenes { expect_totals, record, with_store }
+
+with scenarios
+
+// One lift for each class, so that the totals show which of them are counted.
+const lifts: List<Text> = ["1 1\n", "2 3\n", "3 9\n"]
+
+// Sends the lifts as separate batches, with checkpoints between them, and returns what was printed.
+fn send_one_by_one() -> Text {
+  recorder = start_command("record crane --checkpoint-after 2")
+  for lift in lifts {
+    recorder.type_text(lift)
+    wait(1s)
+  }
+
+  recorder.close_input()
+  _ = recorder.wait_for_exit(1m)
+  recorder.stdout()
+}
+
+// Returns whether each lift is in the totals, after checking that none is there twice, and that
+// each one that `printed` confirms is there.
+fn counted_lifts(printed: Str) -> List<Bool> {
+  totals = run_command("totals crane")
+  expect totals.exit_code == 0
+
+  var counted = List<Bool>()
+  for class, line in totals.stdout.lines()[..lifts.size] {
+    is_counted = line.ends_with(": 1")
+    expect is_counted or line.ends_with(": 0")
+    expect is_counted or not printed.contains(" {class + 1}\n")
+    counted.push(is_counted)
+  }
+
+  counted
+}
+
+// Checks the totals before and after recovery, and then that sending all the lifts again leaves
+// each counted exactly once, for good.
+fn expect_exactly_once(printed: Str) {
+  // Until recovery, a power cut may still take back a lift that was logged but never confirmed.
+  _ = counted_lifts(printed)
+  expect record("") == CommandResult {}
+
+  var answers = ""
+  for at, is_counted in counted_lifts(printed) {
+    answers.add("{if is_counted { "duplicate" } else { "recorded" }} {at + 1}\n")
+  }
+
+  expect record(lifts.join("")) == CommandResult { stdout: answers }
+  power_loss()
+  expect_totals(1, 1, 1)
+}
+
+// Leaves lift 1 confirmed in the log, and after it half of an entry for lift 2.
+fn leave_torn_log() -> Text {
+  expect record(lifts[0] + lifts[1]).exit_code == 0
+  log = read_file_bytes("crane/log") else panic("a store has a log")
+  write_file("crane/log", log[..log.size * 3 / 4])
+  "recorded 1\n"
+}
+
+test "whatever fails while lifts arrive, each counts once" {
+  with_store(() => {
+    printed = simulate(send_one_by_one)
+    power_loss()
+    expect_exactly_once(printed)
+  })
+}
+
+test "whatever fails during recovery or a batch, each lift counts once" {
+  with_store(() => {
+    earlier = leave_torn_log()
+    printed = simulate(() => record(lifts.join(""))).stdout
+    expect_exactly_once(earlier + printed)
+  })
+}
+
+test "whatever fails, a lift is recorded or not, and running it again finishes the work" {
+  with_store(() => {
+    _ = leave_torn_log()
+    check_all_or_nothing("record crane", input: lifts[2], reads: ["totals crane"], ignored_files: [
+      "crane/counters", "crane/log",
+    ])
+  })
+}
+
+test "whatever fails, a checkpoint leaves the totals as they were" {
+  with_store(() => {
+    _ = leave_torn_log()
+    check_all_or_nothing("checkpoint crane", reads: ["totals crane"])
+    expect_totals(1, 0, 0)
+  })
+}
+
+test "a full disk refuses new lifts, and the totals can still be read" {
+  with_store(() => {
+    printed = record(lifts[0]).stdout
+    set_disk_fault(:full)
+    refused = record(lifts[1])
+    expect refused.exit_code == 3 and refused.stdout == ""
+    expect_totals(1, 0, 0)
+
+    set_disk_fault(:ok)
+    expect_exactly_once(printed)
+  })
+}
+
+// Repeats the test for each of `work`'s file operations, and kills it just before that one. Returns
+// what it printed. It has to make fewer than `limit` operations.
+fn killed_at_each_operation(limit: Int, work: concurrent fn() -> Text) -> Text {
+  operation = each(1..=limit)
+  (printed, killed) = sim.pause_at_file_operation(operation, 1m, work, _ => kill())
+  if operation == 1 { expect killed is not none }
+  if operation == limit { expect killed is none }  // So no operation was left out.
+  printed
+}
+
+test "a kill at any point, and another at any point of the recovery, leaves each lift counted once" {
+  set_time_limit(120s)
+  with_store(() => {
+    earlier = leave_torn_log()
+    printed = killed_at_each_operation(80, send_one_by_one)
+    counted = counted_lifts(earlier + printed)
+    _ = killed_at_each_operation(40, () => record("").stdout)
+    expect counted_lifts(earlier + printed) == counted
+    expect_exactly_once(earlier + printed)
+  })
+}
