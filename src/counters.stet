@@ -71,6 +71,19 @@ pub fn Counters.add_all(edit self, lifts: [Lift]) -> List<Bool> {
   are_new
 }
 
+// Returns the counters with the logged lifts that they don't include yet.
+pub fn Counters.folded(take self, logged: [Lift]) -> Counters {
+  _ = @add_all(logged)
+  self
+}
+
+// A checkpoint saves the folded counters, and a kill may leave the log beside them.
+pub proof fn an_untrimmed_log_changes_nothing(counters: Counters, logged: [Lift]) {
+  claim if counters.folded(logged) returns saved and saved.folded(logged) returns recovered {
+    recovered == saved
+  }
+}
+
 pub spec fn has_number(lifts: [Lift], number: Int) -> Bool {
   any lift in lifts { lift.sequence == number }
 }

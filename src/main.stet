@@ -49,6 +49,11 @@ fn record_input(edit store: Store, checkpoint_after: LiftCount) -> Bool {
 }
 
 fn record_and_confirm(edit store: Store, lifts: [Lift], checkpoint_after: LiftCount) {
+  // Nothing is confirmed until these lifts have been recorded and the log has been synced.
+  claim before io.write_stdout(_) {
+    Store.record(lifts: lifts) returned _ and io.File.sync returned _
+  }
+
   are_new = store.record(lifts, checkpoint_after)
   io.write_stdout(confirmations(lifts, are_new))
 }

@@ -48,6 +48,8 @@ pub fn Store.init(self, limits: Limits) {
 // them are on the disk and may be confirmed. It first takes a checkpoint if the log has
 // `checkpoint_after` lifts, or needs recovery.
 pub fn Store.record(edit self, lifts: [Lift], checkpoint_after: Int) -> List<Bool> {
+  claim before Store.trim_log(_) { has_saved_what_it_loaded() }
+
   _lock = @lock()
   var contents = @load()
 
@@ -69,8 +71,17 @@ pub fn Store.record(edit self, lifts: [Lift], checkpoint_after: Int) -> List<Boo
 }
 
 pub fn Store.checkpoint(edit self) {
+  claim before Store.trim_log(_) { has_saved_what_it_loaded() }
+
   _lock = @lock()
   @save_and_trim(@load().counters)
+}
+
+// The counters, with the log's lifts folded in, have been saved. Only then may the log be trimmed.
+spec fn has_saved_what_it_loaded() -> Bool {
+  last Store.load returned contents
+    and last Store.save_counters(_, saved) returned _
+    and saved == contents.counters
 }
 
 // Changes no file, so it works on a full disk.
@@ -91,11 +102,10 @@ fn Store.counters_path(self) -> Path { "{@folder}/counters" }
 fn Store.log_path(self) -> Path { "{@folder}/log" }
 
 fn Store.load(self) -> Contents {
-  var counters = @load_counters()
+  saved = @load_counters()
   log = io.read(@log_path()) catch io.Error { reason: :missing, .. } { fail Problem.missing_log }
   logged = lift_log.decode(log) else fail Problem.damaged_log
-  _ = counters.add_all(logged)
-  Contents { log, counters }
+  Contents { log, counters: saved.folded(logged) }
 }
 
 fn Store.load_counters(self) -> Counters {
@@ -108,6 +118,8 @@ fn Store.load_counters(self) -> Counters {
 }
 
 fn Store.save_counters(self, counters: Counters) {
+  claim if succeeds { io.save returned _ }
+
   io.save(@counters_path(), checksum.append_to(bytes.encode(counters)))
 }
 
@@ -122,6 +134,11 @@ fn Store.trim_log(edit self) {
 }
 
 fn Store.append(edit self, batch: [u8]) {
+  claim if succeeds { io.File.sync returned _ }
+  claim before io.File.sync(_) {
+    any io.File.add(_, written) returned _ { written == batch }
+  }
+
   // Opening it also syncs its name, in case a run was killed just after renaming it into place.
   log = io.open_to_write(@log_path())
   log.add(batch)
