@@ -1,12 +1,26 @@
 #!/bin/sh
-# Runs each command of the built program, $PROGRAM, in an empty folder.
+# Runs each command of the built program, $PROGRAM, on more lifts than a crane makes in its life.
 set -eu
 
-"$PROGRAM" init crane 2.5 5
-"$PROGRAM" totals crane > out
-diff - out <<END
-up to 2.5: 0
-over 2.5, up to 5: 0
-over 5: 0
-total: 0
+awk 'BEGIN { for (n = 1; n <= 9000000; n++) print n, n % 9 }' > lifts
+cat > expected <<END
+up to 2.5: 3000000
+over 2.5, up to 5: 3000000
+over 5: 3000000
+total: 9000000
 END
+
+"$PROGRAM" init crane 2.5 5
+"$PROGRAM" record crane < lifts > answers
+[ "$(grep -c '^recorded ' answers)" = 9000000 ]
+"$PROGRAM" totals crane | diff expected -
+
+# Checkpoints have kept the store small.
+[ "$(cat crane/* | wc -c)" -lt 1000000 ]
+
+"$PROGRAM" checkpoint crane
+[ ! -s crane/log ]
+
+"$PROGRAM" record crane < lifts > answers
+[ "$(grep -c '^duplicate ' answers)" = 9000000 ]
+"$PROGRAM" totals crane | diff expected -
