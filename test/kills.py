@@ -59,5 +59,8 @@ assert answers.splitlines()[:-1] == [f"duplicate {number}" for number in range(c
 
 total = confirmed + 1
 assert run("totals", "crane") == f"up to 5: {total - total // 2}\nover 5: {total // 2}\ntotal: {total}\n"
+
+# A kill during a checkpoint may leave a hidden file, which the next checkpoint removes.
+run("checkpoint", "crane")
 assert sorted(os.listdir("crane")) == ["counters", "log"], os.listdir("crane")
 print(f"{total} lifts counted once through {2 * KILLS_PER_SENDER} kills")
