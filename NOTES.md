@@ -17,3 +17,15 @@
 4. A checkpoint, whether it finishes or not, never changes the totals.
 5. A half-written entry is never counted, and never stops the store from opening.
 6. Damage that no crash could cause is reported, and never written over.
+
+## Other rules
+- A bad input line is reported by its number and skipped, and the lines after it are still recorded.
+  Blank lines are ignored.
+- A last line with no newline is rejected, since its weight may have been cut short.
+- Sequence numbers go from 0 to 2^63 - 1. A weight may be 0, and is never rounded.
+- `init` may be repeated with the same limits, and changes nothing then.
+- Several commands may use a store at once. They take turns, a batch at a time.
+- `totals` writes nothing. It includes a lift that was logged but not confirmed, which a power cut
+  may still take back until the next `record` or `checkpoint`.
+- A bad entry in the log's last batch is discarded silently, since it can't be told from a torn
+  write. So if the disk decays just there, that lift is lost until it's sent again.
