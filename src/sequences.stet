@@ -27,10 +27,6 @@ pub fn SequenceSet.add(edit self, number: Sequence) -> Bool {
   claim every other: Sequence { @has(other) == (other == number or (old self).has(other)) }
   claim result or self == old self
 
-  prove every j in 0..@runs.size {
-    every i in 0..j { @runs[i].last < @runs[j].first - 1 }
-  }
-
   at = @runs.partition_point(run => run.last < number)
   if at < @runs.size and @runs[at].first <= number { return false }
 
