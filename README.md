@@ -48,7 +48,7 @@ about a minute.
 - A weight is put in the one class whose band holds it.
 - In the counters, a lift with a new number adds one to its class and to the total. One with a known
   number changes nothing. No number is forgotten, and none is known unless it was given.
-- Folding a log into counters that it's already been folded into changes nothing.
+- Folding a log into the counters includes every lift in it, and folding it again changes nothing.
 - A log entry's fields read back as they were written, and an entry that's cut short isn't read.
 - The log is trimmed only after the step that saves the counters has succeeded, on the counters that
   were just loaded. Confirmations are printed only after their batch's recording and a sync have

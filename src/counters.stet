@@ -73,6 +73,10 @@ pub fn Counters.add_all(edit self, lifts: [Lift]) -> List<Bool> {
 
 // Returns the counters with the logged lifts that they don't include yet.
 pub fn Counters.folded(take self, logged: [Lift]) -> Counters {
+  claim every number: Sequence {
+    result.includes(number) == ((old self).includes(number) or has_number(logged, number))
+  }
+
   _ = @add_all(logged)
   self
 }
