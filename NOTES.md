@@ -1,6 +1,10 @@
 # Notes
 
 ## Open questions about the spec
+- **Should damage to the log's end be noticed?** It isn't, and it can cost any number of confirmed
+  lifts (rule 6). The spec asks only about kills, and the same bytes can be one torn batch, which
+  mustn't stop the store from opening (rule 5). To tell them apart, each batch would also have to
+  write the confirmed total somewhere outside the log, such as in a third file.
 - **What if a sequence number comes again with another weight?** The number is taken to name the
   lift, so the first weight stands and the answer is `duplicate`. Weights can't be compared once the
   log is trimmed. So a crane whose numbering starts over needs a new store.
@@ -16,7 +20,12 @@
 3. A lift counts in the one class whose band holds its weight.
 4. A checkpoint, whether it finishes or not, never changes the totals.
 5. A half-written entry is never counted, and never stops the store from opening.
-6. Damage that no crash could cause is reported, and never written over.
+6. This damage is reported, and never written over:
+   - counters that fail their checksum or can't be decoded
+   - a bad log entry, if the first entry of a batch is intact anywhere after it
+   - a missing log, or missing counters beside a log that isn't empty
+
+   No other damage is noticed, and README.md says what that can cost.
 
 ## Other rules
 - A bad input line is reported by its number and skipped, and the lines after it are still recorded.
@@ -27,5 +36,3 @@
 - Several commands may use a store at once. They take turns, a batch at a time.
 - `totals` writes nothing. It includes a lift that was logged but not confirmed, which a power cut
   may still take back until the next `record` or `checkpoint`.
-- A bad entry in the log's last batch is discarded silently, since it can't be told from a torn
-  write. So if the disk decays just there, that lift is lost until it's sent again.

@@ -36,13 +36,28 @@ A checkpoint replaces `counters` and then empties `log`, each by a rename. `reco
 a batch if the log has 10,000 lifts (`--checkpoint-after N`), or has anything that another run
 wrote. That's all there is to recovery, so recovery is as safe to kill as a checkpoint is.
 
-If the log is reported as damaged or missing, put an empty file in its place, and send the crane's
-recent lifts again. Damaged counters need a backup of the folder. Sending too many lifts again is
-harmless.
-
 Ten million lifts in order take about 3 seconds. Each gap in the numbers adds about 8 bytes to
 `counters`, and filling gaps is slower when there are many: a million lifts in random order take
 about a minute.
+
+## Damage
+A kill or a power cut loses no confirmed lift, but a failing disk or a careless hand can. Every
+command stops with exit code 3, and changes nothing, if:
+- the counters fail their checksum or can't be decoded. They need a backup of the folder.
+- a log entry is bad and the first entry of a batch is intact anywhere after it, or the log is
+  missing. Put an empty file in its place, and send the crane's recent lifts again.
+- the counters are missing beside a log that isn't empty. They need a backup too.
+
+No other damage is noticed. In these cases the totals are too low with no warning:
+- Entries are bad, and no batch's first entry is intact after them. That looks like one torn batch,
+  but it may be many confirmed ones: a zeroed sector at the log's end costs 25 lifts, and a lost or
+  added byte costs all those after it. The next checkpoint trims them away.
+- The log was cut short or emptied, or has lost whole entries.
+- Either file was replaced by an older copy.
+- The counters are missing beside an empty log. That's reported as no store, and `init` then starts
+  from zero.
+
+So after any trouble with the disk, send the lifts again. Sending too many is harmless.
 
 ## What's proved
 - A weight is put in the one class whose band holds it.

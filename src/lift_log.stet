@@ -21,7 +21,8 @@ pub fn encode_batch(lifts: [Lift]) -> List<u8> {
   batch
 }
 
-// Returns the lift in each whole entry, or none if the log is damaged before its last batch.
+// Returns the lift in each intact entry, or none if a batch starts after a bad entry. Any other bad
+// entries may all be one torn batch, though they may also be several batches that have decayed.
 pub fn decode(log: [u8]) -> List<Lift>? {
   var lifts = List<Lift>(), is_torn = false
   for stored in log.chunks(entry_size) {

@@ -31,6 +31,28 @@ test "a bad byte in an earlier batch is damage" {
   expect decode(log) is none
 }
 
+// Tries every way to split five lifts into batches, with every choice of entries to damage.
+test "damage is noticed just when a batch's first entry is intact after a bad entry" {
+  lifts = List.filled_by(5, sequence => Lift { sequence, weight: 1 })
+  starts = List.filled_by(5, at => at == 0 or each(false, true))
+  are_bad = List.filled_by(5, _ => each(false, true))
+
+  var log = List<u8>(), from = 0
+  for to in 1..=5 {
+    if to < 5 and not starts[to] { continue }
+    log.append(encode_batch(lifts[from..to]))
+    from = to
+  }
+
+  for at, _ in log {
+    if are_bad[at / entry_size] { log[at] = 0 }
+  }
+
+  is_noticed = any at in 0..5 { starts[at] and not are_bad[at] and are_bad[..at].has(true) }
+  expect decode(log)
+    == if is_noticed { none } else { lifts.filter(lift => not are_bad[lift.sequence]) }
+}
+
 // Stores that are in use hold these bytes, so they mustn't change.
 test "an entry's layout is fixed" {
   expect codec.hex(encode_batch([Lift { sequence: 258, weight: 2.5 }]))

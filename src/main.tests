@@ -3,13 +3,9 @@ import server/scenarios {
   CommandResult, becomes_true, check_all_or_nothing, read_file, run_command, start_command,
   write_file,
 }
-import ./scenes { expect_totals, record, with_machine, with_store }
+import ./scenes { expect_totals, failure, record, with_machine, with_store }
 
 with scenarios
-
-fn failure(message: Str) -> CommandResult {
-  CommandResult { exit_code: 3, stderr: "lifts: {message}\n" }
-}
 
 test "a new store has nothing in any class" { with_store(() => expect_totals(0, 0, 0)) }
 

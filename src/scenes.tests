@@ -14,6 +14,10 @@ pub fn with_store(scene: fn()) {
 
 pub fn record(input: Str) -> CommandResult { run_command("record crane", input: input) }
 
+pub fn failure(message: Str) -> CommandResult {
+  CommandResult { exit_code: 3, stderr: "lifts: {message}\n" }
+}
+
 pub fn expect_totals(light: Int, medium: Int, heavy: Int) {
   stdout = """
     up to 2.5: {light}

@@ -1,0 +1,168 @@
+// Rule 6 of NOTES.md, through the real main: the damage that's reported, and the damage that isn't.
+import server/scenarios {
+  CommandResult, main_host, read_file_bytes, run_command, start_command, wait, write_file,
+}
+import ./lift_log { entry_size }
+import ./scenes { expect_totals, failure, record, with_store }
+
+with scenarios
+
+const log = "crane/log"
+const counters = "crane/counters"
+const damaged_log = "the log is damaged before its last batch"
+
+fn contents(file: Str) -> List<u8> { read_file_bytes(file) else panic("the store has this file") }
+
+fn zero(file: Str, from: Int, count: Int) {
+  var stored = contents(file)
+  for at in from..from + count { stored[at] = 0 }
+  write_file(file, stored)
+}
+
+fn lines(from: Int, to: Int) -> Text {
+  var text = ""
+  for number in from..to { text.add("{number} 1\n") }
+  text
+}
+
+// Records lifts 0, 1, 2 and so on in batches of these sizes, and waits for each to be confirmed.
+fn record_batches(sizes: [Int]) {
+  recorder = start_command("record crane")
+  var sent = 0
+  for size in sizes {
+    recorder.type_text(lines(sent, sent + size))
+    sent += size
+    wait(1s)
+    expect recorder.stdout().lines().size == sent
+  }
+
+  recorder.close_input()
+  expect recorder.wait_for_exit(1s) == 0
+}
+
+fn expect_every_command_refused(message: Str) {
+  damaged = (read_file_bytes(log), read_file_bytes(counters))
+  for command in ["totals crane", "record crane", "checkpoint crane", "init crane 2.5 5"] {
+    expect run_command(command, input: "999 1\n") == failure(message)
+    expect (read_file_bytes(log), read_file_bytes(counters)) == damaged
+  }
+}
+
+// Checks that the loss goes unnoticed, and that sending all the lifts again makes it good.
+fn expect_unnoticed(kept: Int, sent: Int) {
+  expect_totals(kept, 0, 0)
+  expect run_command("checkpoint crane") == CommandResult {}
+  expect_totals(kept, 0, 0)
+  expect record(lines(0, sent)).stdout.count("recorded") == sent - kept
+  expect_totals(sent, 0, 0)
+}
+
+test "a zeroed sector is reported if the start of a batch survives after it" {
+  with_store(() => {
+    record_batches(List.filled(100, 1))
+    zero(log, each(0, 512, 99 * entry_size - 512), 512)
+    expect_every_command_refused(damaged_log)
+  })
+}
+
+test "a zeroed sector at the log's end isn't noticed, however many batches it held" {
+  with_store(() => {
+    record_batches(List.filled(100, 1))
+    zero(log, 100 * entry_size - 512, 512)
+    expect_unnoticed(75, 100)
+  })
+}
+
+test "that can't be noticed, since one batch whose end never reached the disk looks the same" {
+  var logs = List<List<u8>>()
+  with_store(() => {
+    for sizes in [List.filled(100, 1), List.filled(75, 1) + [25]] {
+      write_file(log, "")
+      record_batches(sizes)
+      zero(log, 100 * entry_size - 512, 512)
+      logs.push(contents(log))
+    }
+  })
+
+  expect logs[0] == logs[1]
+}
+
+test "damage that takes the last batch's start isn't noticed, though later entries survive" {
+  with_store(() => {
+    record_batches([3, 3])
+    zero(log, 2 * entry_size, 2 * entry_size)
+    expect_unnoticed(4, 6)
+  })
+}
+
+test "a log that has lost its end, or a whole entry, isn't noticed" {
+  with_store(() => {
+    record_batches([1, 1, 1, 1])
+    stored = contents(log)
+    (from, to) = each((0, 4), (1, 4), (1, 2))
+    write_file(log, stored[..from * entry_size] + stored[to * entry_size..])
+    expect_unnoticed(4 - (to - from), 4)
+  })
+}
+
+test "a log that has lost a byte isn't noticed, and no entry after that is read" {
+  with_store(() => {
+    record_batches([1, 1, 1, 1])
+    stored = contents(log)
+    write_file(log, stored[..entry_size] + stored[entry_size + 1..])
+    expect_unnoticed(1, 4)
+  })
+}
+
+test "counters with a changed byte, or that are cut short, zeroed or longer, are reported" {
+  with_store(() => {
+    record_batches([2])
+    expect run_command("checkpoint crane") == CommandResult {}
+    stored = contents(counters)
+    var damaged = [List.filled(stored.size, u8(0)), stored + [0]].map(file => copy file)
+    for at, byte in stored {
+      damaged.push(copy stored[..at])
+      damaged.push(stored[..at] + [byte ^ 1] + stored[at + 1..])
+    }
+
+    for file in damaged {
+      write_file(counters, file)
+      expect_every_command_refused("the counters file is damaged")
+    }
+  })
+}
+
+test "an older copy of the counters isn't noticed" {
+  with_store(() => {
+    older = contents(counters)
+    record_batches([2])
+    expect run_command("checkpoint crane") == CommandResult {}
+    write_file(counters, older)
+    expect_unnoticed(0, 2)
+  })
+}
+
+test "missing counters beside an empty log are taken for an init that was killed" {
+  with_store(() => {
+    record_batches([2])
+    expect run_command("checkpoint crane") == CommandResult {}
+    main_host().edit_disk((edit disk) => { _ = disk.files.swap_remove(counters) })
+
+    expect run_command("totals crane") == failure("there's no store here, so run init first")
+    expect run_command("init crane 2.5 5") == CommandResult {}
+    expect_unnoticed(0, 2)
+  })
+}
+
+test "a damaged log is repaired by emptying it and sending the lifts again" {
+  with_store(() => {
+    expect record(lines(10, 12)).exit_code == 0
+    record_batches([1, 1, 1])
+    zero(log, 0, entry_size)
+    expect_every_command_refused(damaged_log)
+
+    write_file(log, "")
+    expect record(lines(0, 3) + lines(10, 12)).exit_code == 0
+    expect_totals(5, 0, 0)
+  })
+}
