@@ -1,8 +1,10 @@
+import codec
 import system { FakeDisk }
 
 with Fs, Disk, FileInfo, FileControl = FakeDisk.new()
 
 const never_due = 1000
+const most_changes = 4  // A batch makes no more changes to the disk than this.
 
 fn new_store() -> Store {
   store = Store.at("crane")
@@ -75,6 +77,42 @@ test "a half-written last entry is discarded, and its lift can be sent again" {
   expect_total(2)
 }
 
+// Records 30 lifts and then a batch of 100, and cuts the power after this many of that batch's
+// changes to the disk. Checks what's left, and returns whether the log had a hole in it.
+fn cut_power_in_a_long_batch(changes: Int, seed: Int) -> Bool {
+  io.remove_tree("crane")
+  var store = new_store()
+  all = lifts(List.filled_by(130, sequence => sequence))
+  _ = store.record(all[..30], never_due)
+
+  Fs.power_loss_after = changes
+  is_confirmed = (store.record(all, never_due).size == 130) catch io.Error(_) { false }
+  if changes == most_changes { expect is_confirmed }  // So no change was left out.
+  Disk.restart(seed)
+
+  kept = logged() else panic("a torn batch isn't damage")
+  expect kept.starts_with(if is_confirmed { all[..] } else { all[..30] })
+  expect_total(kept.size)
+
+  store = restarted()
+  expect store.record(all, never_due) == all.map(lift => not kept.has(lift))
+  expect_total(130)
+  not all.starts_with(kept)
+}
+
+// The disk tears a write in pieces of 512 bytes, so only a long batch can be left with holes.
+test "a power cut in a long batch loses no confirmed lift, and never stops the store from opening" {
+  Fs.garbles_torn_writes = each(false, true)
+  var holes = 0
+  for changes in 0..=most_changes {
+    for seed in 0..20 {
+      if cut_power_in_a_long_batch(changes, seed) { holes += 1 }
+    }
+  }
+
+  expect holes > 0
+}
+
 test "a damaged file is reported and left as it is" {
   var store = new_store()
   for sequence in 1..=2 { _ = store.record(lifts([sequence]), never_due) }
@@ -103,4 +141,19 @@ test "init doesn't start again from zero beside a log that has lifts" {
   _ = store.record(lifts([1]), never_due)
   io.remove("crane/counters")
   expect store.init([5]) fails Problem(:missing_counters)
+}
+
+test "counters that pass their checksum but can't be decoded are reported" {
+  store = new_store()
+  Fs.files["crane/counters"] = checksum.append_to([1, 2, 3])
+  expect store.totals() fails Problem(:damaged_counters)
+}
+
+// Stores that are in use hold these bytes, so they have to stay readable.
+test "the counters file's layout is fixed" {
+  var store = new_store()
+  _ = store.record(lifts([1, 2, 7]), never_due)
+  store.checkpoint()
+  expect codec.hex(Fs.files["crane/counters"])
+    == "83415f62ac7ae2e90188138109f7a202c090f8bb01020707420300d6fc12b6"
 }
