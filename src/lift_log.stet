@@ -4,6 +4,8 @@
 //
 // A batch is written and synced as a unit, and starts only once all before it is on the disk. So a
 // crash can tear only the last batch: a kill cuts it short, and a power cut may leave holes in it.
+part proofs/lift_log
+
 import ./checksum
 import ./lift { Lift, Sequence, Thousandths, Weight }
 
@@ -12,9 +14,98 @@ pub const entry_size = body_size + checksum.size
 
 data Entry { lift: Lift, starts_batch: Bool }
 
+// ## What the bytes mean
+
+spec fn word_bytes(n: u64) -> [u8] {
+  [
+    u8.wrap(n),
+    u8.wrap(n >> 8),
+    u8.wrap(n >> 16),
+    u8.wrap(n >> 24),
+    u8.wrap(n >> 32),
+    u8.wrap(n >> 40),
+    u8.wrap(n >> 48),
+    u8.wrap(n >> 56),
+  ]
+}
+
+spec fn body_bytes(entry: Entry) -> [u8] {
+  claim result.size == body_size
+
+  word_bytes(u64(entry.lift.sequence))
+    + word_bytes(u64(entry.lift.weight.units))
+    + [u8(if entry.starts_batch { 1 } else { 0 })]
+}
+
+spec fn entry_bytes(entry: Entry) -> [u8] {
+  claim result.size == entry_size
+  claim entry_in(result) == entry
+
+  checksum.with_checksum(body_bytes(entry))
+}
+
+pub spec fn batch_bytes(lifts: [Lift]) -> [u8] {
+  claim result.size == lifts.size * entry_size
+
+  lift = lifts.last() else return []
+  batch_bytes(lifts[..lifts.size - 1]) + entry_bytes(Entry { lift, starts_batch: lifts.size == 1 })
+}
+
+spec fn entry_in(stored: [u8]) -> Entry? {
+  if stored.size == entry_size and checksum.is_intact(stored) {
+    Entry.decode(stored[..body_size])
+  } else {
+    none
+  }
+}
+
+spec fn slot(log: [u8], at: Int) -> [u8] {
+  require 0 <= at < log.size / entry_size
+
+  log[at * entry_size..(at + 1) * entry_size]
+}
+
+// The log's entries, with none for each bad one. Any bytes that are left over aren't an entry.
+spec fn entries_in(log: [u8]) -> [Entry?] {
+  range_list(0, log.size / entry_size).map(at => entry_in(slot(log, at)))
+}
+
+spec fn lifts_of(entries: [Entry?]) -> [Lift] {
+  entries.flat_map(entry => if entry is some(intact) { [intact.lift] } else { [] })
+}
+
+pub spec fn lifts_in(log: [u8]) -> [Lift] { lifts_of(entries_in(log)) }
+
+// The first entry of a batch is intact somewhere after a bad entry.
+pub spec fn is_damaged(log: [u8]) -> Bool { has_damage(entries_in(log)) }
+
+spec fn has_damage(entries: [Entry?]) -> Bool {
+  any at, entry in entries {
+    entry is some(intact) and intact.starts_batch and entries[..at].any(earlier => earlier is none)
+  }
+}
+
+// It has only intact entries, and no bytes left over.
+pub spec fn is_whole(log: [u8]) -> Bool {
+  log.size % entry_size == 0 and every entry in entries_in(log) { entry is not none }
+}
+
+// What a crash may leave of a batch: it may end early, and any entry may fail its checksum.
+pub spec fn is_torn_from(torn: [u8], batch: [u8]) -> Bool {
+  torn.size <= batch.size and every at in 0..torn.size / entry_size {
+    slot(torn, at) == slot(batch, at) or not checksum.is_intact(slot(torn, at))
+  }
+}
+
+// ## Writing and reading
+
 pub fn encode_batch(lifts: [Lift]) -> List<u8> {
+  claim result == batch_bytes(lifts)
+
   var batch = List<u8>()
   for at, lift in lifts {
+    invariant batch == batch_bytes(lifts[..at])
+
     batch.append(checksum.append_to(Entry { lift, starts_batch: at == 0 }.encode()))
   }
 
@@ -24,8 +115,20 @@ pub fn encode_batch(lifts: [Lift]) -> List<u8> {
 // Returns the lift in each intact entry, or none if a batch starts after a bad entry. Any other bad
 // entries may all be one torn batch, though they may also be several batches that have decayed.
 pub fn decode(log: [u8]) -> List<Lift>? {
+  claim (result is none) == is_damaged(log)
+  claim if result is some(lifts) { lifts == lifts_in(log) }
+
   var lifts = List<Lift>(), is_torn = false
-  for stored in log.chunks(entry_size) {
+  spec entries = entries_in(log)
+  for at, stored in log.chunks(entry_size) {
+    invariant _rest.remaining() == log.chunks(entry_size).remaining()[at..]
+    invariant lifts == lifts_of(entries[..min(at, entries.size)])
+    invariant if at <= entries.size { is_torn == entries[..at].any(entry => entry is none) }
+    invariant not has_damage(entries[..min(at, entries.size)])
+
+    prove stored == log[at * entry_size..at * entry_size + stored.size]
+    prove (stored.size == entry_size) == (at < entries.size)
+    prove entry_in(stored) == if at < entries.size { entries[at] } else { none }
     if intact_entry(stored) is some(entry) {
       if is_torn and entry.starts_batch { return none }
       lifts.push(entry.lift)
@@ -40,12 +143,14 @@ pub fn decode(log: [u8]) -> List<Lift>? {
 fn intact_entry(stored: [u8]) -> Entry? {
   // An entry that was cut short is never read, even if its last bytes pass for a checksum.
   claim if stored.size < entry_size { result is none }
+  claim result == entry_in(stored)
 
   Entry.decode(try checksum.verified(stored))
 }
 
 fn Entry.encode(self) -> List<u8> {
   claim Entry.decode(result) == self
+  claim result == body_bytes(self)
 
   var body = List<u8>()
   body.put_le64(u64(@lift.sequence))
@@ -59,4 +164,44 @@ fn Entry.decode(body: [u8]) -> Entry? {
   sequence = try Sequence.of(try body.le64(0))
   weight = try Weight.of(Thousandths.units(try Int.of(try body.le64(8))))
   Entry { lift: Lift { sequence, weight }, starts_batch: body[16] == 1 }
+}
+
+// ## What reads back
+
+// A log of whole batches that's cut at any byte reads back as just its whole entries.
+pub proof fn a_cut_log_keeps_its_whole_entries(batches: [List<Lift>], cut: [u8]) {
+  require cut.is_prefix_of(batches.flat_map(batch_bytes))
+  claim decode(cut) is some(lifts)
+    and lifts.size == cut.size / entry_size
+    and lifts.is_prefix_of(batches.flat_map(batch => batch))
+
+  batches_read_back(batches)
+  cut_of_whole_log(batches.flat_map(batch_bytes), cut)
+}
+
+pub proof fn a_batch_reads_back(log: [u8], lifts: [Lift]) {
+  require is_whole(log)
+  claim is_whole(log + batch_bytes(lifts))
+  claim lifts_in(log + batch_bytes(lifts)) == lifts_in(log) + lifts
+
+  entries_of_batch(lifts)
+  entries_join(log, batch_bytes(lifts))
+  lifts_join(entries_in(log), entries_in(batch_bytes(lifts)))
+}
+
+// However the last batch is torn, the log opens with all its earlier lifts, and none is made up.
+pub proof fn a_torn_batch_does_no_harm(log: [u8], lifts: [Lift], torn: [u8]) {
+  require is_whole(log), is_torn_from(torn, batch_bytes(lifts))
+  claim not is_damaged(log + torn)
+  claim lifts_in(log + torn) == lifts_in(log) + lifts_in(torn)
+  claim every lift in lifts_in(torn) { lifts.has(lift) }
+
+  entries_of_batch(lifts)
+  entries_join(log, torn)
+  lifts_join(entries_in(log), entries_in(torn))
+  prove every at, entry in entries_in(torn) {
+    entry is none or entry == Entry { lift: lifts[at], starts_batch: at == 0 }
+  }
+
+  lifts_of_chosen(entries_in(torn), lifts)
 }
