@@ -43,7 +43,8 @@ about a minute.
 ## Damage
 A kill or a power cut loses no confirmed lift, but a failing disk or a careless hand can. Every
 command stops with exit code 3, and changes nothing, if:
-- the counters fail their checksum or can't be decoded. They need a backup of the folder.
+- the counters fail their checksum, can't be decoded, or don't add up to the numbers that they
+  include. They need a backup of the folder.
 - a log entry is bad and the first entry of a batch is intact anywhere after it, or the log is
   missing. Put an empty file in its place, and send the crane's recent lifts again.
 - the counters are missing beside a log that isn't empty. They need a backup too.

@@ -8,6 +8,10 @@ import ./sequences { SequenceSet }
 pub type Counters { pub readonly limits: Limits, counts: List<Size>, included: SequenceSet }
   claim @counts.size == @limits.size + 1
 
+  // The total is how many numbers are included. Counters that are read from a file are tested for
+  // this.
+  claim @counts.sum() == @included.size()
+
 pub Counters is Bytes { is_saved = true }
 
 pub fn Counters.new(limits: Limits) -> Counters {

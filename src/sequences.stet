@@ -13,6 +13,7 @@ pub SequenceSet is Bytes
 
 pub fn SequenceSet.new() -> SequenceSet {
   claim every number: Sequence { not result.has(number) }
+  claim result.size() == 0
 
   SequenceSet {}
 }
@@ -21,11 +22,50 @@ pub spec fn SequenceSet.has(self, number: Int) -> Bool {
   any run in @runs { run.first <= number <= run.last }
 }
 
+pub spec fn SequenceSet.size(self) -> Int { @runs.sum(run => run.last - run.first + 1) }
+
+// The plain set that the runs stand for.
+pub spec fn SequenceSet.numbers(self) -> SpecSet<Int> {
+  claim every number: Int { result.has(number) == @has(number) }
+  claim result.size() == @size()
+
+  numbers_in(@runs)
+}
+
+spec fn numbers_in(runs: [Run]) -> SpecSet<Int> {
+  require every i in 1..runs.size { runs[i - 1].last < runs[i].first }
+  claim every number: Int {
+    result.has(number) == any run in runs { run.first <= number <= run.last }
+  }
+
+  claim result.size() == runs.sum(run => run.last - run.first + 1)
+
+  run = runs.last() else return SpecSet<Int>()
+  with_range(numbers_in(runs[..runs.size - 1]), run.first, run.last)
+}
+
+spec fn with_range(numbers: SpecSet<Int>, first: Int, last: Int) -> SpecSet<Int> {
+  require 0 <= first <= last + 1, last <= Int.max_value()
+  require every number: Int {
+    if numbers.has(number) { number < first }
+  }
+
+  decreases last - first + 1
+  claim every number: Int {
+    result.has(number) == (numbers.has(number) or first <= number <= last)
+  }
+
+  claim result.size() == numbers.size() + last - first + 1
+
+  if last < first { numbers } else { with_range(numbers, first, last - 1).with_key(last) }
+}
+
 // Returns false if the set already had the number.
 pub fn SequenceSet.add(edit self, number: Sequence) -> Bool {
   claim result == not (old self).has(number)
   claim every other: Sequence { @has(other) == (other == number or (old self).has(other)) }
   claim result or self == old self
+  claim @size() == (old self).size() + if result { 1 } else { 0 }
 
   at = @runs.partition_point(run => run.last < number)
   if at < @runs.size and @runs[at].first <= number { return false }

@@ -149,6 +149,18 @@ test "counters that pass their checksum but can't be decoded are reported" {
   expect store.totals() fails Problem(:damaged_counters)
 }
 
+test "counters whose total isn't how many numbers they include are reported" {
+  var store = new_store()
+  _ = store.record(lifts([1, 2, 7]), never_due)
+  store.checkpoint()
+
+  var body = copy checksum.verified(Fs.files["crane/counters"]) else panic("it was just saved")
+  expect body.ends_with([3, 0])  // These are the two counts.
+  body[body.size - 2] = each(2, 4)
+  Fs.files["crane/counters"] = checksum.append_to(body)
+  expect store.totals() fails Problem(:damaged_counters)
+}
+
 // Stores that are in use hold these bytes, so they have to stay readable.
 test "the counters file's layout is fixed" {
   var store = new_store()
