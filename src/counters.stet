@@ -4,6 +4,7 @@ import bytes { Bytes }
 import ./classes { Limits, class_of, is_in_class }
 import ./lift { Lift, Sequence }
 import ./sequences { SequenceSet }
+import ./tally { Tally, has_number }
 
 pub type Counters { pub readonly limits: Limits, counts: List<Size>, included: SequenceSet }
   claim @counts.size == @limits.size + 1
@@ -17,11 +18,18 @@ pub Counters is Bytes { is_saved = true }
 pub fn Counters.new(limits: Limits) -> Counters {
   claim result.limits == limits and result.counts.all(count => count == 0)
   claim every number: Sequence { not result.includes(number) }
+  claim result.tally() == Tally.empty(limits)
 
   Counters { limits, counts: List.filled(limits.size + 1, 0), included: SequenceSet.new() }
 }
 
 pub spec fn Counters.includes(self, number: Int) -> Bool { @included.has(number) }
+
+pub spec fn Counters.tally(self) -> Tally {
+  claim result.counts.sum() == result.numbers.size()
+
+  Tally { limits: @limits, numbers: @included.numbers(), counts: @counts }
+}
 
 // Counts the lift, unless it's already included. Returns whether it was new.
 fn Counters.add(edit self, lift: Lift) -> Bool {
@@ -38,6 +46,8 @@ fn Counters.add(edit self, lift: Lift) -> Bool {
         + if result and is_in_class(@limits, class, lift.weight) { 1 } else { 0 }
   }
 
+  claim @tally() == (old self).tally().plus(lift)
+
   if not @included.add(lift.sequence) { return false }
   @counts[class_of(@limits, lift.weight)] += 1
   true
@@ -45,6 +55,8 @@ fn Counters.add(edit self, lift: Lift) -> Bool {
 
 // Counts the lifts that aren't included yet. Returns, for each lift, whether it was new.
 pub fn Counters.add_all(edit self, lifts: [Lift]) -> List<Bool> {
+  claim @tally() == (old self).tally().plus_all(lifts)
+
   // A lift is new if its number is neither in the counters nor earlier in the list.
   claim result.size == lifts.size
   claim every at, lift in lifts {
@@ -71,12 +83,18 @@ pub fn Counters.add_all(edit self, lifts: [Lift]) -> List<Bool> {
   claim if every lift in lifts { (old self).includes(lift.sequence) } { self == old self }
 
   var are_new = List<Bool>()
-  for lift in lifts { are_new.push(@add(lift)) }
+  for at, lift in lifts {
+    invariant @tally() == (old self).tally().plus_all(lifts[..at])
+
+    are_new.push(@add(lift))
+  }
+
   are_new
 }
 
 // Returns the counters with the logged lifts that they don't include yet.
 pub fn Counters.folded(take self, logged: [Lift]) -> Counters {
+  claim result.tally() == (old self).tally().plus_all(logged)
   claim every number: Sequence {
     result.includes(number) == ((old self).includes(number) or has_number(logged, number))
   }
@@ -90,10 +108,6 @@ pub proof fn an_untrimmed_log_changes_nothing(counters: Counters, logged: [Lift]
   claim if counters.folded(logged) returns saved and saved.folded(logged) returns recovered {
     recovered == saved
   }
-}
-
-pub spec fn has_number(lifts: [Lift], number: Int) -> Bool {
-  any lift in lifts { lift.sequence == number }
 }
 
 // A line for each class, and one for them all.

@@ -1,0 +1,79 @@
+// What it means to count each lift exactly once. The claims on the counters and the store are in
+// these terms, and none of this is built into the program.
+import ./classes { is_in_class }
+import ./lift { Lift, Weight }
+
+// The sequence numbers that have been counted, and the count in each class.
+pub spec data Tally { limits: List<Weight>, numbers: SpecSet<Int>, counts: List<Int> }
+
+pub spec fn Tally.empty(limits: [Weight]) -> Tally {
+  Tally { limits, numbers: SpecSet<Int>(), counts: range_list(0, limits.size + 1).map(_ => 0) }
+}
+
+// A lift with a new number adds one to its class. Any other changes nothing.
+pub spec fn Tally.plus(self, lift: Lift) -> Tally {
+  if @numbers.has(lift.sequence) { return self }
+  Tally {
+    limits: @limits,
+    numbers: @numbers.with_key(lift.sequence),
+    counts: range_list(0, @counts.size)
+      .map(class => @counts[class] + Int(is_in_class(@limits, class, lift.weight))),
+  }
+}
+
+pub spec fn Tally.plus_all(self, lifts: [Lift]) -> Tally {
+  claim result.limits == @limits and result.counts.size == @counts.size
+  claim every number: Int {
+    result.numbers.has(number) == (@numbers.has(number) or has_number(lifts, number))
+  }
+
+  lift = lifts.last() else return self
+  @plus_all(lifts[..lifts.size - 1]).plus(lift)
+}
+
+// The lifts whose numbers are neither counted already nor earlier in the list.
+pub spec fn Tally.new_among(self, lifts: [Lift]) -> [Lift] {
+  lift = lifts.last() else return []
+  earlier = lifts[..lifts.size - 1]
+  if @numbers.has(lift.sequence) or has_number(earlier, lift.sequence) {
+    @new_among(earlier)
+  } else {
+    @new_among(earlier) + [lift]
+  }
+}
+
+pub spec fn has_number(lifts: [Lift], number: Int) -> Bool {
+  any lift in lifts { lift.sequence == number }
+}
+
+// No count ever falls, and each rises by just the new lifts that are in its class.
+pub proof fn each_new_lift_counts_once(tally: Tally, lifts: [Lift]) {
+  claim every class, count in tally.plus_all(lifts).counts {
+    count
+      == tally.counts[class]
+        + tally.new_among(lifts).count(lift => is_in_class(tally.limits, class, lift.weight))
+  }
+}
+
+// Lifts that are all counted change nothing.
+pub proof fn repeats_change_nothing(tally: Tally, lifts: [Lift]) {
+  require every lift in lifts { tally.numbers.has(lift.sequence) }
+  claim tally.plus_all(lifts) == tally
+}
+
+// So it's enough to log the new ones.
+pub proof fn only_new_lifts_matter(tally: Tally, lifts: [Lift]) {
+  claim identical(tally.plus_all(tally.new_among(lifts)), tally.plus_all(lifts))
+}
+
+// It makes no difference where one batch ends and the next begins.
+pub proof fn batches_add_up(tally: Tally, first: [Lift], second: [Lift]) {
+  claim identical(tally.plus_all(first + second), tally.plus_all(first).plus_all(second))
+}
+
+// Equal sets may hold their numbers in different orders, which makes no difference either.
+pub proof fn equal_tallies_stay_equal(one: Tally, other: Tally, lifts: [Lift]) {
+  require one == other
+  claim one.plus_all(lifts) == other.plus_all(lifts)
+  claim one.new_among(lifts) == other.new_among(lifts)
+}
