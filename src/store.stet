@@ -10,7 +10,7 @@ import ./checksum
 import ./classes { Limits }
 import ./counters { Counters }
 import ./lift { Lift }
-import ./lift_log
+import ./lift_log { batch_bytes, is_damaged, is_whole, lifts_in }
 
 pub table Problem  | message: LogLine {
   no_store         | "there's no store here, so run init first"
@@ -102,13 +102,49 @@ fn Store.counters_path(self) -> Path { "{@folder}/counters" }
 fn Store.log_path(self) -> Path { "{@folder}/log" }
 
 fn Store.load(self) -> Contents {
+  claim never uses files except [files.read]
+  claim Store.load_counters.calls.size <= 1
+  claim before Store.load_counters(store) { store == self }
+  claim if succeeds {
+    last Store.load_counters returned saved
+      and last io.read(path, _) returned log
+      and path == @log_path()
+      and result.log == log
+      and not is_damaged(log)
+      and result.counters.tally() == saved.tally().plus_all(lifts_in(log))
+  }
+
+  // Nothing but a failed read or damage stops the store from opening.
+  claim if fails {
+    Store.load_counters failed _
+      or io.read failed _
+      or (last io.read returned log and is_damaged(log))
+  }
+
   saved = @load_counters()
   log = io.read(@log_path()) catch io.Error { reason: :missing, .. } { fail Problem.missing_log }
   logged = lift_log.decode(log) else fail Problem.damaged_log
   Contents { log, counters: saved.folded(logged) }
 }
 
+spec fn is_file_of(stored: [u8], counters: Counters) -> Bool {
+  checksum.is_intact(stored) and bytes.spells(stored[..stored.size - checksum.size], counters)
+}
+
 fn Store.load_counters(self) -> Counters {
+  claim if succeeds {
+    last io.read(path, _) returned stored
+      and path == @counters_path()
+      and checksum.is_intact(stored)
+  }
+
+  // Counters that were saved read back as they were.
+  claim every io.read(_, _) returned stored {
+    every counters: Counters {
+      if is_file_of(stored, counters) { succeeds and result == counters }
+    }
+  }
+
   stored = io.read(@counters_path()) catch io.Error { reason: :missing, .. } {
     fail Problem.no_store
   }
@@ -118,6 +154,11 @@ fn Store.load_counters(self) -> Counters {
 }
 
 fn Store.save_counters(self, counters: Counters) {
+  claim never uses files except [io.save]
+  claim before io.save(path, stored, durable) {
+    path == @counters_path() and is_file_of(stored, counters) and durable
+  }
+
   claim if succeeds { io.save returned _ }
 
   io.save(@counters_path(), checksum.append_to(bytes.encode(counters)))
@@ -129,15 +170,31 @@ fn Store.save_and_trim(edit self, counters: Counters) {
 }
 
 fn Store.trim_log(edit self) {
+  claim never uses files except [io.save]
+  claim before io.save(path, stored, durable) {
+    path == (old self).log_path() and stored.is_empty() and durable
+  }
+
+  claim if succeeds { io.save returned _ and @synced_log.is_empty() }
+
   io.save(@log_path(), [])
   @synced_log.clear()
 }
 
 fn Store.append(edit self, batch: [u8]) {
+  claim never uses files except [io.open_to_write, io.File.add, io.File.sync]
+  claim before io.open_to_write(path, create, durable) {
+    path == (old self).log_path() and create and durable
+  }
+
+  claim io.open_to_write.calls.size <= 1 and io.File.add.calls.size <= 1
   claim if succeeds { io.File.sync returned _ }
   claim before io.File.sync(_) {
     any io.File.add(_, written) returned _ { written == batch }
   }
+
+  claim before io.File.add(_, written) { written == batch }
+  claim @synced_log == if succeeds { old @synced_log + batch } else { old @synced_log }
 
   // Opening it also syncs its name, in case a run was killed just after renaming it into place.
   log = io.open_to_write(@log_path())
