@@ -205,3 +205,9 @@ pub proof fn a_torn_batch_does_no_harm(log: [u8], lifts: [Lift], torn: [u8]) {
 
   lifts_of_chosen(entries_in(torn), lifts)
 }
+
+// That covers a kill, which can only cut the batch short.
+pub proof fn a_cut_batch_is_torn(batch: [u8], cut: [u8]) {
+  require cut.is_prefix_of(batch)
+  claim is_torn_from(cut, batch)
+}

@@ -11,6 +11,8 @@ import ./classes { Limits }
 import ./counters { Counters }
 import ./lift { Lift }
 import ./lift_log { batch_bytes, is_damaged, is_whole, lifts_in }
+import ./on_disk { Files }
+import ./tally { Tally, has_number }
 
 pub table Problem  | message: LogLine {
   no_store         | "there's no store here, so run init first"
@@ -23,14 +25,61 @@ pub table Problem  | message: LogLine {
 
 // `synced_log` is what this Store has itself written and synced since its last checkpoint.
 pub type Store { folder: Path, synced_log: List<u8> = [] }
+  claim is_whole(@synced_log)
+
+  // A method that edits the Store takes the lock, and loads the files once, before anything else.
+  claim every pub method {
+    before Store.load(_) {
+      last Store.lock(_, shared) returned _ and not shared and Store.load never called
+    }
+  }
+
+  claim every pub method {
+    before Store.append(_, _) { may_write() }
+  }
+
+  // Neither step of a checkpoint changes what the files stand for, so a kill may come at any point.
+  claim every pub method {
+    before Store.save_counters(_, folded) {
+      may_write()
+        and files_found() is some(found)
+        and files_now(found).with_saved(folded.tally()).open_as(found.tally())
+    }
+  }
+
+  claim every pub method {
+    before Store.trim_log(_) {
+      may_write()
+        and files_found() is some(found)
+        and files_now(found).trimmed().open_as(found.tally())
+    }
+  }
 
 // What the files hold: the log's bytes, and the saved counters with the logged lifts folded in.
-type Contents { log: List<u8>, counters: Counters }
+// `files` is the same thing as the proofs see it.
+type Contents { log: List<u8>, counters: Counters, files: ProofOnly<Files> }
 
 pub fn Store.at(folder: Path) -> Store { Store { folder } }
 
 // Makes an empty store. It's safe to repeat, as after a crash.
 pub fn Store.init(self, limits: Limits) {
+  claim never uses files except [
+    files.read,
+    io.make_folders,
+    io.sync,
+    io.open_to_write,
+    Store.lock,
+    Store.save_counters,
+  ]
+
+  // It starts from zero, and only where there are no counters and the log is empty.
+  claim before Store.save_counters(_, first) {
+    first.tally() == Tally.empty(limits)
+      and last io.exists(path) returned false
+      and path == @counters_path()
+      and last io.File.size returned 0
+  }
+
   io.make_folders(@folder)
   _lock = @lock()
   if io.exists(@counters_path()) {
@@ -49,9 +98,53 @@ pub fn Store.init(self, limits: Limits) {
 // `checkpoint_after` lifts, or needs recovery.
 pub fn Store.record(edit self, lifts: [Lift], checkpoint_after: Int) -> List<Bool> {
   claim before Store.trim_log(_) { has_saved_what_it_loaded() }
+  claim never uses files except [
+    Store.lock,
+    Store.load,
+    Store.save_counters,
+    Store.trim_log,
+    Store.append,
+  ]
+
+  // A batch only follows bytes that are known to be on the disk, and a crash in it does no harm.
+  claim before Store.append(store, _) {
+    files_found() is some(found) and files_now(found).log == store.synced_log
+  }
+
+  claim before Store.append(_, batch) {
+    files_found() is some(found)
+      and files_now(found).open_as(found.tally())
+      and files_now(found).survive_a_crash_in(batch, lifts)
+  }
+
+  // The files end up with all that they had, and with each new lift counted once.
+  claim if succeeds {
+    files_found() is some(found) and files_now(found).open_as(found.tally().plus_all(lifts))
+  }
+
+  // A lift is answered as new just if its number was neither in the files nor earlier in the list.
+  claim if succeeds {
+    files_found() is some(found) and result.size == lifts.size and every at, lift in lifts {
+      result[at] == not (found.has(lift.sequence) or has_number(lifts[..at], lift.sequence))
+    }
+  }
+
+  // No lift that's about to be confirmed, or that was there before, is missing from the files.
+  claim if succeeds {
+    files_found() is some(found) and every number: Int {
+      if has_number(lifts, number) or found.has(number) { files_now(found).has(number) }
+    }
+  }
+
+  // It refuses no lift, unless the store can't be opened or written.
+  claim if fails {
+    Store.lock failed _ or Store.load failed _ or has_failed_to_write()
+  }
 
   _lock = @lock()
   var contents = @load()
+  spec loaded = contents.counters.tally()
+  proof on_disk.recording_is_safe(contents.files, loaded, lifts)
 
   // Bytes that another run left may be torn, or may read back without being on the disk. So nothing
   // is added to them or confirmed from them until a checkpoint has saved their lifts anew.
@@ -63,6 +156,8 @@ pub fn Store.record(edit self, lifts: [Lift], checkpoint_after: Int) -> List<Boo
   are_new = contents.counters.add_all(lifts)
   var new_lifts = List<Lift>()
   for at, lift in lifts {
+    invariant new_lifts == loaded.new_among(lifts[..at])
+
     if are_new[at] { new_lifts.push(lift) }
   }
 
@@ -72,26 +167,35 @@ pub fn Store.record(edit self, lifts: [Lift], checkpoint_after: Int) -> List<Boo
 
 pub fn Store.checkpoint(edit self) {
   claim before Store.trim_log(_) { has_saved_what_it_loaded() }
+  claim never uses files except [Store.lock, Store.load, Store.save_counters, Store.trim_log]
+  claim if succeeds {
+    files_found() is some(found)
+      and files_now(found).open_as(found.tally())
+      and files_now(found).log.is_empty()
+  }
 
   _lock = @lock()
-  @save_and_trim(@load().counters)
-}
-
-// The counters, with the log's lifts folded in, have been saved. Only then may the log be trimmed.
-spec fn has_saved_what_it_loaded() -> Bool {
-  last Store.load returned contents
-    and last Store.save_counters(_, saved) returned _
-    and saved == contents.counters
+  contents = @load()
+  proof on_disk.a_checkpoint_changes_nothing(contents.files, contents.counters.tally())
+  @save_and_trim(contents.counters)
 }
 
 // Changes no file, so it works on a full disk.
 pub fn Store.totals(self) -> Counters {
+  claim never uses files except [Store.lock, Store.load]
+  claim before Store.load(_) { Store.lock returned _ }
+  claim if succeeds {
+    files_found() is some(found) and found.open_as(result.tally())
+  }
+
   _lock = @lock(shared: true)
   @load().counters
 }
 
 // The lock is on the folder, since its files get replaced.
 fn Store.lock(self, shared: Bool = false) -> io.Lock {
+  claim if succeeds { io.lock(shared: shared) returned _ }
+
   io.lock("{@folder}/", shared: shared) catch io.Error { reason: :missing, .. } {
     fail Problem.no_store
   }
@@ -109,9 +213,9 @@ fn Store.load(self) -> Contents {
     last Store.load_counters returned saved
       and last io.read(path, _) returned log
       and path == @log_path()
+      and identical(result.files, Files { saved: saved.tally(), log })
       and result.log == log
-      and not is_damaged(log)
-      and result.counters.tally() == saved.tally().plus_all(lifts_in(log))
+      and result.files.open_as(result.counters.tally())
   }
 
   // Nothing but a failed read or damage stops the store from opening.
@@ -124,7 +228,8 @@ fn Store.load(self) -> Contents {
   saved = @load_counters()
   log = io.read(@log_path()) catch io.Error { reason: :missing, .. } { fail Problem.missing_log }
   logged = lift_log.decode(log) else fail Problem.damaged_log
-  Contents { log, counters: saved.folded(logged) }
+  spec files = Files { saved: saved.tally(), log }
+  Contents { log, counters: saved.folded(logged), files: proof_only(files) }
 }
 
 spec fn is_file_of(stored: [u8], counters: Counters) -> Bool {
@@ -182,6 +287,7 @@ fn Store.trim_log(edit self) {
 }
 
 fn Store.append(edit self, batch: [u8]) {
+  proved require is_whole(@synced_log + batch)
   claim never uses files except [io.open_to_write, io.File.add, io.File.sync]
   claim before io.open_to_write(path, create, durable) {
     path == (old self).log_path() and create and durable
@@ -201,4 +307,36 @@ fn Store.append(edit self, batch: [u8]) {
   log.add(batch)
   log.sync()
   @synced_log.extend(batch)
+}
+
+// ## What the claims say about a call so far
+
+// The counters, with the log's lifts folded in, have been saved. Only then may the log be trimmed.
+spec fn has_saved_what_it_loaded() -> Bool {
+  last Store.load returned contents
+    and last Store.save_counters(_, saved) returned _
+    and saved == contents.counters
+}
+
+// What the files held when this call loaded them.
+spec fn files_found() -> Files? {
+  if last Store.load returned contents { contents.files } else { none }
+}
+
+// What they hold after the writes that this call has made since.
+spec fn files_now(found: Files) -> Files {
+  saved = if last Store.save_counters(_, folded) returned _ { folded.tally() } else { found.saved }
+  kept = if Store.trim_log returned _ { [] } else { found.log }
+  added = if last Store.append(_, batch) returned _ { batch } else { [] }
+  Files { saved, log: kept + added }
+}
+
+// Nothing is written to files that couldn't be loaded, after a failed write, or after a batch. So
+// `files_now` has the writes in their real order, and leaves out none that half happened.
+spec fn may_write() -> Bool {
+  Store.load returned _ and not has_failed_to_write() and not Store.append called
+}
+
+spec fn has_failed_to_write() -> Bool {
+  Store.save_counters failed _ or Store.trim_log failed _ or Store.append failed _
 }

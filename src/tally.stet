@@ -33,6 +33,8 @@ pub spec fn Tally.plus_all(self, lifts: [Lift]) -> Tally {
 
 // The lifts whose numbers are neither counted already nor earlier in the list.
 pub spec fn Tally.new_among(self, lifts: [Lift]) -> [Lift] {
+  claim every lift in result { lifts.has(lift) }
+
   lift = lifts.last() else return []
   earlier = lifts[..lifts.size - 1]
   if @numbers.has(lift.sequence) or has_number(earlier, lift.sequence) {
@@ -76,4 +78,45 @@ pub proof fn equal_tallies_stay_equal(one: Tally, other: Tally, lifts: [Lift]) {
   require one == other
   claim one.plus_all(lifts) == other.plus_all(lifts)
   claim one.new_among(lifts) == other.new_among(lifts)
+}
+
+// If only some of the new lifts were kept, in any order, sending them all again counts each once.
+pub proof fn sending_again_counts_once(tally: Tally, sent: [Lift], kept: [Lift]) {
+  require every lift in kept { tally.new_among(sent).has(lift) }
+  claim tally.plus_all(kept).plus_all(sent) == tally.plus_all(sent)
+
+  if kept.last() is some(lift) {
+    earlier = kept[..kept.size - 1]
+    sending_again_counts_once(tally, sent, earlier)
+    new_lifts_are_first(tally, sent)
+    a_first_lift_may_come_early(tally.plus_all(earlier), sent, lift)
+  }
+}
+
+// The list has this lift, and none with its number before that.
+spec fn is_first(lifts: [Lift], lift: Lift) -> Bool {
+  last = lifts.last() else return false
+  earlier = lifts[..lifts.size - 1]
+  if has_number(earlier, lift.sequence) { is_first(earlier, lift) } else { last == lift }
+}
+
+proof fn new_lifts_are_first(tally: Tally, lifts: [Lift]) {
+  claim every lift in tally.new_among(lifts) { is_first(lifts, lift) }
+}
+
+proof fn a_first_lift_may_come_early(tally: Tally, lifts: [Lift], lift: Lift) {
+  require is_first(lifts, lift)
+  claim tally.plus(lift).plus_all(lifts) == tally.plus_all(lifts)
+
+  earlier = lifts[..lifts.size - 1]
+  if has_number(earlier, lift.sequence) {
+    a_first_lift_may_come_early(tally, earlier, lift)
+  } else {
+    other_numbers_may_come_first(tally, earlier, lift)
+  }
+}
+
+proof fn other_numbers_may_come_first(tally: Tally, lifts: [Lift], lift: Lift) {
+  require not has_number(lifts, lift.sequence)
+  claim tally.plus(lift).plus_all(lifts) == tally.plus_all(lifts).plus(lift)
 }

@@ -1,0 +1,96 @@
+// What a store's two files stand for, and what a crash can do to that. None of this is built into
+// the program.
+import ./lift { Lift }
+import ./lift_log { batch_bytes, is_damaged, is_torn_from, is_whole, lifts_in }
+import ./tally { Tally, has_number }
+
+pub spec data Files { saved: Tally, log: List<u8> }
+
+pub spec fn Files.tally(self) -> Tally { @saved.plus_all(lifts_in(@log)) }
+
+pub spec fn Files.has(self, number: Int) -> Bool {
+  @saved.numbers.has(number) or has_number(lifts_in(@log), number)
+}
+
+// The log isn't reported as damaged, and the files stand for just this tally.
+pub spec fn Files.open_as(self, expected: Tally) -> Bool {
+  not is_damaged(@log) and @tally() == expected
+}
+
+pub spec fn Files.with_saved(self, saved: Tally) -> Files { Files { saved, log: @log } }
+
+pub spec fn Files.trimmed(self) -> Files { Files { saved: @saved, log: [] } }
+
+pub spec fn Files.appended(self, bytes: [u8]) -> Files {
+  Files { saved: @saved, log: @log + bytes }
+}
+
+// Whatever a crash leaves of `batch`, the store opens with all that it had, and with nothing else
+// but some of the lifts that were sent. Sending those again then counts each exactly once.
+pub spec fn Files.survive_a_crash_in(self, batch: [u8], sent: [Lift]) -> Bool {
+  opaque
+
+  every torn: List<u8> {
+    if is_torn_from(torn, batch) {
+      @appended(torn).open_as(@tally().plus_all(lifts_in(torn)))
+        and (every lift in lifts_in(torn) { sent.has(lift) })
+        and @appended(torn).tally().plus_all(sent) == @tally().plus_all(sent)
+    }
+  }
+}
+
+// A checkpoint changes nothing, whether or not it gets as far as trimming the log.
+pub proof fn a_checkpoint_changes_nothing(files: Files, saved: Tally) {
+  require files.open_as(saved)
+  claim files.with_saved(saved).open_as(files.tally())
+  claim files.with_saved(saved).trimmed().open_as(files.tally())
+
+  tally.repeats_change_nothing(saved, lifts_in(files.log))
+}
+
+// Logging just the new lifts adds all that were sent, whether that follows a checkpoint or a whole
+// log.
+pub proof fn recording_is_safe(files: Files, loaded: Tally, sent: [Lift]) {
+  require files.open_as(loaded)
+
+  spec batch = batch_bytes(loaded.new_among(sent))
+  spec recovered = files.with_saved(loaded).trimmed()
+  claim files.with_saved(loaded).open_as(files.tally()) and recovered.open_as(files.tally())
+  claim recovered.accept(batch, sent, files.tally().plus_all(sent))
+  claim if is_whole(files.log) { files.accept(batch, sent, files.tally().plus_all(sent)) }
+
+  a_checkpoint_changes_nothing(files, loaded)
+  tally.equal_tallies_stay_equal(files.tally(), loaded, sent)
+  a_batch_adds_its_lifts(recovered, loaded, sent)
+  if is_whole(files.log) { a_batch_adds_its_lifts(files, loaded, sent) }
+}
+
+spec fn Files.accept(self, batch: [u8], sent: [Lift], expected: Tally) -> Bool {
+  @appended(batch).open_as(expected) and is_whole(@log + batch) and @survive_a_crash_in(batch, sent)
+}
+
+proof fn a_batch_adds_its_lifts(files: Files, loaded: Tally, sent: [Lift]) {
+  require is_whole(files.log), files.tally() == loaded
+
+  spec batch = batch_bytes(loaded.new_among(sent))
+  claim files.appended(batch).open_as(loaded.plus_all(sent)) and is_whole(files.log + batch)
+  claim files.survive_a_crash_in(batch, sent)
+
+  new = loaded.new_among(sent)
+  lift_log.a_batch_reads_back(files.log, new)
+  tally.batches_add_up(files.saved, lifts_in(files.log), new)
+  tally.equal_tallies_stay_equal(files.tally(), loaded, new)
+  tally.only_new_lifts_matter(loaded, sent)
+  prove every torn: List<u8> {
+    if is_torn_from(torn, batch) {
+      files.appended(torn).open_as(files.tally().plus_all(lifts_in(torn)))
+        and (every lift in lifts_in(torn) { sent.has(lift) })
+        and files.appended(torn).tally().plus_all(sent) == files.tally().plus_all(sent)
+    }
+  } by {
+    lift_log.a_torn_batch_does_no_harm(files.log, new, torn)
+    tally.batches_add_up(files.saved, lifts_in(files.log), lifts_in(torn))
+    tally.equal_tallies_stay_equal(files.tally(), loaded, sent)
+    tally.sending_again_counts_once(files.tally(), sent, lifts_in(torn))
+  }
+}
