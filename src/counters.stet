@@ -112,6 +112,15 @@ pub proof fn an_untrimmed_log_changes_nothing(counters: Counters, logged: [Lift]
 
 // A line for each class, and one for them all.
 pub fn Counters.report(self) -> Text {
+  // Each line has its own class's count, and the total is how many numbers are included.
+  claim result
+    == range_list(0, @counts.size).flat_map(
+      class => classes.label(@limits, class).bytes + ": " + signed_decimal(@counts[class]) + "\n"
+    )
+      + "total: "
+      + signed_decimal(@tally().numbers.size())
+      + "\n"
+
   var report = ""
   for class, count in @counts { report.add("{classes.label(@limits, class)}: {count}\n") }
   report + "total: {@counts.sum(count => Int(count))}\n"

@@ -21,6 +21,18 @@ type LiftCount = Int where it >= 1
 
 Command is cli.Cli
 
+// Files change only through these, so a new command can't go around the store's claims.
+claim never uses files except [
+  Store.init,
+  Store.record,
+  Store.checkpoint,
+  Store.totals,
+  io.read_stdin_chunk,
+]
+
+// Confirmations and totals are all that's printed, apart from help.
+claim never uses Stdout except [record_and_confirm, print_totals, cli.read, cli.report]
+
 const exit_rejected: u8 = 1
 const exit_failed: u8 = 3
 
@@ -54,13 +66,37 @@ fn record_and_confirm(edit store: Store, lifts: [Lift], checkpoint_after: LiftCo
     Store.record(lifts: lifts) returned _ and io.File.sync returned _
   }
 
+  // Each lift gets the store's own answer, and nothing else is confirmed.
+  claim before io.write_stdout(printed) {
+    last Store.record(_, recorded, _) returned are_new
+      and recorded == lifts
+      and are_answers(printed, lifts, are_new)
+  }
+
+  claim if succeeds { io.write_stdout returned _ }
+
   are_new = store.record(lifts, checkpoint_after)
   io.write_stdout(confirmations(lifts, are_new))
 }
 
+// A line for each lift, in order, which has its number and says whether it was new.
+spec fn are_answers(printed: [u8], lifts: [Lift], are_new: [Bool]) -> Bool {
+  are_new.size == lifts.size
+    and printed == range_list(0, lifts.size).flat_map(
+      at => (if are_new[at] { "recorded " } else { "duplicate " }).bytes
+        + signed_decimal(lifts[at].sequence)
+        + ['\n']
+    )
+}
+
 fn confirmations(lifts: [Lift], are_new: [Bool]) -> Text {
+  proved require are_new.size == lifts.size
+  claim are_answers(result, lifts, are_new)
+
   var lines = ""
   for at, lift in lifts {
+    invariant are_answers(lines, lifts[..at], are_new[..at])
+
     lines.add("{if are_new[at] { "recorded" } else { "duplicate" }} {lift.sequence}\n")
   }
 
@@ -69,6 +105,16 @@ fn confirmations(lifts: [Lift], are_new: [Bool]) -> Text {
 
 fn report_rejection(rejection: Rejection) {
   Log.line("lifts: line {rejection.line_number}: {rejection.problem.message}")
+}
+
+fn print_totals(store: Store) {
+  claim before io.write_stdout(printed) {
+    last Store.totals returned totals and printed == totals.report()
+  }
+
+  claim if succeeds { io.write_stdout returned _ }
+
+  io.write_stdout(store.totals().report())
 }
 
 fn run(command: Command) -> u8 {
@@ -82,7 +128,7 @@ fn run(command: Command) -> u8 {
       var store = Store.at(folder.path())
       store.checkpoint()
     }
-    :totals(folder) => io.write_stdout(Store.at(folder.path()).totals().report())
+    :totals(folder) => print_totals(Store.at(folder.path()))
   }
 
   0

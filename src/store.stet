@@ -136,6 +136,8 @@ pub fn Store.record(edit self, lifts: [Lift], checkpoint_after: Int) -> List<Boo
     }
   }
 
+  claim if succeeds { io.File.sync returned _ }
+
   // It refuses no lift, unless the store can't be opened or written.
   claim if fails {
     Store.lock failed _ or Store.load failed _ or has_failed_to_write()
