@@ -11,3 +11,21 @@ test "where the input is cut into chunks makes no difference" {
     == [Rejection { line_number: 3, problem: :wrong_shape }]
   expect feed.finish() == Rejection { line_number: 5, problem: :unfinished }
 }
+
+test "a line may arrive in any number of chunks" {
+  var feed = Feed.new(), lifts = List<Lift>()
+  for chunk in "17 2500\n18 0.125\n".bytes.chunks(each(1..=4)) {
+    batch = feed.read(chunk)
+    expect batch.rejections.is_empty()
+    lifts.extend(batch.lifts)
+  }
+
+  expect lifts == [Lift { sequence: 17, weight: 2500 }, Lift { sequence: 18, weight: 0.125 }]
+  expect feed.finish() is none
+}
+
+test "a line of only spaces is blank, even if it's the last and has no newline" {
+  var feed = Feed.new()
+  expect feed.read(" \t\n\r\n ") == Batch {}
+  expect feed.finish() is none
+}

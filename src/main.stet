@@ -39,6 +39,11 @@ const exit_failed: u8 = 3
 // Records whatever has arrived as one batch, so a long backlog shares its syncs, and a sender that
 // waits for each confirmation gets it at once. Returns false if a line was rejected.
 fn record_input(edit store: Store, checkpoint_after: LiftCount) -> Bool {
+  // Each batch is all the lifts that have just been read.
+  claim before record_and_confirm(_, lifts, _) {
+    last Feed.read returned batch and lifts == batch.lifts
+  }
+
   // An empty batch recovers the store, and reports a problem with it before any lift is waiting.
   _ = store.record([], checkpoint_after)
 

@@ -1,8 +1,9 @@
 // These tests run the real main on a simulated machine.
 import server/scenarios {
-  CommandResult, becomes_true, check_all_or_nothing, read_file, run_command, start_command,
-  write_file,
+  CommandResult, becomes_true, check_all_or_nothing, read_file, read_file_bytes, run_command,
+  start_command, write_file,
 }
+import ./lift_log { entry_size }
 import ./scenes { expect_totals, failure, record, with_machine, with_store }
 
 with scenarios
@@ -49,6 +50,19 @@ test "lifts are confirmed, and count once before and after a checkpoint" {
 
     expect record("3 9\n2 4\n") == CommandResult { stdout: "duplicate 3\nrecorded 2\n" }
     expect_totals(1, 1, 1)
+  })
+}
+
+test "a recorder takes a checkpoint once the log has as many lifts as it was told" {
+  with_store(() => {
+    recorder = start_command("record crane --checkpoint-after 2")
+    for sequence, logged in [1, 2, 1, 2, 1] {
+      recorder.type_text("{sequence} 1\n")
+      expect becomes_true(1s, () => recorder.stdout().ends_with("recorded {sequence}\n"))
+      expect read_file_bytes("crane/log")?.size == logged * entry_size
+    }
+
+    expect_totals(5, 0, 0)
   })
 }
 
