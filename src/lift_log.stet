@@ -186,7 +186,6 @@ pub proof fn a_batch_reads_back(log: [u8], lifts: [Lift]) {
 
   entries_of_batch(lifts)
   entries_join(log, batch_bytes(lifts))
-  lifts_join(entries_in(log), entries_in(batch_bytes(lifts)))
 }
 
 // However the last batch is torn, the log opens with all its earlier lifts, and none is made up.
@@ -198,7 +197,6 @@ pub proof fn a_torn_batch_does_no_harm(log: [u8], lifts: [Lift], torn: [u8]) {
 
   entries_of_batch(lifts)
   entries_join(log, torn)
-  lifts_join(entries_in(log), entries_in(torn))
   prove every at, entry in entries_in(torn) {
     entry is none or entry == Entry { lift: lifts[at], starts_batch: at == 0 }
   }

@@ -79,7 +79,6 @@ proof fn a_batch_adds_its_lifts(files: Files, loaded: Tally, sent: [Lift]) {
   new = loaded.new_among(sent)
   lift_log.a_batch_reads_back(files.log, new)
   tally.batches_add_up(files.saved, lifts_in(files.log), new)
-  tally.equal_tallies_stay_equal(files.tally(), loaded, new)
   tally.only_new_lifts_matter(loaded, sent)
   prove every torn: List<u8> {
     if is_torn_from(torn, batch) {

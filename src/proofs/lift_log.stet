@@ -7,10 +7,6 @@ proof fn entries_join(log: [u8], more: [u8]) {
 
   count = log.size / entry_size
   prove every at in 0..count { slot(log + more, at) == slot(log, at) }
-
-  prove every at in count..(log + more).size / entry_size {
-    slot(log + more, at) == slot(more, at - count)
-  }
 }
 
 proof fn lifts_join(first: [Entry?], second: [Entry?]) {
@@ -51,7 +47,6 @@ proof fn batches_read_back(batches: [List<Lift>]) {
     earlier = batches[..batches.size - 1]
     batches_read_back(earlier)
     a_batch_reads_back(earlier.flat_map(batch_bytes), last)
-    prove batches.flat_map(batch_bytes) == earlier.flat_map(batch_bytes) + batch_bytes(last)
   }
 }
 
@@ -59,8 +54,6 @@ proof fn cut_of_whole_log(log: [u8], cut: [u8]) {
   require is_whole(log), cut.is_prefix_of(log)
   claim not is_damaged(cut)
   claim lifts_in(cut).size == cut.size / entry_size and lifts_in(cut).is_prefix_of(lifts_in(log))
-
-  prove every at in 0..cut.size / entry_size { slot(cut, at) == slot(log, at) }
 
   prove entries_in(cut) == entries_in(log)[..cut.size / entry_size]
 
@@ -75,8 +68,5 @@ proof fn lifts_of_chosen(entries: [Entry?], lifts: [Lift]) {
 
   claim every lift in lifts_of(entries) { lifts.has(lift) }
 
-  if entries.last() is some(last) {
-    lifts_of_chosen(entries[..entries.size - 1], lifts)
-    lifts_join(entries[..entries.size - 1], [last])
-  }
+  if entries.last() is some(last) { lifts_of_chosen(entries[..entries.size - 1], lifts) }
 }
