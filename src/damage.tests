@@ -19,6 +19,10 @@ fn zero(file: Str, from: Int, count: Int) {
   write_file(file, stored)
 }
 
+fn remove(file: Str) {
+  main_host().edit_disk((edit disk) => { _ = disk.files.swap_remove(file) })
+}
+
 fn lines(from: Int, to: Int) -> Text {
   var text = ""
   for number in from..to { text.add("{number} 1\n") }
@@ -105,11 +109,11 @@ test "a log that has lost its end, or a whole entry, isn't noticed" {
   })
 }
 
-test "a log that has lost a byte isn't noticed, and no entry after that is read" {
+test "a log that has lost or gained a byte isn't noticed, and no entry after that is read" {
   with_store(() => {
     record_batches([1, 1, 1, 1])
     stored = contents(log)
-    write_file(log, stored[..entry_size] + stored[entry_size + 1..])
+    write_file(log, stored[..entry_size] + stored[entry_size + each(1, -1)..])
     expect_unnoticed(1, 4)
   })
 }
@@ -132,13 +136,35 @@ test "counters with a changed byte, or that are cut short, zeroed or longer, are
   })
 }
 
-test "an older copy of the counters isn't noticed" {
+test "an older copy of either file isn't noticed" {
   with_store(() => {
-    older = contents(counters)
+    file = each(counters, log)
+    older = contents(file)
     record_batches([2])
-    expect run_command("checkpoint crane") == CommandResult {}
-    write_file(counters, older)
+    if file == counters { expect run_command("checkpoint crane") == CommandResult {} }
+    write_file(file, older)
     expect_unnoticed(0, 2)
+  })
+}
+
+test "a missing log is reported" {
+  with_store(() => {
+    remove(log)
+    expect_every_command_refused("the log is missing")
+  })
+}
+
+test "missing counters beside a log that has lifts are reported, and the log is left as it is" {
+  with_store(() => {
+    record_batches([2])
+    remove(counters)
+    logged = contents(log)
+
+    expect run_command("{each("totals", "record", "checkpoint")} crane")
+      == failure("there's no store here, so run init first")
+    expect run_command("init crane 2.5 5")
+      == failure("there's a log here, but the counters file is missing")
+    expect contents(log) == logged and read_file_bytes(counters) is none
   })
 }
 
@@ -146,7 +172,7 @@ test "missing counters beside an empty log are taken for an init that was killed
   with_store(() => {
     record_batches([2])
     expect run_command("checkpoint crane") == CommandResult {}
-    main_host().edit_disk((edit disk) => { _ = disk.files.swap_remove(counters) })
+    remove(counters)
 
     expect run_command("totals crane") == failure("there's no store here, so run init first")
     expect run_command("init crane 2.5 5") == CommandResult {}
