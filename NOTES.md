@@ -21,7 +21,8 @@
 4. A checkpoint, whether it finishes or not, never changes the totals.
 5. A half-written entry is never counted, and never stops the store from opening.
 6. This damage is reported, and never written over:
-   - counters that fail their checksum, can't be decoded, or don't add up to the numbers they include
+   - counters that fail their checksum, can't be decoded, or don't add up to the numbers that they
+     include
    - a bad log entry, if the first entry of a batch is intact anywhere after it
    - a missing log, or missing counters beside a log that isn't empty
 

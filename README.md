@@ -51,8 +51,8 @@ command stops with exit code 3, and changes nothing, if:
 
 No other damage is noticed. In these cases the totals are too low with no warning:
 - Entries are bad, and no batch's first entry is intact after them. That looks like one torn batch,
-  but it may be many confirmed ones: a zeroed sector at the log's end costs 25 lifts, and a lost or
-  added byte costs all those after it. The next checkpoint trims them away.
+  but it may be many confirmed ones: a zeroed sector at the log's end costs about 25 lifts, and a
+  lost or added byte costs all those after it. The next checkpoint trims them away.
 - The log was cut short or emptied, or has lost whole entries.
 - Either file was replaced by an older copy.
 - The counters are missing beside an empty log. That's reported as no store, and `init` then starts
@@ -61,20 +61,54 @@ No other damage is noticed. In these cases the totals are too low with no warnin
 So after any trouble with the disk, send the lifts again. Sending too many is harmless.
 
 ## What's proved
+**Counting**
 - A weight is put in the one class whose band holds it.
-- In the counters, a lift with a new number adds one to its class and to the total. One with a known
-  number changes nothing. No number is forgotten, and none is known unless it was given.
-- Folding a log into the counters includes every lift in it, and folding it again changes nothing.
-- A log entry's fields read back as they were written, and an entry that's cut short isn't read.
-- The log is trimmed only after the step that saves the counters has succeeded, on the counters that
-  were just loaded. Confirmations are printed only after their batch's recording and a sync have
-  succeeded.
+- A lift with a new number adds one to its class. One with a known number changes nothing. No number
+  is forgotten, and none is known unless it was given. Folding a log does that for each lift in
+  it.
+- The total always equals how many numbers are included.
+
+**The log**
+- A log of whole batches that's cut at any byte reads back as just its whole entries, in order.
+- However its last batch is torn, the log opens with all its earlier lifts, and none is made up.
+- It's reported as damaged just when a batch's first entry is intact after a bad entry.
+
+**The files**
+- Loading gives the saved counters plus every lift in the log.
+- Saved counters read back as they were.
+- Neither write of a checkpoint changes the totals that the files stand for.
+- When a batch has been recorded, the files stand for all that they did before, plus each new lift
+  once. A batch is refused only if the store can't be locked, loaded or written.
+- Whatever a crash leaves of a batch, the files stand for all that they did before, plus only lifts
+  from that batch. Sending the batch again then gives the same totals as if there had been no crash.
+- A batch is added only after bytes that this run has synced, or to an empty log.
+- A batch or a checkpoint writes nothing unless both files have just loaded, and nothing more once
+  one of its writes has failed.
+- `init` saves counters only where it found none, and they start at zero.
+
+**What's printed**
+- Confirmations are printed only after their batch has been recorded and the log synced. Each lift
+  in the batch gets one line, which says `recorded` just if its number was new.
+- `totals` prints each class's count as the files stand for it, and their total.
+
+### Where the proofs stop
+The proofs about files cover one batch, checkpoint or `totals` at a time, starting from whatever it
+loaded. To follow a lift from one of those to the next, they take for granted that:
+- the next one reads what the last one left, and nothing else writes in between. Taking a lock is
+  proved, but holding it to the end is only tested.
+- a save leaves the old file or the new one, and synced bytes stay on the disk.
+- a crash harms only the batch that's being written, and each entry that it spoils is cut short or
+  fails its checksum. Garbage passes a checksum about once in four billion times.
 
 ## What's only tested
-That these add up to exactly-once counting on a disk is tested, and not proved. The tests run the
-real command on a simulated machine, with a kill at each file operation followed by a kill at each
-one of the recovery. They also try power cuts, torn writes, failed syncs, a full disk and several
-commands at once. Scripts run the built program through 300 real kills and nine million lifts.
+Those assumptions are tested by running the real command on a simulated machine, with a kill at each
+file operation followed by a kill at each one of the recovery. The tests also try power cuts, holes
+in a long batch, failed syncs, a full disk and several commands at once. Scripts run the built
+program through 300 real kills and nine million lifts.
 
-Reading input, loading and saving the files, choosing what to log and the text that's printed are
-only tested too. Checksums are checked on every read.
+These are only tested too: reading lifts from the input, the command line, the classes' names, error
+messages and exit codes, when a checkpoint is due, the rest of `init`, and each case under Damage
+other than the log's bad entries.
+
+## What's checked at run time
+Each read checks the checksums, and that the counters add up to the numbers that they include.
