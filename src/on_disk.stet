@@ -65,7 +65,8 @@ pub proof fn recording_is_safe(files: Files, loaded: Tally, sent: [Lift]) {
   if is_whole(files.log) { a_batch_adds_its_lifts(files, loaded, sent) }
 }
 
-spec fn Files.accept(self, batch: [u8], sent: [Lift], expected: Tally) -> Bool {
+// Appending `batch` is safe, and leaves a whole log and the expected tally.
+pub spec fn Files.accept(self, batch: [u8], sent: [Lift], expected: Tally) -> Bool {
   @appended(batch).open_as(expected) and is_whole(@log + batch) and @survive_a_crash_in(batch, sent)
 }
 

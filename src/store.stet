@@ -155,6 +155,13 @@ pub fn Store.record(edit self, lifts: [Lift], checkpoint_after: Int) -> List<Boo
     @save_and_trim(contents.counters)
   }
 
+  // With a checkpoint or without, the files are now ready for the batch.
+  spec ready = files_now(contents.files)
+  spec due = batch_bytes(loaded.new_among(lifts))
+  prove ready.accept(due, lifts, contents.files.tally().plus_all(lifts)) by {
+    cases Store.trim_log returned _
+  }
+
   are_new = contents.counters.add_all(lifts)
   var new_lifts = List<Lift>()
   for at, lift in lifts {
@@ -164,6 +171,7 @@ pub fn Store.record(edit self, lifts: [Lift], checkpoint_after: Int) -> List<Boo
   }
 
   @append(lift_log.encode_batch(new_lifts))
+  prove identical(files_now(contents.files), ready.appended(due))  // That's all that was added.
   are_new
 }
 
