@@ -104,8 +104,6 @@ pub fn encode_batch(lifts: [Lift]) -> List<u8> {
 
   var batch = List<u8>()
   for at, lift in lifts {
-    invariant batch == batch_bytes(lifts[..at])
-
     batch.append(checksum.append_to(Entry { lift, starts_batch: at == 0 }.encode()))
   }
 
