@@ -36,9 +36,9 @@ A checkpoint replaces `counters` and then empties `log`, each by a rename. `reco
 a batch if the log has 10,000 lifts (`--checkpoint-after N`), or has anything that another run
 wrote. That's all there is to recovery, so recovery is as safe to kill as a checkpoint is.
 
-Ten million lifts in order take about 3 seconds. Each gap in the numbers adds about 8 bytes to
-`counters`, and filling gaps is slower when there are many: a million lifts in random order take
-about a minute.
+Ten million lifts in order take about 3 seconds, and a million in any order about as long. Each gap
+in the numbers adds 8 to 14 bytes to `counters`, which every batch reads. So if the numbers skip
+after every lift, a backlog of three million takes over half a minute.
 
 ## Damage
 A kill or a power cut loses no confirmed lift, but a failing disk or a careless hand can. Every

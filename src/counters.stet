@@ -31,28 +31,6 @@ pub spec fn Counters.tally(self) -> Tally {
   Tally { limits: @limits, numbers: @included.numbers(), counts: @counts }
 }
 
-// Counts the lift, unless it's already included. Returns whether it was new.
-fn Counters.add(edit self, lift: Lift) -> Bool {
-  claim result == not (old self).includes(lift.sequence)
-  claim result or self == old self
-  claim @limits == old @limits
-  claim every number: Sequence {
-    @includes(number) == (number == lift.sequence or (old self).includes(number))
-  }
-
-  claim every class, count in @counts {
-    count
-      == (old @counts)[class]
-        + if result and is_in_class(@limits, class, lift.weight) { 1 } else { 0 }
-  }
-
-  claim @tally() == (old self).tally().plus(lift)
-
-  if not @included.add(lift.sequence) { return false }
-  @counts[class_of(@limits, lift.weight)] += 1
-  true
-}
-
 // Counts the lifts that aren't included yet. Returns, for each lift, whether it was new.
 pub fn Counters.add_all(edit self, lifts: [Lift]) -> List<Bool> {
   claim @tally() == (old self).tally().plus_all(lifts)
@@ -82,11 +60,37 @@ pub fn Counters.add_all(edit self, lifts: [Lift]) -> List<Bool> {
   // Lifts that are all included change nothing.
   claim if every lift in lifts { (old self).includes(lift.sequence) } { self == old self }
 
-  var are_new = List<Bool>()
+  var are_new = List<Bool>(), new_numbers = Set<Sequence>()
   for at, lift in lifts {
-    invariant @tally() == (old self).tally().plus_all(lifts[..at])
+    invariant @counts == (old self).tally().plus_all(lifts[..at]).counts
+    invariant every number: Sequence {
+      new_numbers.has(number) == (has_number(lifts[..at], number) and not @includes(number))
+    }
 
-    are_new.push(@add(lift))
+    invariant are_new.size == at and every i in 0..at {
+      are_new[i] == not (@includes(lifts[i].sequence) or has_number(lifts[..i], lifts[i].sequence))
+    }
+
+    invariant new_numbers.size == are_new.count(is_new => is_new)
+    invariant @counts.sum() == (old @counts).sum() + new_numbers.size
+    invariant every class, count in @counts {
+      count
+        == (old @counts)[class] + range_list(0, at)
+          .count(i => are_new[i] and is_in_class(@limits, class, lifts[i].weight))
+    }
+
+    is_new = not @included.contains(lift.sequence) and new_numbers.add(lift.sequence)
+    if is_new { @counts[class_of(@limits, lift.weight)] += 1 }
+    are_new.push(is_new)
+  }
+
+  @included.add_all(new_numbers.keys().sorted())
+  prove every number: Sequence {
+    @includes(number) == ((old self).includes(number) or has_number(lifts, number))
+  }
+
+  prove every number: Int {
+    @includes(number) == ((old self).includes(number) or has_number(lifts, number))
   }
 
   are_new

@@ -18,9 +18,7 @@ pub fn SequenceSet.new() -> SequenceSet {
   SequenceSet {}
 }
 
-pub spec fn SequenceSet.has(self, number: Int) -> Bool {
-  any run in @runs { run.first <= number <= run.last }
-}
+pub spec fn SequenceSet.has(self, number: Int) -> Bool { covers(@runs, number) }
 
 pub spec fn SequenceSet.size(self) -> Int { @runs.sum(run => run.last - run.first + 1) }
 
@@ -60,28 +58,100 @@ spec fn with_range(numbers: SpecSet<Int>, first: Int, last: Int) -> SpecSet<Int>
   if last < first { numbers } else { with_range(numbers, first, last - 1).with_key(last) }
 }
 
-// Returns false if the set already had the number.
-pub fn SequenceSet.add(edit self, number: Sequence) -> Bool {
-  claim result == not (old self).has(number)
-  claim every other: Sequence { @has(other) == (other == number or (old self).has(other)) }
-  claim result or self == old self
-  claim @size() == (old self).size() + if result { 1 } else { 0 }
+pub fn SequenceSet.contains(self, number: Sequence) -> Bool {
+  claim result == @has(number)
 
   at = @runs.partition_point(run => run.last < number)
-  if at < @runs.size and @runs[at].first <= number { return false }
+  at < @runs.size and @runs[at].first <= number
+}
 
-  joins_earlier = at > 0 and @runs[at - 1].last == number - 1
-  joins_later = at < @runs.size and @runs[at].first - 1 == number
-  if joins_earlier and joins_later {
-    @runs[at - 1].last = @runs[at].last
-    @runs.remove(at)
-  } else if joins_earlier {
-    @runs[at - 1].last = number
-  } else if joins_later {
-    @runs[at].first = number
-  } else {
-    @runs.insert(at, Run { first: number, last: number })
+// Adds numbers that the set doesn't have, in one pass. Inserting each by itself would move all the
+// runs above it each time, which takes minutes for a long backlog of late lifts.
+pub fn SequenceSet.add_all(edit self, numbers: [Sequence]) {
+  proved require every i in 1..numbers.size { numbers[i - 1] < numbers[i] }
+  proved require every number in numbers { not @has(number) }
+  claim every other: Int {
+    @has(other) == ((old self).has(other) or is_among(numbers, other))
   }
 
-  true
+  claim @size() == (old self).size() + numbers.size
+  claim if numbers.is_empty() { self == old self }
+
+  lowest = numbers.first() else return
+  spec runs = @runs
+  later = @runs.split_off(@runs.partition_point(run => run.last < lowest))
+  prove runs == @runs + later
+
+  spec earlier = self
+  var next: Size = 0
+  for at, number in numbers {
+    invariant next <= later.size
+    invariant every other: Int {
+      @has(other)
+        == (earlier.has(other) or covers(later[..next], other) or is_among(numbers[..at], other))
+    }
+
+    invariant @size() == earlier.size() + size_of(later[..next]) + at
+    invariant if at < numbers.size { @is_below(numbers[at]) }
+    invariant if next < later.size { @is_below(later[next].first) }
+
+    while next < later.size and later[next].last < number {
+      invariant next <= later.size
+      invariant every other: Int {
+        @has(other)
+          == (earlier.has(other) or covers(later[..next], other) or is_among(numbers[..at], other))
+      }
+
+      invariant @size() == earlier.size() + size_of(later[..next]) + at
+      invariant @is_below(number)
+      invariant if next < later.size { @is_below(later[next].first) }
+
+      @push(later[next])
+      next += 1
+    }
+
+    @push(Run { first: number, last: number })
+  }
+
+  for at in next..later.size {
+    invariant every other: Int {
+      @has(other) == (earlier.has(other) or covers(later[..at], other) or is_among(numbers, other))
+    }
+
+    invariant @size() == earlier.size() + size_of(later[..at]) + numbers.size
+    invariant if at < later.size { @is_below(later[at].first) }
+
+    @push(later[at])
+  }
+}
+
+spec fn covers(runs: [Run], number: Int) -> Bool {
+  any run in runs { run.first <= number <= run.last }
+}
+
+spec fn is_among(numbers: [Sequence], wanted: Int) -> Bool {
+  any number in numbers { number == wanted }
+}
+
+spec fn size_of(runs: [Run]) -> Int { runs.sum(run => run.last - run.first + 1) }
+
+spec fn SequenceSet.is_below(self, number: Int) -> Bool {
+  if @runs.last() is some(top) { top.last < number } else { true }
+}
+
+// Adds a run that's above every number in the set.
+fn SequenceSet.push(edit self, run: Run) {
+  proved require @is_below(run.first)
+  claim every other: Int {
+    @has(other) == ((old self).has(other) or run.first <= other <= run.last)
+  }
+
+  claim @size() == (old self).size() + run.last - run.first + 1
+  claim @runs.last() is some(top) and top.last == run.last
+
+  if @runs.size > 0 and @runs[@runs.size - 1].last == run.first - 1 {
+    @runs[@runs.size - 1].last = run.last
+  } else {
+    @runs.push(run)
+  }
 }
