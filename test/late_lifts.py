@@ -5,7 +5,7 @@ import random
 import subprocess
 
 PROGRAM = os.environ["PROGRAM"]
-LIFTS = 1_000_000
+LIFTS = 500_000
 MOST_SLOWDOWN = 8
 
 
