@@ -206,6 +206,9 @@ pub fn Store.totals(self) -> Counters {
 fn Store.lock(self, shared: Bool = false) -> io.Lock {
   claim if succeeds { io.lock(shared: shared) returned _ }
 
+  // It's never shared, since readers that kept overlapping would never give a recorder its turn.
+  claim before io.lock(_, _, is_shared) { not is_shared }
+
   io.lock("{@folder}/", shared: shared) catch io.Error { reason: :missing, .. } {
     fail Problem.no_store
   }
