@@ -29,9 +29,7 @@ pub type Store { folder: Path, synced_log: List<u8> = [] }
 
   // A method that edits the Store takes the lock, and loads the files once, before anything else.
   claim every pub method {
-    before Store.load(_) {
-      last Store.lock(_, shared) returned _ and not shared and Store.load never called
-    }
+    before Store.load(_) { Store.lock returned _ and Store.load never called }
   }
 
   claim every pub method {
@@ -198,20 +196,18 @@ pub fn Store.totals(self) -> Counters {
     files_found() is some(found) and found.open_as(result.tally())
   }
 
-  _lock = @lock(shared: true)
+  _lock = @lock()
   @load().counters
 }
 
 // The lock is on the folder, since its files get replaced.
-fn Store.lock(self, shared: Bool = false) -> io.Lock {
-  claim if succeeds { io.lock(shared: shared) returned _ }
+fn Store.lock(self) -> io.Lock {
+  claim if succeeds { io.lock returned _ }
 
   // It's never shared, since readers that kept overlapping would never give a recorder its turn.
-  claim before io.lock(_, _, is_shared) { not is_shared }
+  claim before io.lock(_, _, shared) { not shared }
 
-  io.lock("{@folder}/", shared: shared) catch io.Error { reason: :missing, .. } {
-    fail Problem.no_store
-  }
+  io.lock("{@folder}/") catch io.Error { reason: :missing, .. } { fail Problem.no_store }
 }
 
 fn Store.counters_path(self) -> Path { "{@folder}/counters" }
