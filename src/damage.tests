@@ -158,13 +158,7 @@ test "missing counters beside a log that has lifts are reported, and the log is 
   with_store(() => {
     record_batches([2])
     remove(counters)
-    logged = contents(log)
-
-    expect run_command("{each("totals", "record", "checkpoint")} crane")
-      == failure("there's no store here, so run init first")
-    expect run_command("init crane 2.5 5")
-      == failure("there's a log here, but the counters file is missing")
-    expect contents(log) == logged and read_file_bytes(counters) is none
+    expect_every_command_refused("there's a log here, but the counters file is missing")
   })
 }
 
