@@ -174,6 +174,30 @@ test "missing counters beside an empty log are taken for an init that was killed
   })
 }
 
+// Returns what's left of a file that's whole, cut short, emptied or removed.
+fn each_remnant(file: Str) -> List<u8>? {
+  stored = contents(file)
+  size = try each(stored.size, stored.size - 1, 1, 0, none)
+  copy stored[..size]
+}
+
+test "whatever is left of the files, a command says to run init only if init would work" {
+  with_store(() => {
+    record_batches([2])
+    for file in [counters, log] {
+      if each_remnant(file) is some(left) { write_file(file, left) } else { remove(file) }
+    }
+
+    answer = run_command("{each("totals", "record", "checkpoint")} crane")
+    init = run_command("init crane 2.5 5")
+    if answer.stderr.contains("run init") {
+      expect init == CommandResult {}
+    } else {
+      expect (answer.exit_code, answer.stderr) == (init.exit_code, init.stderr)
+    }
+  })
+}
+
 test "a damaged log is repaired by emptying it and sending the lifts again" {
   with_store(() => {
     expect record(lines(10, 12)).exit_code == 0
