@@ -260,6 +260,11 @@ fn Store.load_counters(self) -> Counters {
   }
 
   stored = io.read(@counters_path()) catch io.Error { reason: :missing, .. } {
+    // An init that was killed leaves an empty log at most.
+    if io.stat(@log_path()) is some(log) and log.kind is :file and log.size > 0 {
+      fail Problem.missing_counters
+    }
+
     fail Problem.no_store
   }
 
