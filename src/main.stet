@@ -78,6 +78,8 @@ fn record_and_confirm(edit store: Store, lifts: [Lift], checkpoint_after: LiftCo
       and are_answers(printed, lifts, are_new)
   }
 
+  // A second try would call new lifts duplicates, and a second answer would confirm them twice.
+  claim Store.record.calls.size <= 1 and io.write_stdout.calls.size <= 1
   claim if succeeds { io.write_stdout returned _ }
 
   are_new = store.record(lifts, checkpoint_after)

@@ -70,6 +70,8 @@ pub fn Store.init(self, limits: Limits) {
     Store.save_counters,
   ]
 
+  claim before io.exists(_) { Store.lock returned _ }
+
   // It starts from zero, and only where there are no counters and the log is empty.
   claim before Store.save_counters(_, first) {
     first.tally() == Tally.empty(limits)
