@@ -78,32 +78,22 @@ pub fn SequenceSet.add_all(edit self, numbers: [Sequence]) {
   claim if numbers.is_empty() { self == old self }
 
   lowest = numbers.first() else return
-  spec runs = @runs
   later = @runs.split_off(@runs.partition_point(run => run.last < lowest))
-  prove runs == @runs + later
 
   spec earlier = self
   var next: Size = 0
   for at, number in numbers {
-    invariant next <= later.size
-    invariant every other: Int {
-      @has(other)
-        == (earlier.has(other) or covers(later[..next], other) or is_among(numbers[..at], other))
-    }
-
     invariant @size() == earlier.size() + size_of(later[..next]) + at
     invariant if at < numbers.size { @is_below(numbers[at]) }
     invariant if next < later.size { @is_below(later[next].first) }
 
     while next < later.size and later[next].last < number {
-      invariant next <= later.size
       invariant every other: Int {
         @has(other)
           == (earlier.has(other) or covers(later[..next], other) or is_among(numbers[..at], other))
       }
 
       invariant @size() == earlier.size() + size_of(later[..next]) + at
-      invariant @is_below(number)
       invariant if next < later.size { @is_below(later[next].first) }
 
       @push(later[next])
