@@ -46,7 +46,8 @@ command stops with exit code 3, and changes nothing, if:
 - the counters fail their checksum, can't be decoded, or don't add up to the numbers that they
   include. They need a backup of the folder.
 - a log entry is bad and the first entry of a batch is intact anywhere after it, or the log is
-  missing. Put an empty file in its place, and send the crane's recent lifts again.
+  missing. Put an empty file in its place, and send the crane's recent lifts again. Keep the damaged
+  log until then, since it may have 10,000 lifts or more that the counters don't.
 - the counters are missing beside a log that isn't empty. They need a backup too.
 
 No other damage is noticed. In these cases the totals are too low with no warning:
@@ -95,7 +96,7 @@ So after any trouble with the disk, send the lifts again. Sending too many is ha
 The proofs about files cover one batch, checkpoint or `totals` at a time, starting from whatever it
 loaded. To follow a lift from one of those to the next, they take for granted that:
 - the next one reads what the last one left, and nothing else writes in between. Taking a lock is
-  proved, but holding it to the end is only tested.
+  proved, but that it's the folder's, and is held to the end, is only tested.
 - a save leaves the old file or the new one, and synced bytes stay on the disk.
 - a crash harms only the batch that's being written, and each entry that it spoils is cut short or
   fails its checksum. Garbage passes a checksum about once in four billion times.
@@ -104,11 +105,12 @@ loaded. To follow a lift from one of those to the next, they take for granted th
 Those assumptions are tested by running the real command on a simulated machine, with a kill at each
 file operation followed by a kill at each one of the recovery. The tests also try power cuts, holes
 in a long batch, failed syncs, a full disk and several commands at once. Scripts run the built
-program through 300 real kills and nine million lifts.
+program through 300 real kills, nine million lifts, backlogs in several orders, and lifts that
+arrive while others keep asking for the totals.
 
-These are only tested too: reading lifts from the input, the command line, the classes' names, error
-messages and exit codes, when a checkpoint is due, the rest of `init`, and each case under Damage
-other than the log's bad entries.
+These are only tested too: reading lifts from the input and handing every batch to the store, the
+command line, the classes' names, error messages and exit codes, when a checkpoint is due, the rest
+of `init`, and each case under Damage other than the log's bad entries.
 
 ## What's checked at run time
 Each read checks the checksums, and that the counters add up to the numbers that they include.
