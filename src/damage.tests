@@ -1,48 +1,14 @@
 // Rule 6 of NOTES.md, through the real main: the damage that's reported, and the damage that isn't.
-import server/scenarios {
-  CommandResult, main_host, read_file_bytes, run_command, start_command, wait, write_file,
-}
+import server/scenarios { CommandResult, read_file_bytes, run_command, write_file }
 import ./lift_log { entry_size }
-import ./scenes { expect_totals, failure, record, with_store }
+import ./scenes {
+  contents, counters, expect_totals, failure, lines, log, record, record_batches, remove,
+  with_store, zero,
+}
 
 with scenarios
 
-const log = "crane/log"
-const counters = "crane/counters"
 const damaged_log = "the log is damaged before its last batch"
-
-fn contents(file: Str) -> List<u8> { read_file_bytes(file) else panic("the store has this file") }
-
-fn zero(file: Str, from: Int, count: Int) {
-  var stored = contents(file)
-  for at in from..from + count { stored[at] = 0 }
-  write_file(file, stored)
-}
-
-fn remove(file: Str) {
-  main_host().edit_disk((edit disk) => { _ = disk.files.swap_remove(file) })
-}
-
-fn lines(from: Int, to: Int) -> Text {
-  var text = ""
-  for number in from..to { text.add("{number} 1\n") }
-  text
-}
-
-// Records lifts 0, 1, 2 and so on in batches of these sizes, and waits for each to be confirmed.
-fn record_batches(sizes: [Int]) {
-  recorder = start_command("record crane")
-  var sent = 0
-  for size in sizes {
-    recorder.type_text(lines(sent, sent + size))
-    sent += size
-    wait(1s)
-    expect recorder.stdout().lines().size == sent
-  }
-
-  recorder.close_input()
-  expect recorder.wait_for_exit(1s) == 0
-}
 
 fn expect_every_command_refused(message: Str) {
   damaged = (read_file_bytes(log), read_file_bytes(counters))

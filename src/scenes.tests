@@ -1,6 +1,11 @@
 // Helpers for the tests that run the real main on a simulated machine.
-import server/scenarios { CommandResult, run_command }
+import server/scenarios {
+  CommandResult, main_host, read_file_bytes, run_command, start_command, wait, write_file,
+}
 import ./main
+
+pub const log = "crane/log"
+pub const counters = "crane/counters"
 
 pub fn with_machine(scene: fn()) { scenarios.run(main.main, autostart: false, scene) }
 
@@ -27,4 +32,39 @@ pub fn expect_totals(light: Int, medium: Int, heavy: Int) {
 
     """
   expect run_command("totals crane") == CommandResult { stdout }
+}
+
+pub fn contents(file: Str) -> List<u8> {
+  read_file_bytes(file) else panic("the store has this file")
+}
+
+pub fn zero(file: Str, from: Int, count: Int) {
+  var stored = contents(file)
+  for at in from..from + count { stored[at] = 0 }
+  write_file(file, stored)
+}
+
+pub fn remove(file: Str) {
+  main_host().edit_disk((edit disk) => { _ = disk.files.swap_remove(file) })
+}
+
+pub fn lines(from: Int, to: Int) -> Text {
+  var text = ""
+  for number in from..to { text.add("{number} 1\n") }
+  text
+}
+
+// Records lifts 0, 1, 2 and so on in batches of these sizes, and waits for each to be confirmed.
+pub fn record_batches(sizes: [Int]) {
+  recorder = start_command("record crane")
+  var sent = 0
+  for size in sizes {
+    recorder.type_text(lines(sent, sent + size))
+    sent += size
+    wait(1s)
+    expect recorder.stdout().lines().size == sent
+  }
+
+  recorder.close_input()
+  expect recorder.wait_for_exit(1s) == 0
 }
