@@ -4,12 +4,15 @@ import server/scenarios {
   CommandResult, check_all_or_nothing, kill, power_loss, read_file_bytes, run_command,
   set_disk_fault, start_command, wait, write_file,
 }
-import ./scenes { expect_totals, record, with_store }
+import ./checksum
+import ./lift_log { entry_size }
+import ./scenes { contents, expect_totals, log, record, remove, with_store }
 
 with scenarios
 
 // One lift for each class, so that the totals show which of them are counted.
 const lifts: List<Text> = ["1 1\n", "2 3\n", "3 9\n"]
+const kept_log = "crane/suspect-1.log"
 
 // Sends the lifts as separate batches, with checkpoints between them, and returns what was printed.
 fn send_one_by_one() -> Text {
@@ -24,11 +27,21 @@ fn send_one_by_one() -> Text {
   recorder.stdout()
 }
 
+// A power cut or a failing disk may leave one of these, though a kill never does.
+fn has_bad_entry() -> Bool {
+  contents(log)
+    .chunks(entry_size)
+    .any(entry => entry.size == entry_size and checksum.verified(entry) is none)
+}
+
+fn is_suspect_or_kept() -> Bool { has_bad_entry() or read_file_bytes(kept_log) is not none }
+
 // Returns whether each lift is in the totals, after checking that none is there twice, and that
 // each one that `printed` confirms is there.
 fn counted_lifts(printed: Str) -> List<Bool> {
+  is_warning_due = is_suspect_or_kept()
   totals = run_command("totals crane")
-  expect totals.exit_code == 0
+  expect totals.exit_code == Int(is_warning_due) and totals.stderr.is_empty() != is_warning_due
 
   var counted = List<Bool>()
   for class, line in totals.stdout.lines()[..lifts.size] {
@@ -46,7 +59,10 @@ fn counted_lifts(printed: Str) -> List<Bool> {
 fn expect_exactly_once(printed: Str) {
   // Until recovery, a power cut may still take back a lift that was logged but never confirmed.
   _ = counted_lifts(printed)
-  expect record("") == CommandResult {}
+  is_warning_due = has_bad_entry()
+  recovery = record("")
+  expect recovery.exit_code == 0 and recovery.stdout == ""
+  expect recovery.stderr.is_empty() != is_warning_due
 
   var answers = ""
   for at, is_counted in counted_lifts(printed) {
@@ -54,6 +70,7 @@ fn expect_exactly_once(printed: Str) {
   }
 
   expect record(lifts.join("")) == CommandResult { stdout: answers }
+  remove(kept_log)
   power_loss()
   expect_totals(1, 1, 1)
 }
@@ -61,8 +78,8 @@ fn expect_exactly_once(printed: Str) {
 // Leaves lift 1 confirmed in the log, and after it half of an entry for lift 2.
 fn leave_torn_log() -> Text {
   expect record(lifts[0] + lifts[1]).exit_code == 0
-  log = read_file_bytes("crane/log") else panic("a store has a log")
-  write_file("crane/log", log[..log.size * 3 / 4])
+  stored = contents(log)
+  write_file(log, stored[..stored.size - entry_size / 2])
   "recorded 1\n"
 }
 
@@ -82,12 +99,17 @@ test "whatever fails during recovery or a batch, each lift counts once" {
   })
 }
 
+// A torn write may raise a false alarm, which is a third outcome. The test above covers that fault.
 test "whatever fails, a lift is recorded or not, and running it again finishes the work" {
   with_store(() => {
     _ = leave_torn_log()
-    check_all_or_nothing("record crane", input: lifts[2], reads: ["totals crane"], ignored_files: [
-      "crane/counters", "crane/log",
-    ])
+    check_all_or_nothing(
+      "record crane",
+      input: lifts[2],
+      reads: ["totals crane"],
+      except: [:torn_power_loss],
+      ignored_files: ["crane/counters", "crane/log"],
+    )
   })
 }
 
@@ -130,6 +152,7 @@ test "a kill at any point, and another at any point of the recovery, leaves each
     counted = counted_lifts(earlier + printed)
     _ = killed_at_each_operation(40, () => record("").stdout)
     expect counted_lifts(earlier + printed) == counted
+    expect not is_suspect_or_kept()  // Kills alone never raise an alarm.
     expect_exactly_once(earlier + printed)
   })
 }

@@ -8,8 +8,6 @@ import ./scenes {
 
 with scenarios
 
-const damaged_log = "the log is damaged before its last batch"
-
 fn expect_every_command_refused(message: Str) {
   damaged = (read_file_bytes(log), read_file_bytes(counters))
   for command in ["totals crane", "record crane", "checkpoint crane", "init crane 2.5 5"] {
@@ -27,44 +25,6 @@ fn expect_unnoticed(kept: Int, sent: Int) {
   expect_totals(sent, 0, 0)
 }
 
-test "a zeroed sector is reported if the start of a batch survives after it" {
-  with_store(() => {
-    record_batches(List.filled(100, 1))
-    zero(log, each(0, 512, 99 * entry_size - 512), 512)
-    expect_every_command_refused(damaged_log)
-  })
-}
-
-test "a zeroed sector at the log's end isn't noticed, however many batches it held" {
-  with_store(() => {
-    record_batches(List.filled(100, 1))
-    zero(log, 100 * entry_size - 512, 512)
-    expect_unnoticed(75, 100)
-  })
-}
-
-test "that can't be noticed, since one batch whose end never reached the disk looks the same" {
-  var logs = List<List<u8>>()
-  with_store(() => {
-    for sizes in [List.filled(100, 1), List.filled(75, 1) + [25]] {
-      write_file(log, "")
-      record_batches(sizes)
-      zero(log, 100 * entry_size - 512, 512)
-      logs.push(contents(log))
-    }
-  })
-
-  expect logs[0] == logs[1]
-}
-
-test "damage that takes the last batch's start isn't noticed, though later entries survive" {
-  with_store(() => {
-    record_batches([3, 3])
-    zero(log, 2 * entry_size, 2 * entry_size)
-    expect_unnoticed(4, 6)
-  })
-}
-
 test "a log that has lost its end, or a whole entry, isn't noticed" {
   with_store(() => {
     record_batches([1, 1, 1, 1])
@@ -72,15 +32,6 @@ test "a log that has lost its end, or a whole entry, isn't noticed" {
     (from, to) = each((0, 4), (1, 4), (1, 2))
     write_file(log, stored[..from * entry_size] + stored[to * entry_size..])
     expect_unnoticed(4 - (to - from), 4)
-  })
-}
-
-test "a log that has lost or gained a byte isn't noticed, and no entry after that is read" {
-  with_store(() => {
-    record_batches([1, 1, 1, 1])
-    stored = contents(log)
-    write_file(log, stored[..entry_size] + stored[entry_size + each(1, -1)..])
-    expect_unnoticed(1, 4)
   })
 }
 
@@ -161,18 +112,5 @@ test "whatever is left of the files, a command says to run init only if init wou
     } else {
       expect (answer.exit_code, answer.stderr) == (init.exit_code, init.stderr)
     }
-  })
-}
-
-test "a damaged log is repaired by emptying it and sending the lifts again" {
-  with_store(() => {
-    expect record(lines(10, 12)).exit_code == 0
-    record_batches([1, 1, 1])
-    zero(log, 0, entry_size)
-    expect_every_command_refused(damaged_log)
-
-    write_file(log, "")
-    expect record(lines(0, 3) + lines(10, 12)).exit_code == 0
-    expect_totals(5, 0, 0)
   })
 }

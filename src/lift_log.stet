@@ -76,19 +76,13 @@ spec fn lifts_of(entries: [Entry?]) -> [Lift] {
 
 pub spec fn lifts_in(log: [u8]) -> [Lift] { lifts_of(entries_in(log)) }
 
-// The first entry of a batch is intact somewhere after a bad entry.
-pub spec fn is_damaged(log: [u8]) -> Bool { has_damage(entries_in(log)) }
-
-spec fn has_damage(entries: [Entry?]) -> Bool {
-  any at, entry in entries {
-    entry is some(intact) and intact.starts_batch and entries[..at].any(earlier => earlier is none)
-  }
+// It has a bad entry of full length, which no kill leaves.
+pub spec fn is_suspect(log: [u8]) -> Bool {
+  any entry in entries_in(log) { entry is none }
 }
 
 // It has only intact entries, and no bytes left over.
-pub spec fn is_whole(log: [u8]) -> Bool {
-  log.size % entry_size == 0 and every entry in entries_in(log) { entry is not none }
-}
+pub spec fn is_whole(log: [u8]) -> Bool { log.size % entry_size == 0 and not is_suspect(log) }
 
 // What a crash may leave of a batch: it may end early, and any entry may fail its checksum.
 pub spec fn is_torn_from(torn: [u8], batch: [u8]) -> Bool {
@@ -110,32 +104,26 @@ pub fn encode_batch(lifts: [Lift]) -> List<u8> {
   batch
 }
 
-// Returns the lift in each intact entry, or none if a batch starts after a bad entry. Any other bad
-// entries may all be one torn batch, though they may also be several batches that have decayed.
-pub fn decode(log: [u8]) -> List<Lift>? {
-  claim (result is none) == is_damaged(log)
-  claim if result is some(lifts) { lifts == lifts_in(log) }
+pub data Decoded { lifts: List<Lift>, is_suspect: Bool }
 
-  var lifts = List<Lift>(), is_torn = false
+// Finds the lift in each intact entry.
+pub fn decode(log: [u8]) -> Decoded {
+  claim result.lifts == lifts_in(log) and result.is_suspect == is_suspect(log)
+
+  var lifts = List<Lift>(), has_bad_entry = false
   spec entries = entries_in(log)
-  for at, stored in log.chunks(entry_size) {
-    invariant _rest.remaining() == log.chunks(entry_size).remaining()[at..]
-    invariant lifts == lifts_of(entries[..min(at, entries.size)])
-    invariant if at <= entries.size { is_torn == entries[..at].any(entry => entry is none) }
-    invariant not has_damage(entries[..min(at, entries.size)])
+  for at in 0..log.size / entry_size {
+    invariant lifts == lifts_of(entries[..at])
+    invariant has_bad_entry == entries[..at].any(entry => entry is none)
 
-    prove stored == log[at * entry_size..at * entry_size + stored.size]
-    prove (stored.size == entry_size) == (at < entries.size)
-    prove entry_in(stored) == if at < entries.size { entries[at] } else { none }
-    if intact_entry(stored) is some(entry) {
-      if is_torn and entry.starts_batch { return none }
+    if intact_entry(log[at * entry_size..(at + 1) * entry_size]) is some(entry) {
       lifts.push(entry.lift)
     } else {
-      is_torn = true
+      has_bad_entry = true
     }
   }
 
-  lifts
+  Decoded { lifts, is_suspect: has_bad_entry }
 }
 
 fn intact_entry(stored: [u8]) -> Entry? {
@@ -166,12 +154,13 @@ fn Entry.decode(body: [u8]) -> Entry? {
 
 // ## What reads back
 
-// A log of whole batches that's cut at any byte reads back as just its whole entries.
+// A log of whole batches that's cut at any byte reads back as just its whole entries, and isn't
+// suspect.
 pub proof fn a_cut_log_keeps_its_whole_entries(batches: [List<Lift>], cut: [u8]) {
   require cut.is_prefix_of(batches.flat_map(batch_bytes))
-  claim decode(cut) is some(lifts)
-    and lifts.size == cut.size / entry_size
-    and lifts.is_prefix_of(batches.flat_map(batch => batch))
+  claim not decode(cut).is_suspect
+  claim decode(cut).lifts.size == cut.size / entry_size
+  claim decode(cut).lifts.is_prefix_of(batches.flat_map(batch => batch))
 
   batches_read_back(batches)
   cut_of_whole_log(batches.flat_map(batch_bytes), cut)
@@ -186,10 +175,9 @@ pub proof fn a_batch_reads_back(log: [u8], lifts: [Lift]) {
   entries_join(log, batch_bytes(lifts))
 }
 
-// However the last batch is torn, the log opens with all its earlier lifts, and none is made up.
+// However the last batch is torn, the log has all its earlier lifts, and none is made up.
 pub proof fn a_torn_batch_does_no_harm(log: [u8], lifts: [Lift], torn: [u8]) {
   require is_whole(log), is_torn_from(torn, batch_bytes(lifts))
-  claim not is_damaged(log + torn)
   claim lifts_in(log + torn) == lifts_in(log) + lifts_in(torn)
   claim every lift in lifts_in(torn) { lifts.has(lift) }
 

@@ -6,33 +6,32 @@ const last_batch: List<Lift> = [Lift { sequence: 3, weight: 0 }, Lift { sequence
 fn two_batches() -> List<u8> { encode_batch(first_batch) + encode_batch(last_batch) }
 
 test "a log reads back" (earlier: List<Lift>, later: List<Lift>) {
-  expect decode(encode_batch(earlier) + encode_batch(later)) == earlier + later
+  expect decode(encode_batch(earlier) + encode_batch(later))
+    == Decoded { lifts: earlier + later, is_suspect: false }
 }
 
 test "a log that's cut at any byte keeps just its whole entries" {
   size = each(0..=4 * entry_size)
-  expect decode(two_batches()[..size]) == (first_batch + last_batch).first_items(size / entry_size)
+  lifts = copy (first_batch + last_batch).first_items(size / entry_size)
+  expect decode(two_batches()[..size]) == Decoded { lifts, is_suspect: false }
 }
 
-test "zeros after the last entry aren't a lift" {
-  expect decode(two_batches() + List.filled(50, u8(0))) == first_batch + last_batch
+test "junk after the last entry isn't a lift, and is suspect once it's as long as an entry" {
+  size = each(0..=50)
+  expect decode(two_batches() + List.filled(size, u8(each(0, 120, 255))))
+    == Decoded { lifts: first_batch + last_batch, is_suspect: size >= 21 }
 }
 
-test "a bad byte in the last batch costs only its own entry" {
-  var log = two_batches()
-  at = each(2 * entry_size..4 * entry_size)
+test "a bad byte in any batch costs only its own entry" {
+  var log = two_batches(), lifts = first_batch + last_batch
+  at = each(0..4 * entry_size)
   log[at] ^= 1
-  expect decode(log) == first_batch + [last_batch[if at < 3 * entry_size { 1 } else { 0 }]]
-}
-
-test "a bad byte in an earlier batch is damage" {
-  var log = two_batches()
-  log[each(0..2 * entry_size)] ^= 1
-  expect decode(log) is none
+  _ = lifts.remove(at / entry_size)
+  expect decode(log) == Decoded { lifts, is_suspect: true }
 }
 
 // Tries every way to split five lifts into batches, with every choice of entries to damage.
-test "damage is noticed just when a batch's first entry is intact after a bad entry" {
+test "a log is suspect just when it has a bad entry, wherever its batches start" {
   lifts = List.filled_by(5, sequence => Lift { sequence, weight: 1 })
   starts = List.filled_by(5, at => at == 0 or each(false, true))
   are_bad = List.filled_by(5, _ => each(false, true))
@@ -48,9 +47,10 @@ test "damage is noticed just when a batch's first entry is intact after a bad en
     if are_bad[at / entry_size] { log[at] = 0 }
   }
 
-  is_noticed = any at in 0..5 { starts[at] and not are_bad[at] and are_bad[..at].has(true) }
-  expect decode(log)
-    == if is_noticed { none } else { lifts.filter(lift => not are_bad[lift.sequence]) }
+  expect decode(log) == Decoded {
+    lifts: lifts.filter(lift => not are_bad[lift.sequence]),
+    is_suspect: are_bad.has(true),
+  }
 }
 
 // Stores that are in use hold these bytes, so they mustn't change.

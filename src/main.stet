@@ -4,7 +4,7 @@ import io
 import ./classes { Limits }
 import ./feed { Feed, Rejection }
 import ./lift { Lift }
-import ./store { Store }
+import ./store { Store, advice }
 
 // Keeps a crane's lifetime lift counts by load class.
 type Command =
@@ -34,6 +34,7 @@ claim never uses files except [
 claim never uses Stdout except [record_and_confirm, print_totals, cli.read, cli.report]
 
 const exit_rejected: u8 = 1
+const exit_suspect: u8 = 1
 const exit_failed: u8 = 3
 
 // Records whatever has arrived as one batch, so a long backlog shares its syncs, and a sender that
@@ -114,14 +115,26 @@ fn report_rejection(rejection: Rejection) {
   Log.line("lifts: line {rejection.line_number}: {rejection.problem.message}")
 }
 
-fn print_totals(store: Store) {
+// Returns the exit code.
+fn print_totals(store: Store) -> u8 {
   claim before io.write_stdout(printed) {
-    last Store.totals returned totals and printed == totals.report()
+    last Store.totals returned totals and printed == totals.counters.report()
   }
 
   claim if succeeds { io.write_stdout returned _ }
+  claim if succeeds {
+    last Store.totals returned totals
+      and result == if totals.has_suspect_log or totals.kept_logs.size > 0 { 1 } else { 0 }
+  }
 
-  io.write_stdout(store.totals().report())
+  totals = store.totals()
+  io.write_stdout(totals.counters.report())
+  if totals.has_suspect_log { Log.line("lifts: the log is suspect. {advice}") }
+  for name in totals.kept_logs {
+    Log.line("lifts: a suspect log was kept as {name}. {advice} Then delete that file.")
+  }
+
+  if totals.has_suspect_log or not totals.kept_logs.is_empty() { exit_suspect } else { 0 }
 }
 
 fn run(command: Command) -> u8 {
@@ -135,7 +148,7 @@ fn run(command: Command) -> u8 {
       var store = Store.at(folder.path())
       store.checkpoint()
     }
-    :totals(folder) => print_totals(Store.at(folder.path()))
+    :totals(folder) => return print_totals(Store.at(folder.path()))
   }
 
   0

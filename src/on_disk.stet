@@ -1,7 +1,7 @@
 // What a store's two files stand for, and what a crash can do to that. None of this is built into
 // the program.
 import ./lift { Lift }
-import ./lift_log { batch_bytes, is_damaged, is_torn_from, is_whole, lifts_in }
+import ./lift_log { batch_bytes, is_torn_from, is_whole, lifts_in }
 import ./tally { Tally, has_number }
 
 pub spec data Files { saved: Tally, log: List<u8> }
@@ -12,10 +12,8 @@ pub spec fn Files.has(self, number: Int) -> Bool {
   @saved.numbers.has(number) or has_number(lifts_in(@log), number)
 }
 
-// The log isn't reported as damaged, and the files stand for just this tally.
-pub spec fn Files.open_as(self, expected: Tally) -> Bool {
-  not is_damaged(@log) and @tally() == expected
-}
+// The files stand for just this tally.
+pub spec fn Files.open_as(self, expected: Tally) -> Bool { @tally() == expected }
 
 pub spec fn Files.with_saved(self, saved: Tally) -> Files { Files { saved, log: @log } }
 

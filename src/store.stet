@@ -1,7 +1,7 @@
 // The storage engine. A store is a folder with two files: `counters`, as of the last checkpoint,
 // and `log`, which has the lifts since. A checkpoint replaces the counters and then empties the
 // log, each by a rename. If it's killed in between, both files have the same lifts, and the
-// counters' sequence numbers say so.
+// counters' sequence numbers say so. A suspect log is first kept beside them, under another name.
 //
 // Each call takes the lock and reads both files afresh, so several processes can share a store.
 import bytes
@@ -9,8 +9,9 @@ import io
 import ./checksum
 import ./classes { Limits }
 import ./counters { Counters }
+import ./kept_logs
 import ./lift { Lift }
-import ./lift_log { batch_bytes, is_damaged, is_whole, lifts_in }
+import ./lift_log { batch_bytes, is_suspect, is_whole, lifts_in }
 import ./on_disk { Files }
 import ./tally { Tally, has_number }
 
@@ -19,7 +20,6 @@ pub table Problem  | message: LogLine {
   other_limits     | "there's already a store here, with other limits"
   damaged_counters | "the counters file is damaged"
   missing_counters | "there's a log here, but the counters file is missing"
-  damaged_log      | "the log is damaged before its last batch"
   missing_log      | "the log is missing"
 }
 
@@ -53,9 +53,31 @@ pub type Store { folder: Path, synced_log: List<u8> = [] }
     }
   }
 
+  // A suspect log is never trimmed until all of its bytes have been kept, and no other is kept.
+  claim every pub method {
+    before Store.trim_log(_) {
+      files_found() is some(found)
+        and if is_suspect(found.log) {
+          last Store.keep_log(_, kept) returned _ and kept == found.log
+        }
+    }
+  }
+
+  claim every pub method {
+    before Store.keep_log(_, _) {
+      may_write() and files_found() is some(found) and is_suspect(found.log)
+    }
+  }
+
+// Each warning of a suspect log ends with this.
+pub const advice: LogLine = "Lifts may have been lost, so send recent lifts again."
+
+// The counts, with any reason to fear that they're too low.
+pub data Totals { counters: Counters, has_suspect_log: Bool, kept_logs: List<Text> }
+
 // What the files hold: the log's bytes, and the saved counters with the logged lifts folded in.
 // `files` is the same thing as the proofs see it.
-type Contents { log: List<u8>, counters: Counters, files: ProofOnly<Files> }
+type Contents { log: List<u8>, has_suspect_log: Bool, counters: Counters, files: ProofOnly<Files> }
 
 pub fn Store.at(folder: Path) -> Store { Store { folder } }
 
@@ -101,6 +123,7 @@ pub fn Store.record(edit self, lifts: [Lift], checkpoint_after: Int) -> List<Boo
   claim never uses files except [
     Store.lock,
     Store.load,
+    Store.keep_log,
     Store.save_counters,
     Store.trim_log,
     Store.append,
@@ -152,7 +175,7 @@ pub fn Store.record(edit self, lifts: [Lift], checkpoint_after: Int) -> List<Boo
   // is added to them or confirmed from them until a checkpoint has saved their lifts anew.
   needs_recovery = contents.log != @synced_log
   if needs_recovery or contents.log.size / lift_log.entry_size >= checkpoint_after {
-    @save_and_trim(contents.counters)
+    @save_and_trim(contents)
   }
 
   // With a checkpoint or without, the files are now ready for the batch.
@@ -177,7 +200,13 @@ pub fn Store.record(edit self, lifts: [Lift], checkpoint_after: Int) -> List<Boo
 
 pub fn Store.checkpoint(edit self) {
   claim before Store.trim_log(_) { has_saved_what_it_loaded() }
-  claim never uses files except [Store.lock, Store.load, Store.save_counters, Store.trim_log]
+  claim never uses files except [
+    Store.lock,
+    Store.load,
+    Store.keep_log,
+    Store.save_counters,
+    Store.trim_log,
+  ]
   claim if succeeds {
     files_found() is some(found)
       and files_now(found).open_as(found.tally())
@@ -187,19 +216,26 @@ pub fn Store.checkpoint(edit self) {
   _lock = @lock()
   contents = @load()
   proof on_disk.a_checkpoint_changes_nothing(contents.files, contents.counters.tally())
-  @save_and_trim(contents.counters)
+  @save_and_trim(contents)
 }
 
 // Changes no file, so it works on a full disk.
-pub fn Store.totals(self) -> Counters {
-  claim never uses files except [Store.lock, Store.load]
+pub fn Store.totals(self) -> Totals {
+  claim never uses files except [Store.lock, Store.load, io.list_names]
   claim before Store.load(_) { Store.lock returned _ }
   claim if succeeds {
-    files_found() is some(found) and found.open_as(result.tally())
+    files_found() is some(found)
+      and found.open_as(result.counters.tally())
+      and result.has_suspect_log == is_suspect(found.log)
   }
 
   _lock = @lock()
-  @load().counters
+  contents = @load()
+  Totals {
+    counters: contents.counters,
+    has_suspect_log: contents.has_suspect_log,
+    kept_logs: kept_logs.among(io.list_names(@folder)),
+  }
 }
 
 // The lock is on the folder, since its files get replaced.
@@ -216,6 +252,8 @@ fn Store.counters_path(self) -> Path { "{@folder}/counters" }
 
 fn Store.log_path(self) -> Path { "{@folder}/log" }
 
+fn Store.kept_log_path(self, number: Int) -> Path { "{@folder}/{kept_logs.name(number)}" }
+
 fn Store.load(self) -> Contents {
   claim never uses files except [files.read]
   claim Store.load_counters.calls.size <= 1
@@ -226,21 +264,23 @@ fn Store.load(self) -> Contents {
       and path == @log_path()
       and identical(result.files, Files { saved: saved.tally(), log })
       and result.log == log
+      and result.has_suspect_log == is_suspect(log)
       and result.files.open_as(result.counters.tally())
   }
 
-  // Nothing but a failed read or damage stops the store from opening.
-  claim if fails {
-    Store.load_counters failed _
-      or io.read failed _
-      or (last io.read returned log and is_damaged(log))
-  }
+  // Nothing in the log stops the store from opening.
+  claim if fails { Store.load_counters failed _ or io.read failed _ }
 
   saved = @load_counters()
   log = io.read(@log_path()) catch io.Error { reason: :missing, .. } { fail Problem.missing_log }
-  logged = lift_log.decode(log) else fail Problem.damaged_log
+  logged = lift_log.decode(log)
   spec files = Files { saved: saved.tally(), log }
-  Contents { log, counters: saved.folded(logged), files: proof_only(files) }
+  Contents {
+    log,
+    has_suspect_log: logged.is_suspect,
+    counters: saved.folded(logged.lifts),
+    files: proof_only(files),
+  }
 }
 
 spec fn is_file_of(stored: [u8], counters: Counters) -> Bool {
@@ -285,9 +325,27 @@ fn Store.save_counters(self, counters: Counters) {
   io.save(@counters_path(), checksum.append_to(bytes.encode(counters)))
 }
 
-fn Store.save_and_trim(edit self, counters: Counters) {
-  @save_counters(counters)
+fn Store.save_and_trim(edit self, contents: Contents) {
+  if contents.has_suspect_log { @keep_log(contents.log) }
+  @save_counters(contents.counters)
   @trim_log()
+}
+
+// Saves a suspect log under the first name that's free. It warns at once, since the rest of the
+// checkpoint may never happen.
+fn Store.keep_log(self, log: [u8]) {
+  claim never uses files except [io.exists, io.save_new]
+  claim before io.save_new(_, stored, _) { stored == log }
+  claim if succeeds { io.save_new returned _ }
+
+  var number = 1
+  while io.exists(@kept_log_path(number)) { number += 1 }
+  io.save_new(@kept_log_path(number), log) catch e {
+    Log.line("lifts: the log is suspect, and couldn't be kept. {advice}")
+    fail e
+  }
+
+  Log.line("lifts: the log is suspect, and has been kept as {kept_logs.name(number)}. {advice}")
 }
 
 fn Store.trim_log(edit self) {
@@ -354,5 +412,8 @@ spec fn may_write() -> Bool {
 }
 
 spec fn has_failed_to_write() -> Bool {
-  Store.save_counters failed _ or Store.trim_log failed _ or Store.append failed _
+  Store.keep_log failed _
+    or Store.save_counters failed _
+    or Store.trim_log failed _
+    or Store.append failed _
 }

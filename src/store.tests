@@ -17,10 +17,10 @@ fn restarted() -> Store { Store.at("crane") }
 
 fn lifts(sequences: [Int]) -> List<Lift> { sequences.map(sequence => Lift { sequence, weight: 1 }) }
 
-fn logged() -> List<Lift>? { lift_log.decode(Fs.files["crane/log"]) }
+fn logged() -> List<Lift> { lift_log.decode(Fs.files["crane/log"]).lifts }
 
 fn expect_total(total: Int) {
-  expect restarted().totals().report() == "up to 5: {total}\nover 5: 0\ntotal: {total}\n"
+  expect restarted().totals().counters.report() == "up to 5: {total}\nover 5: 0\ntotal: {total}\n"
 }
 
 test "new lifts are appended to the log, and a checkpoint trims it" {
@@ -90,7 +90,7 @@ fn cut_power_in_a_long_batch(changes: Int, seed: Int) -> Bool {
   if changes == most_changes { expect is_confirmed }  // So no change was left out.
   Disk.restart(seed)
 
-  kept = logged() else panic("a torn batch isn't damage")
+  kept = logged()
   expect kept.starts_with(if is_confirmed { all[..] } else { all[..30] })
   expect_total(kept.size)
 
@@ -113,19 +113,17 @@ test "a power cut in a long batch loses no confirmed lift, and never stops the s
   expect holes > 0
 }
 
-test "a damaged file is reported and left as it is" {
+test "damaged counters are reported and left as they are" {
   var store = new_store()
   for sequence in 1..=2 { _ = store.record(lifts([sequence]), never_due) }
-  (file, problem) =
-    each(("crane/counters", Problem.damaged_counters), ("crane/log", Problem.damaged_log))
   at = each(0..lift_log.entry_size)
-  Fs.files[file][at] ^= 1
+  Fs.files["crane/counters"][at] ^= 1
   damaged = copy Fs.files
 
-  expect store.totals() fails Problem(found) and found == problem
-  expect store.record(lifts([3]), never_due) fails Problem(found) and found == problem
-  expect store.checkpoint() fails Problem(found) and found == problem
-  expect store.init([5]) fails Problem(found) and found == problem
+  expect store.totals() fails Problem(:damaged_counters)
+  expect store.record(lifts([3]), never_due) fails Problem(:damaged_counters)
+  expect store.checkpoint() fails Problem(:damaged_counters)
+  expect store.init([5]) fails Problem(:damaged_counters)
   expect Fs.files == damaged
 }
 

@@ -34,6 +34,24 @@ test "a log whose last 4 KB are zeroed is warned of, and kept before it's trimme
   })
 }
 
+test "a zeroed sector costs only its own entries, wherever it is" {
+  with_store(() => {
+    record_batches(List.filled(100, 1))
+    zero(log, each(0, 512, 99 * entry_size - 512, 100 * entry_size - 512), 512)
+    _ = expect_warning(75)
+    expect record(lines(0, 100)).stdout.count("recorded") == 25
+    _ = expect_warning(100)
+  })
+}
+
+test "damage that takes the last batch's start is warned of, and the entries after it count" {
+  with_store(() => {
+    record_batches([3, 3])
+    zero(log, 2 * entry_size, 2 * entry_size)
+    _ = expect_warning(4)
+  })
+}
+
 // Each starts at a byte of the log, counting round from its start.
 type Harm = flip(u8) | zero(u8, Length) | lose(u8, Length) | insert(u8, List<u8>)
 type Length = Int where 1 <= it <= 2 * entry_size

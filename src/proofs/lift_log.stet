@@ -52,7 +52,7 @@ proof fn batches_read_back(batches: [List<Lift>]) {
 
 proof fn cut_of_whole_log(log: [u8], cut: [u8]) {
   require is_whole(log), cut.is_prefix_of(log)
-  claim not is_damaged(cut)
+  claim not is_suspect(cut)
   claim lifts_in(cut).size == cut.size / entry_size and lifts_in(cut).is_prefix_of(lifts_in(log))
 
   prove entries_in(cut) == entries_in(log)[..cut.size / entry_size]
