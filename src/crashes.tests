@@ -1,12 +1,13 @@
 // These tests kill the real main, cut its power and fail its disk, at each of its file operations.
-import sim
 import server/scenarios {
-  CommandResult, check_all_or_nothing, kill, power_loss, read_file_bytes, run_command,
-  set_disk_fault, start_command, wait, write_file,
+  CommandResult, check_all_or_nothing, power_loss, read_file_bytes, run_command, set_disk_fault,
+  start_command, wait, write_file,
 }
 import ./checksum
 import ./lift_log { entry_size }
-import ./scenes { contents, expect_totals, log, record, remove, with_store }
+import ./scenes {
+  contents, expect_totals, killed_at_each_operation, log, record, remove, with_store,
+}
 
 with scenarios
 
@@ -132,16 +133,6 @@ test "a full disk refuses new lifts, and the totals can still be read" {
     set_disk_fault(:ok)
     expect_exactly_once(printed)
   })
-}
-
-// Repeats the test for each of `work`'s file operations, and kills it just before that one. Returns
-// what it printed. It has to make fewer than `limit` operations.
-fn killed_at_each_operation(limit: Int, work: concurrent fn() -> Text) -> Text {
-  operation = each(1..=limit)
-  (printed, killed) = sim.pause_at_file_operation(operation, 1m, work, _ => kill())
-  if operation == 1 { expect killed is not none }
-  if operation == limit { expect killed is none }  // So no operation was left out.
-  printed
 }
 
 test "a kill at any point, and another at any point of the recovery, leaves each lift counted once" {

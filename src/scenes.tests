@@ -1,6 +1,7 @@
 // Helpers for the tests that run the real main on a simulated machine.
+import sim
 import server/scenarios {
-  CommandResult, main_host, read_file_bytes, run_command, start_command, wait, write_file,
+  CommandResult, kill, main_host, read_file_bytes, run_command, start_command, wait, write_file,
 }
 import ./main
 
@@ -67,4 +68,14 @@ pub fn record_batches(sizes: [Int]) {
 
   recorder.close_input()
   expect recorder.wait_for_exit(1s) == 0
+}
+
+// Repeats the test for each of `work`'s file operations, and kills it just before that one. Returns
+// what it printed. It has to make fewer than `limit` operations.
+pub fn killed_at_each_operation(limit: Int, work: concurrent fn() -> Text) -> Text {
+  operation = each(1..=limit)
+  (printed, killed) = sim.pause_at_file_operation(operation, 1m, work, _ => kill())
+  if operation == 1 { expect killed is not none }
+  if operation == limit { expect killed is none }  // So no operation was left out.
+  printed
 }

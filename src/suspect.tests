@@ -1,9 +1,14 @@
 // A suspect log, through the real main: it opens, it's warned of, and it's kept before it's
 // trimmed.
-import server/scenarios { CommandResult, read_file_bytes, run_command, write_file }
+import tasks
+import server/scenarios {
+  CommandResult, becomes_true, power_loss, read_file_bytes, run_command, set_disk_fault,
+  start_command, write_file,
+}
 import ./lift_log { entry_size }
 import ./scenes {
-  contents, expect_totals, lines, log, record, record_batches, remove, with_store, zero,
+  contents, counters, expect_totals, killed_at_each_operation, lines, log, record, record_batches,
+  remove, with_store, zero,
 }
 
 with scenarios
@@ -49,6 +54,116 @@ test "damage that takes the last batch's start is warned of, and the entries aft
     record_batches([3, 3])
     zero(log, 2 * entry_size, 2 * entry_size)
     _ = expect_warning(4)
+  })
+}
+
+// Leaves lifts 0 and 2 intact in the log, and returns its bytes.
+fn leave_suspect_log() -> List<u8> {
+  record_batches([3])
+  zero(log, contents(log).size - 2 * entry_size, entry_size)
+  contents(log)
+}
+
+test "a log is kept under the first free number, and `totals` warns until all are deleted" {
+  with_store(() => {
+    write_file("crane/suspect-1.log", "first")
+    write_file("crane/suspect-3.log", "")
+    write_file("crane/suspect-notes.log", "not a kept log")
+    damaged = leave_suspect_log()
+    expect run_command("init crane 2.5 5") == CommandResult {}
+    expect run_command("checkpoint crane") == CommandResult {
+      stderr: "lifts: the log is suspect, and has been kept as suspect-2.log. Lifts may have been lost, so send recent lifts again.\n",
+    }
+
+    expect record("1 1\n") == CommandResult { stdout: "recorded 1\n" }
+    expect contents("crane/suspect-1.log") == "first".bytes
+    expect contents("crane/suspect-2.log") == damaged
+    expect contents("crane/suspect-3.log").is_empty()
+
+    for deleted in 1..=3 {
+      warning = expect_warning(3)
+      for number in 1..=3 {
+        expect warning.contains("suspect-{number}.log") == (number >= deleted)
+      }
+
+      remove("crane/suspect-{deleted}.log")
+    }
+
+    expect_totals(3, 0, 0)
+  })
+}
+
+test "a log that can't be kept isn't trimmed" {
+  with_store(() => {
+    damaged = leave_suspect_log()
+    saved = contents(counters)
+    set_disk_fault(:full)
+    refused = run_command("{each("record", "checkpoint")} crane", input: "1 1\n")
+    expect refused.exit_code == 3 and refused.stdout == "" and is_warning(refused.stderr)
+    expect (contents(log), contents(counters)) == (damaged, saved)
+    expect not expect_warning(2).contains("suspect-1.log")
+  })
+}
+
+test "a recorder that's left running keeps a log that goes bad, and carries on" {
+  with_store(() => {
+    recorder = start_command("record crane")
+    for number in 1..=2 {
+      recorder.type_text("{number} 1\n")
+      expect becomes_true(1s, () => recorder.stdout().ends_with("recorded {number}\n"))
+      zero(log, contents(log).size - entry_size, entry_size)
+    }
+
+    recorder.type_text("1 1\n2 1\n")
+    recorder.close_input()
+    expect recorder.wait_for_exit(1s) == 0
+    expect recorder.stdout() == "recorded 1\nrecorded 2\n".repeat(2)
+    expect recorder.stderr().lines().count(line => is_warning(line)) == 2
+    expect expect_warning(2).contains("suspect-2.log")
+  })
+}
+
+test "of several commands that meet a suspect log at once, just one keeps it" {
+  with_store(() => {
+    damaged = leave_suspect_log()
+    commands = ["record", "checkpoint", "totals"]
+    results = simulate(only: [], () => tasks.map_index(3, i => run_command("{commands[i]} crane")))
+    expect results.map(result => result.exit_code) == [0, 0, 1]
+    expect contents("crane/suspect-1.log") == damaged
+    expect read_file_bytes("crane/suspect-2.log") is none
+  })
+}
+
+// Checks that the damaged bytes are still in the log or a kept one, and that each kept log is
+// whole.
+fn expect_evidence(damaged: [u8]) {
+  kept = [1, 2, 3].filter_map(number => read_file_bytes("crane/suspect-{number}.log"))
+  expect kept.all(file => file == damaged)
+  expect contents(log) == damaged or not kept.is_empty()
+  _ = expect_warning(2)
+}
+
+test "whatever fails, a suspect log is never trimmed unless it's kept" {
+  with_store(() => {
+    damaged = leave_suspect_log()
+    command = "{each("record", "checkpoint")} crane"
+    _ = simulate(() => run_command(command))
+    power_loss()
+    expect_evidence(damaged)
+  })
+}
+
+test "a kill at any point, and another at any point of the recovery, never loses a suspect log" {
+  set_time_limit(120s)
+  with_store(() => {
+    damaged = leave_suspect_log()
+    for command in ["checkpoint crane", "record crane"] {
+      _ = killed_at_each_operation(50, () => run_command(command).stdout)
+      expect_evidence(damaged)
+    }
+
+    expect record(lines(0, 3)).stdout == "duplicate 0\nrecorded 1\nduplicate 2\n"
+    _ = expect_warning(3)
   })
 }
 
