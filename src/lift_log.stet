@@ -1,6 +1,8 @@
 // The log's format. Each lift is one entry of a fixed size, whose numbers are little-endian:
 //
-//     sequence number (8) | weight in thousandths (8) | 1 if it starts a batch (1) | CRC-32C (4)
+//     sequence number (8) | weight in thousandths (8) | unused (1) | CRC-32C (4)
+//
+// The unused byte is written as 1. Older logs also have 0 there.
 //
 // A batch is written and synced as a unit, and starts only once all before it is on the disk. So a
 // crash can tear only the last batch: a kill cuts it short, and a power cut may leave holes in it.
@@ -12,7 +14,7 @@ import ./lift { Lift, Sequence, Thousandths, Weight }
 const body_size = 17
 pub const entry_size = body_size + checksum.size
 
-data Entry { lift: Lift, starts_batch: Bool }
+data Entry { lift: Lift }
 
 // ## What the bytes mean
 
@@ -32,9 +34,7 @@ spec fn word_bytes(n: u64) -> [u8] {
 spec fn body_bytes(entry: Entry) -> [u8] {
   claim result.size == body_size
 
-  word_bytes(u64(entry.lift.sequence))
-    + word_bytes(u64(entry.lift.weight.units))
-    + [u8(if entry.starts_batch { 1 } else { 0 })]
+  word_bytes(u64(entry.lift.sequence)) + word_bytes(u64(entry.lift.weight.units)) + [u8(1)]
 }
 
 spec fn entry_bytes(entry: Entry) -> [u8] {
@@ -48,7 +48,7 @@ pub spec fn batch_bytes(lifts: [Lift]) -> [u8] {
   claim result.size == lifts.size * entry_size
 
   lift = lifts.last() else return []
-  batch_bytes(lifts[..lifts.size - 1]) + entry_bytes(Entry { lift, starts_batch: lifts.size == 1 })
+  batch_bytes(lifts[..lifts.size - 1]) + entry_bytes(Entry { lift })
 }
 
 spec fn entry_in(stored: [u8]) -> Entry? {
@@ -97,9 +97,7 @@ pub fn encode_batch(lifts: [Lift]) -> List<u8> {
   claim result == batch_bytes(lifts)
 
   var batch = List<u8>()
-  for at, lift in lifts {
-    batch.append(checksum.append_to(Entry { lift, starts_batch: at == 0 }.encode()))
-  }
+  for lift in lifts { batch.append(checksum.append_to(Entry { lift }.encode())) }
 
   batch
 }
@@ -141,7 +139,7 @@ fn Entry.encode(self) -> List<u8> {
   var body = List<u8>()
   body.put_le64(u64(@lift.sequence))
   body.put_le64(u64(@lift.weight.units))
-  body.push(if @starts_batch { 1 } else { 0 })
+  body.push(1)
   body
 }
 
@@ -149,7 +147,7 @@ fn Entry.decode(body: [u8]) -> Entry? {
   if body.size != body_size { return none }
   sequence = try Sequence.of(try body.le64(0))
   weight = try Weight.of(Thousandths.units(try Int.of(try body.le64(8))))
-  Entry { lift: Lift { sequence, weight }, starts_batch: body[16] == 1 }
+  Entry { lift: Lift { sequence, weight } }
 }
 
 // ## What reads back
@@ -183,9 +181,7 @@ pub proof fn a_torn_batch_does_no_harm(log: [u8], lifts: [Lift], torn: [u8]) {
 
   entries_of_batch(lifts)
   entries_join(log, torn)
-  prove every at, entry in entries_in(torn) {
-    entry is none or entry == Entry { lift: lifts[at], starts_batch: at == 0 }
-  }
+  prove every at, entry in entries_in(torn) { entry is none or entry == Entry { lift: lifts[at] } }
 
   lifts_of_chosen(entries_in(torn), lifts)
 }

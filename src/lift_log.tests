@@ -58,3 +58,9 @@ test "an entry's layout is fixed" {
   expect codec.hex(encode_batch([Lift { sequence: 258, weight: 2.5 }]))
     == "0201000000000000" + "c409000000000000" + "01" + "021221c7"
 }
+
+test "an older log's entry, with 0 in its unused byte, still reads" {
+  body = codec.from_hex("0201000000000000" + "c409000000000000" + "00") else panic("that's hex")
+  expect decode(checksum.append_to(body))
+    == Decoded { lifts: [Lift { sequence: 258, weight: 2.5 }], is_suspect: false }
+}

@@ -23,15 +23,13 @@ proof fn lifts_of_intact(entries: [Entry?]) {
 
 proof fn entries_of_batch(lifts: [Lift]) {
   claim entries_in(batch_bytes(lifts)).size == lifts.size
-  claim every at, lift in lifts {
-    entries_in(batch_bytes(lifts))[at] == Entry { lift, starts_batch: at == 0 }
-  }
+  claim every at, lift in lifts { entries_in(batch_bytes(lifts))[at] == Entry { lift } }
 
   claim is_whole(batch_bytes(lifts)) and lifts_in(batch_bytes(lifts)) == lifts
 
   if lifts.last() is some(lift) {
     earlier = lifts[..lifts.size - 1]
-    entry = Entry { lift, starts_batch: lifts.size == 1 }
+    entry = Entry { lift }
     entries_of_batch(earlier)
     entries_join(batch_bytes(earlier), entry_bytes(entry))
     prove entries_in(entry_bytes(entry)) == [some(entry)]
