@@ -39,6 +39,17 @@ test "a log whose last 4 KB are zeroed is warned of, and kept before it's trimme
   })
 }
 
+test "a byte that's lost early in the log costs only its own entry" {
+  with_store(() => {
+    record_batches(List.filled(1000, 1))
+    stored = contents(log)
+    write_file(log, stored[..30] + stored[31..])
+    _ = expect_warning(999)
+    expect record(lines(0, 1000)).stdout.count("recorded") == 1
+    _ = expect_warning(1000)
+  })
+}
+
 test "a zeroed sector costs only its own entries, wherever it is" {
   with_store(() => {
     record_batches(List.filled(100, 1))
