@@ -206,6 +206,26 @@ fn harmed(stored: [u8], harms: [Harm]) -> List<u8> {
   left
 }
 
+test "whatever the damage, just the lifts whose entries are still in the log count" (
+  sizes: BatchSizes,
+  harms: Harms,
+) {
+  with_store(() => {
+    record_batches(sizes)
+    entries = contents(log).chunks(entry_size).map(entry => copy entry)
+    damaged = harmed(contents(log), harms)
+    write_file(log, damaged)
+
+    var answers = ""
+    for number, entry in entries {
+      answers.add("{if damaged.contains(entry) { "duplicate" } else { "recorded" }} {number}\n")
+    }
+
+    expect run_command("totals crane").stdout.ends_with("total: {answers.count("duplicate")}\n")
+    expect record(lines(0, sizes.sum())).stdout == answers
+  })
+}
+
 test "any damage is warned of and kept, unless it leaves only whole entries and a short end" (
   sizes: BatchSizes,
   harms: Harms,
