@@ -65,29 +65,35 @@ spec fn slot(log: [u8], at: Int) -> [u8] {
   log[at * entry_size..(at + 1) * entry_size]
 }
 
-// The log's entries, with none for each bad one. Any bytes that are left over aren't an entry.
-spec fn entries_in(log: [u8]) -> [Entry?] {
-  range_list(0, log.size / entry_size).map(at => entry_in(slot(log, at)))
+// The log's intact entries. After a bad one, the next may start at any byte, since bytes may have
+// been lost or added.
+spec fn entries_in(log: [u8]) -> [Entry] {
+  if log.size < entry_size { return [] }
+  entry = entry_in(log[..entry_size]) else return entries_in(log[1..])
+  [entry] + entries_in(log[entry_size..])
 }
 
-spec fn lifts_of(entries: [Entry?]) -> [Lift] {
-  entries.flat_map(entry => if entry is some(intact) { [intact.lift] } else { [] })
-}
+spec fn lifts_of(entries: [Entry]) -> [Lift] { entries.map(entry => entry.lift) }
 
 pub spec fn lifts_in(log: [u8]) -> [Lift] { lifts_of(entries_in(log)) }
 
 // It has a bad entry of full length, which no kill leaves.
 pub spec fn is_suspect(log: [u8]) -> Bool {
-  any entry in entries_in(log) { entry is none }
+  log.size >= entry_size and (entry_in(log[..entry_size]) is none or is_suspect(log[entry_size..]))
 }
 
 // It has only intact entries, and no bytes left over.
 pub spec fn is_whole(log: [u8]) -> Bool { log.size % entry_size == 0 and not is_suspect(log) }
 
-// What a crash may leave of a batch: it may end early, and any entry may fail its checksum.
+spec fn passes_at(log: [u8], at: Int) -> Bool {
+  0 <= at <= log.size - entry_size and checksum.is_intact(log[at..at + entry_size])
+}
+
+// What a crash may leave of a batch: it may end early, and any entry may be spoiled, so that
+// nothing that starts in it passes a checksum.
 pub spec fn is_torn_from(torn: [u8], batch: [u8]) -> Bool {
-  torn.size <= batch.size and every at in 0..torn.size / entry_size {
-    slot(torn, at) == slot(batch, at) or not checksum.is_intact(slot(torn, at))
+  torn.size <= batch.size and every at in 0..torn.size {
+    if passes_at(torn, at) { slot(torn, at / entry_size) == slot(batch, at / entry_size) }
   }
 }
 
@@ -108,16 +114,17 @@ pub data Decoded { lifts: List<Lift>, is_suspect: Bool }
 pub fn decode(log: [u8]) -> Decoded {
   claim result.lifts == lifts_in(log) and result.is_suspect == is_suspect(log)
 
-  var lifts = List<Lift>(), has_bad_entry = false
-  spec entries = entries_in(log)
-  for at in 0..log.size / entry_size {
-    invariant lifts == lifts_of(entries[..at])
-    invariant has_bad_entry == entries[..at].any(entry => entry is none)
+  var lifts = List<Lift>(), has_bad_entry = false, rest = log
+  while rest.size >= entry_size {
+    invariant lifts + lifts_in(rest) == lifts_in(log)
+    invariant (has_bad_entry or is_suspect(rest)) == is_suspect(log)
 
-    if intact_entry(log[at * entry_size..(at + 1) * entry_size]) is some(entry) {
+    if intact_entry(rest[..entry_size]) is some(entry) {
       lifts.push(entry.lift)
+      rest = rest[entry_size..]
     } else {
       has_bad_entry = true
+      rest = rest[1..]
     }
   }
 
@@ -179,11 +186,17 @@ pub proof fn a_torn_batch_does_no_harm(log: [u8], lifts: [Lift], torn: [u8]) {
   claim lifts_in(log + torn) == lifts_in(log) + lifts_in(torn)
   claim every lift in lifts_in(torn) { lifts.has(lift) }
 
-  entries_of_batch(lifts)
   entries_join(log, torn)
-  prove every at, entry in entries_in(torn) { entry is none or entry == Entry { lift: lifts[at] } }
+  entries_of_torn(lifts, torn, 0)
+}
 
-  lifts_of_chosen(entries_in(torn), lifts)
+// Junk costs no entry before or after it, however long it is.
+pub proof fn junk_is_skipped(earlier: [u8], junk: [u8], later: [u8]) {
+  require is_whole(earlier), every at in 0..junk.size { not passes_at(junk + later, at) }
+  claim lifts_in(earlier + (junk + later)) == lifts_in(earlier) + lifts_in(later)
+
+  entries_join(earlier, junk + later)
+  entries_after_junk(junk + later, junk.size)
 }
 
 // That covers a kill, which can only cut the batch short.

@@ -30,6 +30,16 @@ test "a bad byte in any batch costs only its own entry" {
   expect decode(log) == Decoded { lifts, is_suspect: true }
 }
 
+test "a byte that's lost or added costs only its own entry" {
+  log = two_batches()
+  at = each(0..3 * entry_size)
+  is_lost = each(true, false)
+  var lifts = first_batch + last_batch
+  if is_lost or at % entry_size > 0 { _ = lifts.remove(at / entry_size) }
+  rest = if is_lost { copy log[at + 1..] } else { [0xee] + log[at..] }
+  expect decode(log[..at] + rest) == Decoded { lifts, is_suspect: true }
+}
+
 // Tries every way to split five lifts into batches, with every choice of entries to damage.
 test "a log is suspect just when it has a bad entry, wherever its batches start" {
   lifts = List.filled_by(5, sequence => Lift { sequence, weight: 1 })

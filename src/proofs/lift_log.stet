@@ -2,39 +2,40 @@
 part of lift_log
 
 proof fn entries_join(log: [u8], more: [u8]) {
-  require log.size % entry_size == 0
+  require is_whole(log)
   claim entries_in(log + more) == entries_in(log) + entries_in(more)
+  claim is_suspect(log + more) == is_suspect(more)
 
-  count = log.size / entry_size
-  prove every at in 0..count { slot(log + more, at) == slot(log, at) }
-}
-
-proof fn lifts_join(first: [Entry?], second: [Entry?]) {
-  claim lifts_of(first + second) == lifts_of(first) + lifts_of(second)
-}
-
-proof fn lifts_of_intact(entries: [Entry?]) {
-  require every entry in entries { entry is not none }
-  claim lifts_of(entries).size == entries.size
-  claim every at, entry in entries {
-    entry is some(intact) and lifts_of(entries)[at] == intact.lift
+  if not log.is_empty() {
+    prove (log + more)[..entry_size] == log[..entry_size]
+    prove (log + more)[entry_size..] == log[entry_size..] + more
+    entries_join(log[entry_size..], more)
   }
+}
+
+proof fn one_entry(entry: Entry) {
+  claim is_whole(entry_bytes(entry)) and entries_in(entry_bytes(entry)) == [entry]
+
+  prove entry_bytes(entry)[..entry_size] == entry_bytes(entry)
 }
 
 proof fn entries_of_batch(lifts: [Lift]) {
-  claim entries_in(batch_bytes(lifts)).size == lifts.size
-  claim every at, lift in lifts { entries_in(batch_bytes(lifts))[at] == Entry { lift } }
-
-  claim is_whole(batch_bytes(lifts)) and lifts_in(batch_bytes(lifts)) == lifts
+  claim is_whole(batch_bytes(lifts))
+  claim entries_in(batch_bytes(lifts)) == lifts.map(lift => Entry { lift })
 
   if lifts.last() is some(lift) {
     earlier = lifts[..lifts.size - 1]
-    entry = Entry { lift }
     entries_of_batch(earlier)
-    entries_join(batch_bytes(earlier), entry_bytes(entry))
-    prove entries_in(entry_bytes(entry)) == [some(entry)]
-    lifts_join(entries_in(batch_bytes(earlier)), [some(entry)])
+    one_entry(Entry { lift })
+    entries_join(batch_bytes(earlier), entry_bytes(Entry { lift }))
   }
+}
+
+proof fn slot_of_batch(lifts: [Lift], at: Int) {
+  require 0 <= at < lifts.size
+  claim slot(batch_bytes(lifts), at) == entry_bytes(Entry { lift: lifts[at] })
+
+  if at < lifts.size - 1 { slot_of_batch(lifts[..lifts.size - 1], at) }
 }
 
 proof fn batches_read_back(batches: [List<Lift>]) {
@@ -51,20 +52,47 @@ proof fn batches_read_back(batches: [List<Lift>]) {
 proof fn cut_of_whole_log(log: [u8], cut: [u8]) {
   require is_whole(log), cut.is_prefix_of(log)
   claim not is_suspect(cut)
-  claim lifts_in(cut).size == cut.size / entry_size and lifts_in(cut).is_prefix_of(lifts_in(log))
+  claim entries_in(cut).size == cut.size / entry_size
+  claim entries_in(cut).is_prefix_of(entries_in(log))
 
-  prove entries_in(cut) == entries_in(log)[..cut.size / entry_size]
-
-  lifts_of_intact(entries_in(log))
-  lifts_of_intact(entries_in(cut))
+  if cut.size >= entry_size {
+    prove cut[..entry_size] == log[..entry_size]
+    cut_of_whole_log(log[entry_size..], cut[entry_size..])
+  }
 }
 
-proof fn lifts_of_chosen(entries: [Entry?], lifts: [Lift]) {
-  require every entry in entries {
-    if entry is some(intact) { lifts.has(intact.lift) }
+// The search is either at the start of an entry, or inside one that was spoiled.
+proof fn entries_of_torn(lifts: [Lift], torn: [u8], at: Int) {
+  require is_torn_from(torn, batch_bytes(lifts)), 0 <= at <= torn.size
+  require at % entry_size == 0
+    or at > torn.size - entry_size
+    or slot(torn, at / entry_size) != slot(batch_bytes(lifts), at / entry_size)
+  decreases torn.size - at
+  claim every entry in entries_in(torn[at..]) { lifts.has(entry.lift) }
+
+  if at <= torn.size - entry_size {
+    index = at / entry_size
+    prove torn[at..][..entry_size] == torn[at..at + entry_size]
+    if slot(torn, index) == slot(batch_bytes(lifts), index) {
+      slot_of_batch(lifts, index)
+      prove torn[at..][entry_size..] == torn[at + entry_size..]
+      entries_of_torn(lifts, torn, at + entry_size)
+    } else {
+      prove not passes_at(torn, at)
+      prove torn[at..][1..] == torn[at + 1..]
+      entries_of_torn(lifts, torn, at + 1)
+    }
   }
+}
 
-  claim every lift in lifts_of(entries) { lifts.has(lift) }
+proof fn entries_after_junk(log: [u8], junk_size: Int) {
+  require 0 <= junk_size <= log.size, every at in 0..junk_size { not passes_at(log, at) }
+  claim entries_in(log) == entries_in(log[junk_size..])
 
-  if entries.last() is some(last) { lifts_of_chosen(entries[..entries.size - 1], lifts) }
+  if junk_size > 0 {
+    last = junk_size - 1
+    entries_after_junk(log, last)
+    prove not passes_at(log, last)
+    prove log[last..][1..] == log[junk_size..]
+  }
 }
