@@ -1,28 +1,9 @@
 # Notes
 
 ## Open questions about the spec
-- **Should damage to the log's end be noticed?** It isn't, and it can cost any number of confirmed
-  lifts (rule 6). The spec asks only about kills, and the same bytes can be one torn batch, which
-  mustn't stop the store from opening (rule 5). To tell them apart, each batch would also have to
-  write the confirmed total somewhere outside the log, such as in a third file. Short of that,
-  commands could warn of a bad entry that's of full length, and keep that log aside. A kill never
-  leaves one, so only a power cut would raise a false alarm.
 - **Should a store that has lost its counters just after a checkpoint be told from a new one?** It
   isn't: commands say to run `init`, which starts the crane's life from zero. Nor is an older copy of
   the counters noticed. A checkpoint number in both files would show both, but changes their format.
-- **Will a crane's numbers skip after most lifts, as timestamps would?** It's assumed that they
-  won't. They're counted correctly, but every batch reads every gap, so a backlog of two million
-  takes about 12 seconds, and the time grows with the square of that number.
-- **What if a sequence number comes again with another weight?** The number is taken to name the
-  lift, so the first weight stands and the answer is `duplicate`. Weights can't be compared once the
-  log is trimmed. So a crane whose numbering starts over needs a new store, or its lifts are all
-  answered `duplicate` and go uncounted. The other choice is to reject a repeat whose weight differs,
-  which means keeping every lift's weight or class.
-- **May lifts come out of order, or with gaps?** They may. A late lift is counted, and a number that
-  never comes holds nothing up.
-- **Which class has a weight that's exactly on a limit?** The lighter one. Weights above the last
-  limit have a class of their own, so an overload is never dropped.
-- **May the limits change?** No. A trimmed lift's weight is gone, so it couldn't be classed again.
 
 ## Rules that must always hold
 1. A confirmed lift is never lost, wherever the process is killed, even during recovery.
@@ -33,12 +14,23 @@
 6. This damage is reported, and never written over:
    - counters that fail their checksum, can't be decoded, or don't add up to the numbers that they
      include
-   - a bad log entry, if the first entry of a batch is intact anywhere after it
    - a missing log, or missing counters beside a log that isn't empty
-
-   No other damage is noticed, and README.md says what that can cost.
+7. A log is suspect if it has a bad entry of full length anywhere, or is junk of at least that
+   length. It's never trimmed unless it has been kept, byte for byte, wherever the process is killed.
+   A kept log is never deleted or overwritten.
+8. `totals` warns and exits with 1 while the log is suspect, or a kept log is in the folder.
+9. Kills alone, even during recovery, never cause a warning or a report of damage.
+10. Every intact logged lift counts exactly once, even in a suspect log, and even if bytes before it
+    were lost or added.
 
 ## Other rules
+- If a sequence number comes again with another weight, the first weight stands, and the answer is
+  `duplicate`. So a crane whose numbering starts over needs a new store.
+- A weight that's exactly on a limit is in the lighter class, and those above the last limit have a
+  class of their own. The limits can't be changed.
+- A log is kept under the lowest free number. Only names like `suspect-1.log`, with a plain number
+  from 1 up, are taken for kept logs. They're never read, so their lifts count just as they did.
+- Only `totals` warns of a log that was kept earlier, and `init` warns of nothing.
 - A bad input line is reported by its number and skipped, and the lines after it are still recorded.
   Blank lines are ignored.
 - A last line with no newline is rejected, since its weight may have been cut short.

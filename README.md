@@ -23,8 +23,8 @@ called `lifts` here.
 - `record` reads lines of `SEQUENCE WEIGHT`, in any order, and can be left running. A whole line of
   `recorded N` or `duplicate N` confirms that lift N is on the disk. Send again any lift that got
   neither.
-- The exit code is 1 if a line was rejected, 2 for a wrong command line, and 3 if the store or a
-  stream failed.
+- The exit code is 1 if a line was rejected or `totals` warned, 2 for a wrong command line, and 3 if
+  the store or a stream failed.
 
 ## How it works
 The folder has two files. `log` has a checksummed entry for each lift since the last checkpoint.
@@ -41,20 +41,27 @@ in the numbers adds 8 to 14 bytes to `counters`, which every batch reads. So if 
 after every lift, a backlog of three million takes over half a minute.
 
 ## Damage
-A kill or a power cut loses no confirmed lift, but a failing disk or a careless hand can. Every
-command stops with exit code 3, and changes nothing, if:
+A kill or a power cut loses no confirmed lift, but a failing disk or a careless hand can.
+
+**A log is suspect** if it has a bad entry of full length (21 bytes), or that much junk. A kill never
+leaves one, but a power cut may raise a false alarm. The store still opens, and every intact entry
+counts.
+- Before `record` or `checkpoint` trims a suspect log, it keeps it in the folder as `suspect-1.log`,
+  or the next free number, warns, and goes on. If it can't keep it, it trims nothing and exits
+  with 3. A kill may leave the same log kept twice.
+- While the log is suspect or a kept log is in the folder, `totals` prints as usual, warns, and exits
+  with 1. Send the crane's recent lifts again, and then delete the kept logs. A log may have held
+  10,000 lifts or more.
+
+**Every command stops** with exit code 3, and changes nothing, if:
 - the counters fail their checksum, can't be decoded, or don't add up to the numbers that they
   include. They need a backup of the folder.
-- a log entry is bad and the first entry of a batch is intact anywhere after it, or the log is
-  missing. Put an empty file in its place, and send the crane's recent lifts again. Keep the damaged
-  log until then, since it may have 10,000 lifts or more that the counters don't.
 - the counters are missing beside a log that isn't empty. They need a backup too.
+- the log is missing. Put an empty file in its place, and send the crane's recent lifts again.
 
-No other damage is noticed. In these cases the totals are too low with no warning:
-- Entries are bad, and no batch's first entry is intact after them. That looks like one torn batch,
-  but it may be many confirmed ones: a zeroed sector at the log's end costs about 25 lifts, and a
-  lost or added byte costs all those after it. The next checkpoint trims them away.
-- The log was cut short or emptied, or has lost whole entries.
+**No other damage is noticed.** In these cases the totals may be too low with no warning:
+- The log was cut short or emptied, or has lost whole entries. Bytes that are lost from its last
+  entry look like a cut.
 - Either file was replaced by an older copy.
 - The counters are missing beside an empty log. That's reported as no store, and `init` then starts
   from zero.
@@ -70,9 +77,12 @@ So after any trouble with the disk, send the lifts again. Sending too many is ha
 - The total always equals how many numbers are included.
 
 **The log**
-- A log of whole batches that's cut at any byte reads back as just its whole entries, in order.
+- A log of whole batches that's cut at any byte reads back as just its whole entries, in order, and
+  isn't suspect.
 - However its last batch is torn, the log opens with all its earlier lifts, and none is made up.
-- It's reported as damaged just when a batch's first entry is intact after a bad entry.
+- It's found suspect just when it has a bad entry of full length.
+- Junk of any length costs no entry before or after it, so long as nothing that starts in the junk
+  passes a checksum.
 
 **The files**
 - Loading gives the saved counters plus every lift in the log.
@@ -85,12 +95,15 @@ So after any trouble with the disk, send the lifts again. Sending too many is ha
 - A batch is added only after bytes that this run has synced, or to an empty log.
 - A batch or a checkpoint writes nothing unless both files have just loaded, and nothing more once
   one of its writes has failed.
+- A suspect log is never trimmed until those same bytes have been saved as a new file, and no other
+  log is kept. That file's name and folder are only tested.
 - `init` saves counters only where it found none, and they start at zero.
 
 **What's printed**
 - Confirmations are printed only after their batch has been recorded and the log synced. Each lift
   in the batch gets one line, which says `recorded` just if its number was new.
-- `totals` prints each class's count as the files stand for it, and their total.
+- `totals` prints each class's count as the files stand for it, and their total. Unless it fails,
+  its exit code is 1 just if the log is suspect or it found a kept log. Finding those is only tested.
 
 ### Where the proofs stop
 The proofs about files cover one batch, checkpoint or `totals` at a time, starting from whatever it
@@ -98,19 +111,20 @@ loaded. To follow a lift from one of those to the next, they take for granted th
 - the next one reads what the last one left, and nothing else writes in between. Taking a lock is
   proved, but that it's the folder's, and is held to the end, is only tested.
 - a save leaves the old file or the new one, and synced bytes stay on the disk.
-- a crash harms only the batch that's being written, and each entry that it spoils is cut short or
-  fails its checksum. Garbage passes a checksum about once in four billion times.
+- a crash harms only the batch that's being written, and each entry that it spoils is cut short, or
+  has nothing starting in it that passes a checksum. Garbage passes about once in four billion tries,
+  and there's a try for each bad byte.
 
 ## What's only tested
 Those assumptions are tested by running the real command on a simulated machine, with a kill at each
 file operation followed by a kill at each one of the recovery. The tests also try power cuts, holes
-in a long batch, failed syncs, a full disk and several commands at once. Scripts run the built
-program through 300 real kills, nine million lifts, backlogs in several orders, and lifts that
-arrive while others keep asking for the totals.
+in a long batch, failed syncs, a full disk, random damage to the log and several commands at once.
+Scripts run the built program through 300 real kills, nine million lifts, backlogs in several orders,
+and lifts that arrive while others keep asking for the totals.
 
 These are only tested too: reading lifts from the input and handing every batch to the store, the
-command line, the classes' names, error messages and exit codes, when a checkpoint is due, the rest
-of `init`, and each case under Damage other than the log's bad entries.
+command line, the classes' names, warnings, error messages and the other exit codes, when a
+checkpoint is due, the rest of `init`, and each case under Damage that isn't listed as proved.
 
 ## What's checked at run time
 Each read checks the checksums, and that the counters add up to the numbers that they include.
