@@ -8,6 +8,14 @@ import ./scenes {
 
 with scenarios
 
+const missing_counters = "there's a log here, but the counters file is missing"
+const older_counters = "the counters file is older than the log, and lacks lifts that were trimmed"
+
+fn record_and_checkpoint(from: Int, to: Int) {
+  expect record(lines(from, to)).exit_code == 0
+  expect run_command("checkpoint crane") == CommandResult {}
+}
+
 fn expect_every_command_refused(message: Str) {
   damaged = (read_file_bytes(log), read_file_bytes(counters))
   for command in ["totals crane", "record crane", "checkpoint crane", "init crane 2.5 5"] {
@@ -53,14 +61,22 @@ test "counters with a changed byte, or that are cut short, zeroed or longer, are
   })
 }
 
-test "an older copy of either file isn't noticed" {
+test "an older copy of the log isn't noticed" {
   with_store(() => {
-    file = each(counters, log)
-    older = contents(file)
+    older = contents(log)
     record_batches([2])
-    if file == counters { expect run_command("checkpoint crane") == CommandResult {} }
-    write_file(file, older)
+    write_file(log, older)
     expect_unnoticed(0, 2)
+  })
+}
+
+test "the counters from the checkpoint before are reported as older" {
+  with_store(() => {
+    record_and_checkpoint(0, 1000)
+    older = contents(counters)
+    record_and_checkpoint(1000, 2000)
+    write_file(counters, older)
+    expect_every_command_refused(older_counters)
   })
 }
 
@@ -75,19 +91,15 @@ test "missing counters beside a log that has lifts are reported, and the log is 
   with_store(() => {
     record_batches([2])
     remove(counters)
-    expect_every_command_refused("there's a log here, but the counters file is missing")
+    expect_every_command_refused(missing_counters)
   })
 }
 
-test "missing counters beside an empty log are taken for an init that was killed" {
+test "counters that are deleted just after a checkpoint are reported" {
   with_store(() => {
-    record_batches([2])
-    expect run_command("checkpoint crane") == CommandResult {}
+    record_and_checkpoint(0, 1000)
     remove(counters)
-
-    expect run_command("totals crane") == failure("there's no store here, so run init first")
-    expect run_command("init crane 2.5 5") == CommandResult {}
-    expect_unnoticed(0, 2)
+    expect_every_command_refused(missing_counters)
   })
 }
 
