@@ -1,5 +1,7 @@
 // Rule 6 of NOTES.md, through the real main: the damage that's reported, and the damage that isn't.
-import server/scenarios { CommandResult, read_file_bytes, run_command, write_file }
+import server/scenarios {
+  CommandResult, kill, read_file_bytes, run_command, start_command, wait, write_file,
+}
 import ./lift_log { entry_size }
 import ./scenes {
   contents, counters, expect_totals, failure, lines, log, record, record_batches, remove,
@@ -100,6 +102,49 @@ test "counters that are deleted just after a checkpoint are reported" {
     record_and_checkpoint(0, 1000)
     remove(counters)
     expect_every_command_refused(missing_counters)
+  })
+}
+
+type Step = send(Number) | checkpoint | restart
+type Number = Int where 0 <= it <= 5
+type Steps = List<Step> where it.size <= 8
+
+test "with any earlier counters or none, the totals are either right or refused" (
+  steps: Steps,
+  choice: u8,
+) {
+  with_store(() => {
+    var recorder = start_command("record crane --checkpoint-after 2")
+    var sent = Set<Int>(), copies: List<List<u8>?> = [none, contents(counters)]
+    for step in steps {
+      match step {
+        :send(number) => {
+          recorder.type_text("{number} 1\n")
+          _ = sent.add(number)
+        }
+        :checkpoint => expect run_command("checkpoint crane") == CommandResult {}
+        :restart => {
+          kill()
+          recorder = start_command("record crane --checkpoint-after 2")
+        }
+      }
+
+      wait(1s)
+      copies.push_unique(contents(counters))
+    }
+
+    kill()
+    earlier = copies[choice % copies.size]
+    is_latest = earlier == contents(counters)
+    if earlier is some(stored) { write_file(counters, stored) } else { remove(counters) }
+
+    if is_latest {
+      expect_totals(sent.size, 0, 0)
+    } else if sent.is_empty() {
+      expect run_command("init crane 2.5 5") == CommandResult {}
+    } else {
+      expect_every_command_refused(if earlier is none { missing_counters } else { older_counters })
+    }
   })
 }
 
