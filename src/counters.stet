@@ -3,6 +3,7 @@
 import bytes { Bytes }
 import ./classes { Limits, class_of, is_in_class }
 import ./lift { Lift, Sequence }
+import ./log_mark { Mark }
 import ./sequences { SequenceSet }
 import ./tally { Tally, has_number }
 
@@ -114,6 +115,21 @@ pub proof fn an_untrimmed_log_changes_nothing(counters: Counters, logged: [Lift]
   }
 }
 
+// Returns none if no lift has been counted.
+pub fn Counters.mark(self) -> Mark? {
+  claim @tally().is_marked_by(result)
+
+  Mark { highest: try @included.highest(), total: @total() }
+}
+
+pub fn Counters.falls_short_of(self, mark: Mark) -> Bool {
+  claim result == @tally().falls_short_of(mark)
+
+  @total() < mark.total or not @included.contains(mark.highest)
+}
+
+fn Counters.total(self) -> Int { @counts.sum(count => Int(count)) }
+
 // A line for each class, and one for them all.
 pub fn Counters.report(self) -> Text {
   // Each line has its own class's count, and the total is how many numbers are included.
@@ -127,5 +143,5 @@ pub fn Counters.report(self) -> Text {
 
   var report = ""
   for class, count in @counts { report.add("{classes.label(@limits, class)}: {count}\n") }
-  report + "total: {@counts.sum(count => Int(count))}\n"
+  report + "total: {@total()}\n"
 }

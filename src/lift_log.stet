@@ -1,8 +1,10 @@
 // The log's format. Each lift is one entry of a fixed size, whose numbers are little-endian:
 //
-//     sequence number (8) | weight in thousandths (8) | unused (1) | CRC-32C (4)
+//     sequence number (8) | weight in thousandths (8) | 1, or 0 in older logs (1) | CRC-32C (4)
 //
-// The unused byte is written as 1. Older logs also have 0 there.
+// A log that lifts were trimmed from starts with their mark, which is an entry of the same size:
+//
+//     highest number (8)  | total (8)                 | 2 (1)                     | CRC-32C (4)
 //
 // A batch is written and synced as a unit, and starts only once all before it is on the disk. So a
 // crash can tear only the last batch: a kill cuts it short, and a power cut may leave holes in it.
@@ -10,11 +12,15 @@ part proofs/lift_log
 
 import ./checksum
 import ./lift { Lift, Sequence, Thousandths, Weight }
+import ./log_mark { Mark, Total }
 
 const body_size = 17
 pub const entry_size = body_size + checksum.size
 
-data Entry { lift: Lift }
+const lift_tag: u8 = 1
+const mark_tag: u8 = 2
+
+type Entry = lift(Lift) | mark(Mark)
 
 // ## What the bytes mean
 
@@ -34,7 +40,10 @@ spec fn word_bytes(n: u64) -> [u8] {
 spec fn body_bytes(entry: Entry) -> [u8] {
   claim result.size == body_size
 
-  word_bytes(u64(entry.lift.sequence)) + word_bytes(u64(entry.lift.weight.units)) + [u8(1)]
+  match entry {
+    :lift(lift) => word_bytes(u64(lift.sequence)) + word_bytes(u64(lift.weight.units)) + [lift_tag]
+    :mark(mark) => word_bytes(u64(mark.highest)) + word_bytes(u64(mark.total)) + [mark_tag]
+  }
 }
 
 spec fn entry_bytes(entry: Entry) -> [u8] {
@@ -48,7 +57,12 @@ pub spec fn batch_bytes(lifts: [Lift]) -> [u8] {
   claim result.size == lifts.size * entry_size
 
   lift = lifts.last() else return []
-  batch_bytes(lifts[..lifts.size - 1]) + entry_bytes(Entry { lift })
+  batch_bytes(lifts[..lifts.size - 1]) + entry_bytes(:lift(lift))
+}
+
+// All that a log has once it's been trimmed.
+pub spec fn trimmed_bytes(mark: Mark?) -> [u8] {
+  if mark is some(made) { entry_bytes(:mark(made)) } else { [] }
 }
 
 spec fn entry_in(stored: [u8]) -> Entry? {
@@ -73,9 +87,17 @@ spec fn entries_in(log: [u8]) -> [Entry] {
   [entry] + entries_in(log[entry_size..])
 }
 
-spec fn lifts_of(entries: [Entry]) -> [Lift] { entries.map(entry => entry.lift) }
+spec fn lifts_of(entries: [Entry]) -> [Lift] {
+  entries.flat_map(entry => if entry is :lift(lift) { [lift] } else { [] })
+}
+
+spec fn marks_of(entries: [Entry]) -> [Mark] {
+  entries.flat_map(entry => if entry is :mark(mark) { [mark] } else { [] })
+}
 
 pub spec fn lifts_in(log: [u8]) -> [Lift] { lifts_of(entries_in(log)) }
+
+pub spec fn marks_in(log: [u8]) -> [Mark] { marks_of(entries_in(log)) }
 
 // It has a bad entry of full length, which no kill leaves.
 pub spec fn is_suspect(log: [u8]) -> Bool {
@@ -103,24 +125,36 @@ pub fn encode_batch(lifts: [Lift]) -> List<u8> {
   claim result == batch_bytes(lifts)
 
   var batch = List<u8>()
-  for lift in lifts { batch.append(checksum.append_to(Entry { lift }.encode())) }
+  for lift in lifts { batch.append(checksum.append_to(Entry.lift(lift).encode())) }
 
   batch
 }
 
-pub data Decoded { lifts: List<Lift>, is_suspect: Bool }
+pub fn encode_trimmed(mark: Mark?) -> List<u8> {
+  claim result == trimmed_bytes(mark)
 
-// Finds the lift in each intact entry.
+  if mark is some(made) { checksum.append_to(Entry.mark(made).encode()) } else { [] }
+}
+
+pub data Decoded { lifts: List<Lift>, marks: List<Mark> = [], is_suspect: Bool }
+
+// Finds the lift or the mark in each intact entry.
 pub fn decode(log: [u8]) -> Decoded {
   claim result.lifts == lifts_in(log) and result.is_suspect == is_suspect(log)
+  claim result.marks == marks_in(log)
 
-  var lifts = List<Lift>(), has_bad_entry = false, rest = log
+  var lifts = List<Lift>(), marks = List<Mark>(), has_bad_entry = false, rest = log
   while rest.size >= entry_size {
     invariant lifts + lifts_in(rest) == lifts_in(log)
+    invariant marks + marks_in(rest) == marks_in(log)
     invariant (has_bad_entry or is_suspect(rest)) == is_suspect(log)
 
     if intact_entry(rest[..entry_size]) is some(entry) {
-      lifts.push(entry.lift)
+      match entry {
+        :lift(lift) => lifts.push(lift)
+        :mark(mark) => marks.push(mark)
+      }
+
       rest = rest[entry_size..]
     } else {
       has_bad_entry = true
@@ -128,7 +162,7 @@ pub fn decode(log: [u8]) -> Decoded {
     }
   }
 
-  Decoded { lifts, is_suspect: has_bad_entry }
+  Decoded { lifts, marks, is_suspect: has_bad_entry }
 }
 
 fn intact_entry(stored: [u8]) -> Entry? {
@@ -143,38 +177,69 @@ fn Entry.encode(self) -> List<u8> {
   claim Entry.decode(result) == self
   claim result == body_bytes(self)
 
+  (number, amount, tag) = match self {
+    :lift(lift) => (u64(lift.sequence), u64(lift.weight.units), lift_tag)
+    :mark(mark) => (u64(mark.highest), u64(mark.total), mark_tag)
+  }
+
   var body = List<u8>()
-  body.put_le64(u64(@lift.sequence))
-  body.put_le64(u64(@lift.weight.units))
-  body.push(1)
+  body.put_le64(number)
+  body.put_le64(amount)
+  body.push(tag)
   body
 }
 
 fn Entry.decode(body: [u8]) -> Entry? {
   if body.size != body_size { return none }
-  sequence = try Sequence.of(try body.le64(0))
-  weight = try Weight.of(Thousandths.units(try Int.of(try body.le64(8))))
-  Entry { lift: Lift { sequence, weight } }
+  number = try Sequence.of(try body.le64(0))
+  amount = try Int.of(try body.le64(8))
+  if body[16] == mark_tag {
+    return :mark(Mark { highest: number, total: try Total.of(amount) })
+  }
+
+  :lift(Lift { sequence: number, weight: try Weight.of(Thousandths.units(amount)) })
 }
 
 // ## What reads back
 
-// A log of whole batches that's cut at any byte reads back as just its whole entries, and isn't
-// suspect.
-pub proof fn a_cut_log_keeps_its_whole_entries(batches: [List<Lift>], cut: [u8]) {
-  require cut.is_prefix_of(batches.flat_map(batch_bytes))
-  claim not decode(cut).is_suspect
-  claim decode(cut).lifts.size == cut.size / entry_size
-  claim decode(cut).lifts.is_prefix_of(batches.flat_map(batch => batch))
+// A log of whole batches, with a mark or without, that's cut at any byte reads back as just its
+// whole entries, and isn't suspect.
+pub proof fn a_cut_log_keeps_its_whole_entries(mark: Mark?, batches: [List<Lift>], cut: [u8]) {
+  require cut.is_prefix_of(trimmed_bytes(mark) + batches.flat_map(batch_bytes))
+  claim not is_suspect(cut)
+  claim marks_in(cut).size + lifts_in(cut).size == cut.size / entry_size
+  claim marks_in(cut).is_prefix_of(marks_in(trimmed_bytes(mark)))
+  claim lifts_in(cut).is_prefix_of(batches.flat_map(batch => batch))
 
+  a_mark_reads_back(mark)
   batches_read_back(batches)
-  cut_of_whole_log(batches.flat_map(batch_bytes), cut)
+  log = trimmed_bytes(mark) + batches.flat_map(batch_bytes)
+  entries_join(trimmed_bytes(mark), batches.flat_map(batch_bytes))
+  cut_of_whole_log(log, cut)
+  first_entries(entries_in(cut), entries_in(log))
+}
+
+pub proof fn a_mark_reads_back(mark: Mark?) {
+  claim is_whole(trimmed_bytes(mark)) and lifts_in(trimmed_bytes(mark)).is_empty()
+  claim marks_in(trimmed_bytes(mark)) == if mark is some(made) { [made] } else { [] }
+
+  if mark is some(made) { one_entry(:mark(made)) }
+}
+
+// Nothing that comes after it hides it.
+pub proof fn a_mark_stays(mark: Mark?, later: [u8]) {
+  claim if mark is some(made) { marks_in(trimmed_bytes(mark) + later).has(made) }
+  claim is_whole(trimmed_bytes(mark) + later) == is_whole(later)
+
+  a_mark_reads_back(mark)
+  entries_join(trimmed_bytes(mark), later)
 }
 
 pub proof fn a_batch_reads_back(log: [u8], lifts: [Lift]) {
   require is_whole(log)
   claim is_whole(log + batch_bytes(lifts))
   claim lifts_in(log + batch_bytes(lifts)) == lifts_in(log) + lifts
+  claim marks_in(log + batch_bytes(lifts)) == marks_in(log)
 
   entries_of_batch(lifts)
   entries_join(log, batch_bytes(lifts))
@@ -185,6 +250,7 @@ pub proof fn a_torn_batch_does_no_harm(log: [u8], lifts: [Lift], torn: [u8]) {
   require is_whole(log), is_torn_from(torn, batch_bytes(lifts))
   claim lifts_in(log + torn) == lifts_in(log) + lifts_in(torn)
   claim every lift in lifts_in(torn) { lifts.has(lift) }
+  claim marks_in(log + torn) == marks_in(log)
 
   entries_join(log, torn)
   entries_of_torn(lifts, torn, 0)
@@ -194,6 +260,7 @@ pub proof fn a_torn_batch_does_no_harm(log: [u8], lifts: [Lift], torn: [u8]) {
 pub proof fn junk_is_skipped(earlier: [u8], junk: [u8], later: [u8]) {
   require is_whole(earlier), every at in 0..junk.size { not passes_at(junk + later, at) }
   claim lifts_in(earlier + (junk + later)) == lifts_in(earlier) + lifts_in(later)
+  claim marks_in(earlier + (junk + later)) == marks_in(earlier) + marks_in(later)
 
   entries_join(earlier, junk + later)
   entries_after_junk(junk + later, junk.size)

@@ -5,9 +5,10 @@ const last_batch: List<Lift> = [Lift { sequence: 3, weight: 0 }, Lift { sequence
 
 fn two_batches() -> List<u8> { encode_batch(first_batch) + encode_batch(last_batch) }
 
-test "a log reads back" (earlier: List<Lift>, later: List<Lift>) {
-  expect decode(encode_batch(earlier) + encode_batch(later))
-    == Decoded { lifts: earlier + later, is_suspect: false }
+test "a log reads back" (mark: Mark?, earlier: List<Lift>, later: List<Lift>) {
+  marks: List<Mark> = if mark is some(made) { [made] } else { [] }
+  expect decode(encode_trimmed(mark) + encode_batch(earlier) + encode_batch(later))
+    == Decoded { lifts: earlier + later, marks, is_suspect: false }
 }
 
 test "a log that's cut at any byte keeps just its whole entries" {
@@ -67,9 +68,11 @@ test "a log is suspect just when it has a bad entry, wherever its batches start"
 test "an entry's layout is fixed" {
   expect codec.hex(encode_batch([Lift { sequence: 258, weight: 2.5 }]))
     == "0201000000000000" + "c409000000000000" + "01" + "021221c7"
+  expect codec.hex(encode_trimmed(Mark { highest: 3, total: 2 }))
+    == "0300000000000000" + "0200000000000000" + "02" + "9e6d6a36"
 }
 
-test "an older log's entry, with 0 in its unused byte, still reads" {
+test "an older log's entry, with 0 for its tag, still reads" {
   body = codec.from_hex("0201000000000000" + "c409000000000000" + "00") else panic("that's hex")
   expect decode(checksum.append_to(body))
     == Decoded { lifts: [Lift { sequence: 258, weight: 2.5 }], is_suspect: false }

@@ -1,10 +1,11 @@
 // These tests run the real main on a simulated machine.
 import server/scenarios {
-  CommandResult, becomes_true, check_all_or_nothing, read_file, read_file_bytes, run_command,
-  start_command, write_file,
+  CommandResult, becomes_true, check_all_or_nothing, read_file, run_command, start_command,
+  write_file,
 }
 import ./lift_log { entry_size }
-import ./scenes { expect_totals, failure, record, with_machine, with_store }
+import ./log_mark { Mark }
+import ./scenes { contents, expect_totals, failure, log, record, with_machine, with_store }
 
 with scenarios
 
@@ -45,7 +46,7 @@ test "lifts are confirmed, and count once before and after a checkpoint" {
     expect_totals(1, 0, 1)
 
     expect run_command("checkpoint crane") == CommandResult {}
-    expect read_file("crane/log") == ""
+    expect contents(log) == lift_log.encode_trimmed(Mark { highest: 3, total: 2 })
     expect_totals(1, 0, 1)
 
     expect record("3 9\n2 4\n") == CommandResult { stdout: "duplicate 3\nrecorded 2\n" }
@@ -56,10 +57,12 @@ test "lifts are confirmed, and count once before and after a checkpoint" {
 test "a recorder takes a checkpoint once the log has as many lifts as it was told" {
   with_store(() => {
     recorder = start_command("record crane --checkpoint-after 2")
-    for sequence, logged in [1, 2, 1, 2, 1] {
+
+    // After the first checkpoint, one of the entries is the mark.
+    for sequence, entries in [1, 2, 2, 3, 2] {
       recorder.type_text("{sequence} 1\n")
       expect becomes_true(1s, () => recorder.stdout().ends_with("recorded {sequence}\n"))
-      expect read_file_bytes("crane/log")?.size == logged * entry_size
+      expect contents(log).size == entries * entry_size
     }
 
     expect_totals(5, 0, 0)

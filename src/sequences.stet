@@ -65,6 +65,12 @@ pub fn SequenceSet.contains(self, number: Sequence) -> Bool {
   at < @runs.size and @runs[at].first <= number
 }
 
+pub fn SequenceSet.highest(self) -> Sequence? {
+  claim if result is some(number) { @has(number) } else { @size() == 0 }
+
+  @runs.last()?.last
+}
+
 // Adds numbers that the set doesn't have, in one pass. Inserting each by itself would move all the
 // runs above it each time, which takes minutes for a long backlog of late lifts.
 pub fn SequenceSet.add_all(edit self, numbers: [Sequence]) {

@@ -1,7 +1,7 @@
 // The storage engine. A store is a folder with two files: `counters`, as of the last checkpoint,
-// and `log`, which has the lifts since. A checkpoint replaces the counters and then empties the
-// log, each by a rename. If it's killed in between, both files have the same lifts, and the
-// counters' sequence numbers say so. A suspect log is first kept beside them, under another name.
+// and `log`, which has the lifts since. A checkpoint replaces the counters and then trims the log
+// to just their mark, each by a rename. If it's killed in between, both files have the same lifts,
+// and the counters' sequence numbers say so. A suspect log is first kept under another name.
 //
 // Each call takes the lock and reads both files afresh, so several processes can share a store.
 import bytes
@@ -11,7 +11,8 @@ import ./classes { Limits }
 import ./counters { Counters }
 import ./kept_logs
 import ./lift { Lift }
-import ./lift_log { batch_bytes, is_suspect, is_whole, lifts_in }
+import ./lift_log { batch_bytes, is_suspect, is_whole, lifts_in, trimmed_bytes }
+import ./log_mark { Mark }
 import ./on_disk { Files }
 import ./tally { Tally, has_number }
 
@@ -20,12 +21,13 @@ pub table Problem  | message: LogLine {
   other_limits     | "there's already a store here, with other limits"
   damaged_counters | "the counters file is damaged"
   missing_counters | "there's a log here, but the counters file is missing"
+  older_counters   | "the counters file is older than the log, and lacks lifts that were trimmed"
   missing_log      | "the log is missing"
 }
 
-// `synced_log` is what this Store has itself written and synced since its last checkpoint.
-pub type Store { folder: Path, synced_log: List<u8> = [] }
-  claim is_whole(@synced_log)
+// `synced_batches` is what this Store has itself appended and synced since its last checkpoint.
+pub type Store { folder: Path, synced_batches: List<u8> = [] }
+  claim is_whole(@synced_batches)
 
   // A method that edits the Store takes the lock, and loads the files once, before anything else.
   claim every pub method {
@@ -46,16 +48,16 @@ pub type Store { folder: Path, synced_log: List<u8> = [] }
   }
 
   claim every pub method {
-    before Store.trim_log(_) {
+    before Store.trim_log(_, mark) {
       may_write()
         and files_found() is some(found)
-        and files_now(found).trimmed().open_as(found.tally())
+        and files_now(found).trimmed(mark).open_as(found.tally())
     }
   }
 
   // A suspect log is never trimmed until all of its bytes have been kept, and no other is kept.
   claim every pub method {
-    before Store.trim_log(_) {
+    before Store.trim_log(_, _) {
       files_found() is some(found)
         and if is_suspect(found.log) {
           last Store.keep_log(_, kept) returned _ and kept == found.log
@@ -77,7 +79,14 @@ pub data Totals { counters: Counters, has_suspect_log: Bool, kept_logs: List<Tex
 
 // What the files hold: the log's bytes, and the saved counters with the logged lifts folded in.
 // `files` is the same thing as the proofs see it.
-type Contents { log: List<u8>, has_suspect_log: Bool, counters: Counters, files: ProofOnly<Files> }
+type Contents {
+  log: List<u8>,
+  has_suspect_log: Bool,
+  counters: Counters,
+  mark: Mark?,        // The counters' mark, which a checkpoint would leave.
+  saved_mark: Mark?,  // Their mark before the logged lifts were folded in.
+  files: ProofOnly<Files>,
+}
 
 pub fn Store.at(folder: Path) -> Store { Store { folder } }
 
@@ -119,7 +128,7 @@ pub fn Store.init(self, limits: Limits) {
 // them are on the disk and may be confirmed. It first takes a checkpoint if the log has
 // `checkpoint_after` lifts, or needs recovery.
 pub fn Store.record(edit self, lifts: [Lift], checkpoint_after: Int) -> List<Bool> {
-  claim before Store.trim_log(_) { has_saved_what_it_loaded() }
+  claim before Store.trim_log(_, _) { has_saved_what_it_loaded() }
   claim never uses files except [
     Store.lock,
     Store.load,
@@ -131,7 +140,8 @@ pub fn Store.record(edit self, lifts: [Lift], checkpoint_after: Int) -> List<Boo
 
   // A batch only follows bytes that are known to be on the disk, and a crash in it does no harm.
   claim before Store.append(store, _) {
-    files_found() is some(found) and files_now(found).log == store.synced_log
+    files_found() is some(found)
+      and files_now(found).log == trimmed_bytes(mark_now()) + store.synced_batches
   }
 
   claim before Store.append(_, batch) {
@@ -159,6 +169,11 @@ pub fn Store.record(edit self, lifts: [Lift], checkpoint_after: Int) -> List<Boo
     }
   }
 
+  // Nor could the counters then be lost, or go back to fewer lifts, with nothing to show for it.
+  claim if succeeds {
+    files_found() is some(found) and files_now(found).would_show_lost_counters()
+  }
+
   claim if succeeds { io.File.sync returned _ }
 
   // It refuses no lift, unless the store can't be opened or written.
@@ -169,17 +184,25 @@ pub fn Store.record(edit self, lifts: [Lift], checkpoint_after: Int) -> List<Boo
   _lock = @lock()
   var contents = @load()
   spec loaded = contents.counters.tally()
-  proof on_disk.recording_is_safe(contents.files, loaded, lifts)
+  proof on_disk.recording_is_safe(contents.files, loaded, contents.mark, lifts)
+  proof lift_log.a_mark_stays(contents.saved_mark, @synced_batches)
 
   // Bytes that another run left may be torn, or may read back without being on the disk. So nothing
-  // is added to them or confirmed from them until a checkpoint has saved their lifts anew.
-  needs_recovery = contents.log != @synced_log
-  if needs_recovery or contents.log.size / lift_log.entry_size >= checkpoint_after {
+  // is added to them or confirmed from them until a checkpoint has saved their lifts anew. A mark
+  // is on the disk whoever wrote it, since it came by a save. A log without its mark gets it here.
+  logged = contents.log.strip_prefix(lift_log.encode_trimmed(contents.saved_mark))
+  needs_recovery = logged != @synced_batches
+  if needs_recovery or @synced_batches.size / lift_log.entry_size >= checkpoint_after {
     @save_and_trim(contents)
   }
 
   // With a checkpoint or without, the files are now ready for the batch.
   spec ready = files_now(contents.files)
+  prove ready.log == trimmed_bytes(mark_now()) + @synced_batches
+      and ready.saved.is_marked_by(mark_now()) by {
+    cases Store.trim_log returned _
+  }
+
   spec due = batch_bytes(loaded.new_among(lifts))
   prove ready.accept(due, lifts, contents.files.tally().plus_all(lifts)) by {
     cases Store.trim_log returned _
@@ -193,13 +216,15 @@ pub fn Store.record(edit self, lifts: [Lift], checkpoint_after: Int) -> List<Boo
     if are_new[at] { new_lifts.push(lift) }
   }
 
+  proof lift_log.a_batch_reads_back(@synced_batches, new_lifts)
   @append(lift_log.encode_batch(new_lifts))
   prove identical(files_now(contents.files), ready.appended(due))  // That's all that was added.
+  proof on_disk.a_mark_shows_lost_counters(files_now(contents.files), mark_now(), @synced_batches)
   are_new
 }
 
 pub fn Store.checkpoint(edit self) {
-  claim before Store.trim_log(_) { has_saved_what_it_loaded() }
+  claim before Store.trim_log(_, _) { has_saved_what_it_loaded() }
   claim never uses files except [
     Store.lock,
     Store.load,
@@ -210,13 +235,19 @@ pub fn Store.checkpoint(edit self) {
   claim if succeeds {
     files_found() is some(found)
       and files_now(found).open_as(found.tally())
-      and files_now(found).log.is_empty()
+      and files_now(found).log == trimmed_bytes(mark_now())
+      and files_now(found).would_show_lost_counters()
   }
 
   _lock = @lock()
   contents = @load()
-  proof on_disk.a_checkpoint_changes_nothing(contents.files, contents.counters.tally())
+  proof on_disk.a_checkpoint_changes_nothing(
+    contents.files,
+    contents.counters.tally(),
+    contents.mark,
+  )
   @save_and_trim(contents)
+  proof on_disk.a_mark_shows_lost_counters(files_now(contents.files), mark_now(), [])
 }
 
 // Changes no file, so it works on a full disk.
@@ -264,21 +295,35 @@ fn Store.load(self) -> Contents {
       and path == @log_path()
       and identical(result.files, Files { saved: saved.tally(), log })
       and result.log == log
+      and result.counters.tally().is_marked_by(result.mark)
+      and saved.tally().is_marked_by(result.saved_mark)
       and result.has_suspect_log == is_suspect(log)
       and result.files.open_as(result.counters.tally())
   }
 
-  // Nothing in the log stops the store from opening.
-  claim if fails { Store.load_counters failed _ or io.read failed _ }
+  // Nothing in the log stops the store from opening, but a mark that the counters fall short of.
+  claim if fails {
+    Store.load_counters failed _
+      or io.read failed _
+      or (last Store.load_counters returned saved
+        and last io.read(_, _) returned log
+        and Files { saved: saved.tally(), log }.have_older_counters())
+  }
 
   saved = @load_counters()
   log = io.read(@log_path()) catch io.Error { reason: :missing, .. } { fail Problem.missing_log }
   logged = lift_log.decode(log)
+  if logged.marks.any(mark => saved.falls_short_of(mark)) { fail Problem.older_counters }
+
+  saved_mark = saved.mark()
   spec files = Files { saved: saved.tally(), log }
+  folded = saved.folded(logged.lifts)
   Contents {
     log,
     has_suspect_log: logged.is_suspect,
-    counters: saved.folded(logged.lifts),
+    counters: folded,
+    mark: folded.mark(),
+    saved_mark,
     files: proof_only(files),
   }
 }
@@ -328,7 +373,7 @@ fn Store.save_counters(self, counters: Counters) {
 fn Store.save_and_trim(edit self, contents: Contents) {
   if contents.has_suspect_log { @keep_log(contents.log) }
   @save_counters(contents.counters)
-  @trim_log()
+  @trim_log(contents.mark)
 }
 
 // Saves a suspect log under the first name that's free. It warns at once, since the rest of the
@@ -348,20 +393,20 @@ fn Store.keep_log(self, log: [u8]) {
   Log.line("lifts: the log is suspect, and has been kept as {kept_logs.name(number)}. {advice}")
 }
 
-fn Store.trim_log(edit self) {
+fn Store.trim_log(edit self, mark: Mark?) {
   claim never uses files except [io.save]
   claim before io.save(path, stored, durable) {
-    path == (old self).log_path() and stored.is_empty() and durable
+    path == (old self).log_path() and stored == trimmed_bytes(mark) and durable
   }
 
-  claim if succeeds { io.save returned _ and @synced_log.is_empty() }
+  claim if succeeds { io.save returned _ and @synced_batches.is_empty() }
 
-  io.save(@log_path(), [])
-  @synced_log.clear()
+  io.save(@log_path(), lift_log.encode_trimmed(mark))
+  @synced_batches.clear()
 }
 
 fn Store.append(edit self, batch: [u8]) {
-  proved require is_whole(@synced_log + batch)
+  proved require is_whole(@synced_batches + batch)
   claim never uses files except [io.open_to_write, io.File.add, io.File.sync]
   claim before io.open_to_write(path, create, durable) {
     path == (old self).log_path() and create and durable
@@ -374,13 +419,13 @@ fn Store.append(edit self, batch: [u8]) {
   }
 
   claim before io.File.add(_, written) { written == batch }
-  claim @synced_log == if succeeds { old @synced_log + batch } else { old @synced_log }
+  claim @synced_batches == if succeeds { old @synced_batches + batch } else { old @synced_batches }
 
   // Opening it also syncs its name, in case a run was killed just after renaming it into place.
   log = io.open_to_write(@log_path())
   log.add(batch)
   log.sync()
-  @synced_log.extend(batch)
+  @synced_batches.extend(batch)
 }
 
 // ## What the claims say about a call so far
@@ -400,9 +445,15 @@ spec fn files_found() -> Files? {
 // What they hold after the writes that this call has made since.
 spec fn files_now(found: Files) -> Files {
   saved = if last Store.save_counters(_, folded) returned _ { folded.tally() } else { found.saved }
-  kept = if Store.trim_log returned _ { [] } else { found.log }
+  kept = if last Store.trim_log(_, mark) returned _ { trimmed_bytes(mark) } else { found.log }
   added = if last Store.append(_, batch) returned _ { batch } else { [] }
   Files { saved, log: kept + added }
+}
+
+// The mark of the counters that are now saved.
+spec fn mark_now() -> Mark? {
+  found = if last Store.load returned contents { contents.saved_mark } else { none }
+  if last Store.trim_log(_, mark) returned _ { mark } else { found }
 }
 
 // Nothing is written to files that couldn't be loaded, after a failed write, or after a batch. So

@@ -31,7 +31,7 @@ test "new lifts are appended to the log, and a checkpoint trims it" {
   expect_total(3)
 
   store.checkpoint()
-  expect Fs.files["crane/log"].is_empty()
+  expect Fs.files["crane/log"] == lift_log.encode_trimmed(Mark { highest: 3, total: 3 })
   expect_total(3)
 }
 

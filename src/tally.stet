@@ -2,6 +2,7 @@
 // these terms, and none of this is built into the program.
 import ./classes { is_in_class }
 import ./lift { Lift, Weight }
+import ./log_mark { Mark }
 
 // The sequence numbers that have been counted, and the count in each class.
 pub spec data Tally { limits: List<Weight>, numbers: SpecSet<Int>, counts: List<Int> }
@@ -23,6 +24,7 @@ pub spec fn Tally.plus(self, lift: Lift) -> Tally {
 
 pub spec fn Tally.plus_all(self, lifts: [Lift]) -> Tally {
   claim result.limits == @limits and result.counts.size == @counts.size
+  claim result.numbers.size() >= @numbers.size()
   claim every number: Int {
     result.numbers.has(number) == (@numbers.has(number) or has_number(lifts, number))
   }
@@ -42,6 +44,17 @@ pub spec fn Tally.new_among(self, lifts: [Lift]) -> [Lift] {
   } else {
     @new_among(earlier) + [lift]
   }
+}
+
+// It lacks some of the lifts that the mark was made from.
+pub spec fn Tally.falls_short_of(self, mark: Mark) -> Bool {
+  @numbers.size() < mark.total or not @numbers.has(mark.highest)
+}
+
+// The mark has this tally's total, and one of its numbers. Only an empty tally goes without one.
+pub spec fn Tally.is_marked_by(self, mark: Mark?) -> Bool {
+  made = mark else return @numbers.size() == 0
+  made.total == @numbers.size() and @numbers.has(made.highest)
 }
 
 pub spec fn has_number(lifts: [Lift], number: Int) -> Bool {

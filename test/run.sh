@@ -19,7 +19,7 @@ END
 [ "$(cat crane/* | wc -c)" -lt 1000000 ]
 
 "$PROGRAM" checkpoint crane
-[ ! -s crane/log ]
+[ "$(wc -c < crane/log)" -eq 21 ]  # Just the mark is left.
 
 "$PROGRAM" record crane < lifts > answers
 [ "$(grep -c '^duplicate ' answers)" = 9000000 ]

@@ -19,21 +19,33 @@ proof fn one_entry(entry: Entry) {
   prove entry_bytes(entry)[..entry_size] == entry_bytes(entry)
 }
 
+proof fn first_entries(first: [Entry], entries: [Entry]) {
+  require first.is_prefix_of(entries)
+  claim marks_of(first).size + lifts_of(first).size == first.size
+  claim marks_of(first).is_prefix_of(marks_of(entries))
+  claim lifts_of(first).is_prefix_of(lifts_of(entries))
+
+  rest = entries[first.size..]
+  prove entries == first + rest
+  prove marks_of(first + rest) == marks_of(first) + marks_of(rest)
+  prove lifts_of(first + rest) == lifts_of(first) + lifts_of(rest)
+}
+
 proof fn entries_of_batch(lifts: [Lift]) {
   claim is_whole(batch_bytes(lifts))
-  claim entries_in(batch_bytes(lifts)) == lifts.map(lift => Entry { lift })
+  claim entries_in(batch_bytes(lifts)) == lifts.map(lift => Entry.lift(lift))
 
   if lifts.last() is some(lift) {
     earlier = lifts[..lifts.size - 1]
     entries_of_batch(earlier)
-    one_entry(Entry { lift })
-    entries_join(batch_bytes(earlier), entry_bytes(Entry { lift }))
+    one_entry(:lift(lift))
+    entries_join(batch_bytes(earlier), entry_bytes(:lift(lift)))
   }
 }
 
 proof fn slot_of_batch(lifts: [Lift], at: Int) {
   require 0 <= at < lifts.size
-  claim slot(batch_bytes(lifts), at) == entry_bytes(Entry { lift: lifts[at] })
+  claim slot(batch_bytes(lifts), at) == entry_bytes(:lift(lifts[at]))
 
   if at < lifts.size - 1 { slot_of_batch(lifts[..lifts.size - 1], at) }
 }
@@ -41,6 +53,7 @@ proof fn slot_of_batch(lifts: [Lift], at: Int) {
 proof fn batches_read_back(batches: [List<Lift>]) {
   claim is_whole(batches.flat_map(batch_bytes))
   claim lifts_in(batches.flat_map(batch_bytes)) == batches.flat_map(batch => batch)
+  claim marks_in(batches.flat_map(batch_bytes)).is_empty()
 
   if batches.last() is some(last) {
     earlier = batches[..batches.size - 1]
@@ -68,7 +81,7 @@ proof fn entries_of_torn(lifts: [Lift], torn: [u8], at: Int) {
     or at > torn.size - entry_size
     or slot(torn, at / entry_size) != slot(batch_bytes(lifts), at / entry_size)
   decreases torn.size - at
-  claim every entry in entries_in(torn[at..]) { lifts.has(entry.lift) }
+  claim every entry in entries_in(torn[at..]) { entry is :lift(lift) and lifts.has(lift) }
 
   if at <= torn.size - entry_size {
     index = at / entry_size

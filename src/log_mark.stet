@@ -1,0 +1,8 @@
+// What a checkpoint leaves in the log in place of the lifts that it trims: how many the counters
+// have, and their highest number. Counters only grow, so any that fall short of it are older.
+//
+// It doesn't list every number, or the log would grow with each gap in them.
+import ./lift { Sequence }
+
+pub data Mark { highest: Sequence, total: Total }
+pub type Total = Int where it >= 0
