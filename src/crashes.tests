@@ -122,6 +122,15 @@ test "whatever fails, a checkpoint leaves the totals as they were" {
   })
 }
 
+test "a log that has just its mark needs no recovery" {
+  with_store(() => {
+    expect record(lifts[0]).exit_code == 0
+    expect run_command("checkpoint crane") == CommandResult {}
+    set_disk_fault(:full, optional: true)  // A checkpoint would run into this.
+    expect record(lifts[0]) == CommandResult { stdout: "duplicate 1\n" }
+  })
+}
+
 test "a full disk refuses new lifts, and the totals can still be read" {
   with_store(() => {
     printed = record(lifts[0]).stdout

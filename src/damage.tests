@@ -1,11 +1,12 @@
 // Rule 6 of NOTES.md, through the real main: the damage that's reported, and the damage that isn't.
+import codec
 import server/scenarios {
   CommandResult, kill, read_file_bytes, run_command, start_command, wait, write_file,
 }
 import ./lift_log { entry_size }
 import ./scenes {
-  contents, counters, expect_totals, failure, lines, log, record, record_batches, remove,
-  with_store, zero,
+  contents, counters, expect_totals, failure, killed_at_each_operation, lines, log, record,
+  record_batches, remove, with_store, zero,
 }
 
 with scenarios
@@ -72,6 +73,27 @@ test "an older copy of the log isn't noticed" {
   })
 }
 
+test "a log from an earlier checkpoint doesn't make the counters older" {
+  with_store(() => {
+    record_and_checkpoint(0, 2)
+    older = contents(log)
+    record_and_checkpoint(2, 4)
+    write_file(log, older)
+    expect_unnoticed(4, 4)
+  })
+}
+
+test "an older copy of the whole folder isn't noticed" {
+  with_store(() => {
+    record_and_checkpoint(0, 2)
+    older = (contents(log), contents(counters))
+    record_and_checkpoint(2, 4)
+    write_file(log, older.0)
+    write_file(counters, older.1)
+    expect_unnoticed(2, 4)
+  })
+}
+
 test "the counters from the checkpoint before are reported as older" {
   with_store(() => {
     record_and_checkpoint(0, 1000)
@@ -79,6 +101,100 @@ test "the counters from the checkpoint before are reported as older" {
     record_and_checkpoint(1000, 2000)
     write_file(counters, older)
     expect_every_command_refused(older_counters)
+  })
+}
+
+test "older counters are reported however many lifts have been logged since" {
+  with_store(() => {
+    record_and_checkpoint(5, 10)
+    older = contents(counters)
+    record_and_checkpoint(4, 5)  // A late lift, which leaves the highest number as it was.
+    expect record(lines(10, 20)).exit_code == 0
+    write_file(counters, older)
+    expect_every_command_refused(older_counters)
+  })
+}
+
+test "counters that have more lifts, but not the highest that was trimmed, are reported" {
+  with_store(() => {
+    first = contents(counters)
+    record_and_checkpoint(0, 5)
+    abandoned = contents(counters)
+    write_file(counters, first)
+    write_file(log, "")
+    record_and_checkpoint(5, 7)
+    write_file(counters, abandoned)
+    expect_every_command_refused(older_counters)
+  })
+}
+
+test "older counters beside a suspect log are reported, and nothing is kept or trimmed" {
+  with_store(() => {
+    older = contents(counters)
+    record_and_checkpoint(0, 2)
+    junk = List.filled(entry_size + 1, u8(0))
+    write_file(log, each(junk + contents(log), contents(log) + junk))
+    write_file(counters, older)
+    expect_every_command_refused(older_counters)
+    expect read_file_bytes("crane/suspect-1.log") is none
+  })
+}
+
+test "a recorder that's left running stops at older counters" {
+  with_store(() => {
+    older = contents(counters)
+    record_and_checkpoint(0, 2)
+    recorder = start_command("record crane")
+    wait(1s)
+    write_file(counters, older)
+    recorder.type_text("2 1\n")
+    expect recorder.wait_for_exit(1s) == 3
+    expect recorder.stdout() == "" and recorder.stderr().contains("older")
+  })
+}
+
+test "wherever a checkpoint is killed, the counters before it still can't be lost in silence" {
+  with_store(() => {
+    older = contents(counters)
+    record_and_checkpoint(0, 2)
+    expect record(lines(2, 4)).exit_code == 0
+    _ = killed_at_each_operation(40, () => run_command("checkpoint crane").stdout)
+    expect_totals(4, 0, 0)
+
+    write_file(counters, older)
+    expect_every_command_refused(older_counters)
+    remove(counters)
+    expect_every_command_refused(missing_counters)
+  })
+}
+
+fn write_hex(file: Str, hex: Str) {
+  write_file(file, codec.from_hex(hex) else panic("that's hex"))
+}
+
+// The program wrote these files before logs had marks. The counters have lifts 0 and 1.
+test "a store with no mark opens, and gains one from its next checkpoint" {
+  with_store(() => {
+    older = contents(counters)
+    write_hex(counters, "83415f62ac7ae2e902c40988138109f7a102c090f8bb00014302000066401571")
+    write_hex(log, "0200000000000000e8030000000000000172f6c569")
+    expect_totals(3, 0, 0)
+    expect run_command("checkpoint crane") == CommandResult {}
+    expect_totals(3, 0, 0)
+
+    write_file(counters, older)
+    expect_every_command_refused(older_counters)
+  })
+}
+
+test "an empty file in place of the log opens, and isn't empty once even a repeat is confirmed" {
+  with_store(() => {
+    record_and_checkpoint(0, 2)
+    write_file(log, "")
+    expect_totals(2, 0, 0)
+    expect record("1 1\n") == CommandResult { stdout: "duplicate 1\n" }
+    remove(counters)
+    expect_every_command_refused(missing_counters)
   })
 }
 

@@ -68,6 +68,19 @@ test "damage that takes the last batch's start is warned of, and the entries aft
   })
 }
 
+test "a bad byte in the mark makes the log suspect, and costs no lift" {
+  with_store(() => {
+    record_batches([2])
+    expect record(lines(2, 4)).exit_code == 0
+    var damaged = contents(log)
+    damaged[each(0..entry_size)] ^= 1
+    write_file(log, damaged)
+    _ = expect_warning(4)
+    expect is_warning(run_command("checkpoint crane").stderr)
+    expect contents("crane/suspect-1.log") == damaged
+  })
+}
+
 // Leaves lifts 0 and 2 intact in the log, and returns its bytes.
 fn leave_suspect_log() -> List<u8> {
   record_batches([3])
