@@ -1,9 +1,10 @@
 # Notes
 
 ## Open questions about the spec
-- **Should a store that has lost its counters just after a checkpoint be told from a new one?** It
-  isn't: commands say to run `init`, which starts the crane's life from zero. Nor is an older copy of
-  the counters noticed. A checkpoint number in both files would show both, but changes their format.
+- **Should counters from another history of the store always be noticed?** Any earlier counters are.
+  But those of another crane, or from before the folder was rolled back to a backup, pass if they
+  have as many lifts as the log's mark says, and its highest number. To check every number, the log
+  would have to grow with each gap in them, and backlogs with gaps would be slower.
 
 ## Rules that must always hold
 1. A confirmed lift is never lost, wherever the process is killed, even during recovery.
@@ -14,7 +15,9 @@
 6. This damage is reported, and never written over:
    - counters that fail their checksum, can't be decoded, or don't add up to the numbers that they
      include
-   - a missing log, or missing counters beside a log that isn't empty
+   - a missing log, or missing counters beside a log that isn't empty. No command leaves the log
+     empty once the store has confirmed a lift.
+   - older counters, which lack lifts that were trimmed from the log beside them
 7. A log is suspect if it has a bad entry of full length anywhere, or is junk of at least that
    length. It's never trimmed unless it has been kept, byte for byte, wherever the process is killed.
    A kept log is never deleted or overwritten.
@@ -30,6 +33,8 @@
   class of their own. The limits can't be changed.
 - A log is kept under the lowest free number. Only names like `suspect-1.log`, with a plain number
   from 1 up, are taken for kept logs. They're never read, so their lifts count just as they did.
+- Counters from an earlier checkpoint still open if no lift has been trimmed since.
+- Older counters are reported even beside a suspect log, which is then neither kept nor trimmed.
 - Only `totals` warns of a log that was kept earlier, and `init` warns of nothing.
 - A bad input line is reported by its number and skipped, and the lines after it are still recorded.
   Blank lines are ignored.

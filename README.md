@@ -32,9 +32,13 @@ The folder has two files. `log` has a checksummed entry for each lift since the 
 consecutive numbers. Those numbers say which logged lifts are already counted, and which lifts are
 repeats.
 
-A checkpoint replaces `counters` and then empties `log`, each by a rename. `record` takes one before
-a batch if the log has 10,000 lifts (`--checkpoint-after N`), or has anything that another run
-wrote. That's all there is to recovery, so recovery is as safe to kill as a checkpoint is.
+A checkpoint replaces `counters` and then trims `log`, each by a rename. It leaves one entry in the
+log, the *mark*, which has the counters' total and highest number. A store with no lifts has none.
+
+`record` takes a checkpoint before a batch if the log has 10,000 lifts (`--checkpoint-after N`), or
+holds anything other than the counters' mark followed by this run's own lifts. That's all there is
+to recovery, so recovery is as safe to kill as a checkpoint is. It's also how a log from before
+there were marks, or an empty file, gets one.
 
 Ten million lifts in order take about 3 seconds, and a million in any order about as long. Each gap
 in the numbers adds 8 to 14 bytes to `counters`, which every batch reads. So if the numbers skip
@@ -57,14 +61,19 @@ counts.
 - the counters fail their checksum, can't be decoded, or don't add up to the numbers that they
   include. They need a backup of the folder.
 - the counters are missing beside a log that isn't empty. They need a backup too.
+- the counters are older than the log: they have fewer lifts than its mark says, or lack its highest
+  number. Put the latest ones back. If those are gone, move the log out of the folder, put an empty
+  file in its place, and send again every lift since those counters were saved.
 - the log is missing. Put an empty file in its place, and send the crane's recent lifts again.
 
 **No other damage is noticed.** In these cases the totals may be too low with no warning:
 - The log was cut short or emptied, or has lost whole entries. Bytes that are lost from its last
   entry look like a cut.
-- Either file was replaced by an older copy.
-- The counters are missing beside an empty log. That's reported as no store, and `init` then starts
-  from zero.
+- The log, or the whole folder, was replaced by an older copy.
+- The counters are older, and the log has no mark. Or they're missing, and the log is empty or
+  missing too, which is reported as no store, and `init` then starts from zero.
+- The counters are another store's, or from before the folder was rolled back, and have enough lifts
+  and the mark's highest number.
 
 So after any trouble with the disk, send the lifts again. Sending too many is harmless.
 
@@ -77,8 +86,8 @@ So after any trouble with the disk, send the lifts again. Sending too many is ha
 - The total always equals how many numbers are included.
 
 **The log**
-- A log of whole batches that's cut at any byte reads back as just its whole entries, in order, and
-  isn't suspect.
+- A log of whole batches, with a mark or without, that's cut at any byte reads back as just its whole
+  entries, in order, and isn't suspect.
 - However its last batch is torn, the log opens with all its earlier lifts, and none is made up.
 - It's found suspect just when it has a bad entry of full length.
 - Junk of any length costs no entry before or after it, so long as nothing that starts in the junk
@@ -87,7 +96,11 @@ So after any trouble with the disk, send the lifts again. Sending too many is ha
 **The files**
 - Loading gives the saved counters plus every lift in the log.
 - Saved counters read back as they were.
-- Neither write of a checkpoint changes the totals that the files stand for.
+- Counters that can be read are refused just if they fall short of a mark in the log.
+- After a batch or a checkpoint, any counters with fewer lifts than the saved ones would be refused,
+  and the log isn't empty if the store has a lift. Reporting missing counters is only tested.
+- Neither write of a checkpoint changes the totals that the files stand for. Neither of them, nor a
+  crash in a batch, makes the counters look older.
 - When a batch has been recorded, the files stand for all that they did before, plus each new lift
   once. A batch is refused only if the store can't be locked, loaded or written.
 - Whatever a crash leaves of a batch, the files stand for all that they did before, plus only lifts
@@ -97,7 +110,7 @@ So after any trouble with the disk, send the lifts again. Sending too many is ha
   one of its writes has failed.
 - A suspect log is never trimmed until those same bytes have been saved as a new file, and no other
   log is kept. That file's name and folder are only tested.
-- `init` saves counters only where it found none, and they start at zero.
+- `init` saves counters only where it found none and an empty log, and they start at zero.
 
 **What's printed**
 - Confirmations are printed only after their batch has been recorded and the log synced. Each lift
