@@ -81,6 +81,18 @@ test "a bad line is reported, and the others are recorded" {
   })
 }
 
+test "a byte-order mark is ignored at the start of the input, and nowhere else" {
+  with_store(() => {
+    expect record("\u{feff}1 2.5\n2 7\n\u{feff}9 1\n3 4.2\n") == CommandResult {
+      exit_code: 1,
+      stdout: "recorded 1\nrecorded 2\nrecorded 3\n",
+      stderr: "lifts: line 3: the sequence number must be a whole number from 0 to 2^63 - 1\n",
+    }
+
+    expect_totals(1, 1, 1)
+  })
+}
+
 test "a line that was cut short doesn't count with the wrong weight" {
   with_store(() => {
     expect record("17 2") == CommandResult {
