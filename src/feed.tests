@@ -29,3 +29,41 @@ test "a line of only spaces is blank, even if it's the last and has no newline" 
   expect feed.read(" \t\n\r\n ") == Batch {}
   expect feed.finish() is none
 }
+
+table Piece    | bytes: [u8] {
+  mark         | [0xef, 0xbb, 0xbf]
+  part_of_mark | [0xef, 0xbb]
+  lift         | "1 2.5".bytes
+  space        | " ".bytes
+  newline      | "\n".bytes
+}
+
+type ChunkSize = Int where 1 <= it <= 12
+
+test "in any chunks, the input reads as its lines do, less one byte-order mark at its start" (
+  pieces: List<Piece>,
+  chunk_size: ChunkSize,
+) {
+  text = pieces[Int(pieces.first() == :mark)..].flat_map(piece => copy piece.bytes)
+  lines = text.split('\n').list()
+  var lifts = List<Lift>(), bad_lines = List<Int>()
+  for at, line in lines {
+    if line.trim().is_empty() { continue }
+    if line.trim() == Piece.lift.bytes and at < lines.size - 1 {
+      lifts.push(Lift { sequence: 1, weight: 2.5 })
+    } else {
+      bad_lines.push(at + 1)
+    }
+  }
+
+  var feed = Feed.new(), read = Batch {}
+  for chunk in pieces.flat_map(piece => copy piece.bytes).chunks(chunk_size) {
+    batch = feed.read(chunk)
+    read.lifts.extend(batch.lifts)
+    read.rejections.extend(batch.rejections)
+  }
+
+  if feed.finish() is some(rejection) { read.rejections.push(rejection) }
+  expect read.lifts == lifts
+  expect read.rejections.map(rejection => Int(rejection.line_number)) == bad_lines
+}
