@@ -41,7 +41,8 @@
 - A last line with no newline is rejected, since its weight may have been cut short.
 - Sequence numbers go from 0 to 2^63 - 1. A weight may be 0, and is never rounded.
 - A number may have a plus sign or leading zeros, and a weight an exponent, as in `+007 1e3`. The
-  answer has the plain number, as in `recorded 7`. A byte-order mark makes its line a bad one.
+  answer has the plain number, as in `recorded 7`.
+- One UTF-8 byte-order mark at the very start of the input is ignored. Any other makes a bad line.
 - The folder may be reached through a link, but a file in it that links to somewhere outside is
   refused.
 - `init` may be repeated with the same limits, and changes nothing then.

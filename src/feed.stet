@@ -1,6 +1,8 @@
 // Turns input, in whatever pieces it arrives, into lifts.
 import ./lift { Lift, Problem }
 
+const byte_order_mark = "\u{feff}"
+
 pub data Rejection { line_number: Size, problem: Problem }
 pub data Batch { lifts: List<Lift> = [], rejections: List<Rejection> = [] }
 
@@ -13,7 +15,7 @@ pub fn Feed.read(edit self, chunk: [u8]) -> Batch {
   var batch = Batch {}, rest = chunk
   while rest.cut('\n') is (end_of_line, some(after)) {
     @unfinished_line.extend(end_of_line)
-    batch.add_line(@unfinished_line, @line_number)
+    batch.add_line(@line(), @line_number)
     @unfinished_line.clear()
     @line_number += 1
     rest = after
@@ -26,8 +28,14 @@ pub fn Feed.read(edit self, chunk: [u8]) -> Batch {
 // A last line with no newline is rejected. Its sender may have died partway through "17 2500", and
 // once "17 25" had been counted, sending it again couldn't put the weight right.
 pub fn Feed.finish(self) -> Rejection? {
-  if @unfinished_line.trim().is_empty() { return none }
+  if @line().trim().is_empty() { return none }
   Rejection { line_number: @line_number, problem: :unfinished }
+}
+
+// The line so far, without the byte-order mark that a spreadsheet puts before its first.
+fn Feed.line(self) -> [u8] {
+  if @line_number > 1 { return @unfinished_line }
+  @unfinished_line.strip_prefix(byte_order_mark) else @unfinished_line
 }
 
 fn Batch.add_line(edit self, line: [u8], line_number: Size) {
