@@ -20,6 +20,13 @@ test "init can be repeated, but can't change the limits" {
   })
 }
 
+test "init makes a new folder whose path ends in a dot" {
+  with_machine(() => {
+    expect run_command("init crane/. 2.5 5") == CommandResult {}
+    expect_totals(0, 0, 0)
+  })
+}
+
 test "init refuses limits that don't make classes" {
   with_machine(() => {
     expect run_command("init crane {each("", "5 2", "5 5", "-1", "x", "1.0001")}").exit_code == 2
