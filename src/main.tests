@@ -27,6 +27,33 @@ test "init makes a new folder whose path ends in a dot" {
   })
 }
 
+table Filler | text: Str {
+  slash      | "/"
+  dot        | "/."
+}
+
+type Fillers = List<Filler> where it.size <= 3
+
+test "every command finds the same folder, whatever dots and slashes are around its name" (
+  before: Fillers,
+  after: Fillers,
+) {
+  start = if before.is_empty() { "" } else { ".{before.map(filler => filler.text).join("")}/" }
+  folder = "{start}crane{after.map(filler => filler.text).join("")}"
+  with_machine(() => {
+    expect run_command("totals {folder}") == failure("there's no store here, so run init first")
+    for _ in 0..2 {
+      expect run_command("init {folder} 2.5 5") == CommandResult {}
+    }
+
+    expect run_command("record {folder}", input: "1 1\n")
+      == CommandResult { stdout: "recorded 1\n" }
+    expect run_command("checkpoint {folder}") == CommandResult {}
+    expect run_command("totals {folder}") == run_command("totals crane")
+    expect_totals(1, 0, 0)
+  })
+}
+
 test "init refuses limits that don't make classes" {
   with_machine(() => {
     expect run_command("init crane {each("", "5 2", "5 5", "-1", "x", "1.0001")}").exit_code == 2
