@@ -43,6 +43,7 @@
 - A number may have a plus sign or leading zeros, and a weight an exponent, as in `+007 1e3`. The
   answer has the plain number, as in `recorded 7`.
 - One UTF-8 byte-order mark at the very start of the input is ignored. Any other makes a bad line.
+- For every command, `crane/.` and `crane/` name the same folder as `crane`.
 - The folder may be reached through a link, but a file in it that links to somewhere outside is
   refused.
 - `init` may be repeated with the same limits, and changes nothing then.

@@ -137,18 +137,25 @@ fn print_totals(store: Store) -> u8 {
   if totals.has_suspect_log or not totals.kept_logs.is_empty() { exit_suspect } else { 0 }
 }
 
+// A Path that ends in "/." turns invalid when the store adds a slash to it. With the slash added
+// first, while it's still the operator's text, the dot is dropped.
+fn store_at(folder: cli.File) -> Store {
+  if not folder.text().ends_with("/.") { return Store.at(folder.path()) }
+  Store.at("{folder.setting().join_path("")}")
+}
+
 fn run(command: Command) -> u8 {
   match command {
-    :init(folder, limits) => Store.at(folder.path()).init(limits)
+    :init(folder, limits) => store_at(folder).init(limits)
     :record(folder, options) => {
-      var store = Store.at(folder.path())
+      var store = store_at(folder)
       if not record_input(edit store, options.checkpoint_after) { return exit_rejected }
     }
     :checkpoint(folder) => {
-      var store = Store.at(folder.path())
+      var store = store_at(folder)
       store.checkpoint()
     }
-    :totals(folder) => return print_totals(Store.at(folder.path()))
+    :totals(folder) => return print_totals(store_at(folder))
   }
 
   0
