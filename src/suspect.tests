@@ -8,7 +8,7 @@ import server/scenarios {
 import ./lift_log { entry_size }
 import ./scenes {
   contents, counters, expect_totals, killed_at_each_operation, lines, log, record, record_batches,
-  remove, with_store, zero,
+  remove, with_machine, with_store, zero,
 }
 
 with scenarios
@@ -65,6 +65,30 @@ test "damage that takes the last batch's start is warned of, and the entries aft
     record_batches([3, 3])
     zero(log, 2 * entry_size, 2 * entry_size)
     _ = expect_warning(4)
+  })
+}
+
+test "a log that's all junk is warned of and kept, and its lifts can be sent again" {
+  with_machine(() => {
+    expect run_command("init crane/. 2.5 5") == CommandResult {}
+    first = record("\u{feff}1 2.5\n2 7\n\u{feff}9 1\n3 4.2\n")
+    expect first.exit_code == 1 and first.stderr.contains("line 3")
+    expect first.stdout == "recorded 1\nrecorded 2\nrecorded 3\n"
+    expect run_command("checkpoint crane") == CommandResult {}
+    expect record("4 6\n") == CommandResult { stdout: "recorded 4\n" }
+    expect_totals(1, 1, 2)
+
+    write_file(log, "x".repeat(200))
+    _ = expect_warning(3)
+    expect run_command("totals crane").stdout
+      .starts_with("up to 2.5: 1\nover 2.5, up to 5: 1\nover 5: 1\n")
+
+    again = record("3 4.2\n4 6\n")
+    expect again.exit_code == 0 and again.stderr.contains("suspect-1.log")
+    expect again.stdout == "duplicate 3\nrecorded 4\n"
+    expect expect_warning(4).contains("suspect-1.log")
+    remove("crane/suspect-1.log")
+    expect_totals(1, 1, 2)
   })
 }
 
