@@ -222,17 +222,12 @@ pub proof fn a_cut_log_keeps_its_whole_entries(mark: Mark?, batches: [List<Lift>
 pub proof fn a_mark_reads_back(mark: Mark?) {
   claim is_whole(trimmed_bytes(mark)) and lifts_in(trimmed_bytes(mark)).is_empty()
   claim marks_in(trimmed_bytes(mark)) == if mark is some(made) { [made] } else { [] }
-
-  if mark is some(made) { one_entry(:mark(made)) }
 }
 
-// Nothing that comes after it hides it.
+// Nothing that comes after a mark hides it, and a mark spoils nothing that comes after it.
 pub proof fn a_mark_stays(mark: Mark?, later: [u8]) {
   claim if mark is some(made) { marks_in(trimmed_bytes(mark) + later).has(made) }
   claim is_whole(trimmed_bytes(mark) + later) == is_whole(later)
-
-  a_mark_reads_back(mark)
-  entries_join(trimmed_bytes(mark), later)
 }
 
 pub proof fn a_batch_reads_back(log: [u8], lifts: [Lift]) {

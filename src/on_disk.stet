@@ -75,7 +75,6 @@ pub proof fn recording_is_safe(files: Files, loaded: Tally, mark: Mark?, sent: [
   claim if is_whole(files.log) { files.accept(batch, sent, files.tally().plus_all(sent)) }
 
   a_checkpoint_changes_nothing(files, loaded, mark)
-  lift_log.a_mark_reads_back(mark)
   tally.equal_tallies_stay_equal(files.tally(), loaded, sent)
   a_batch_adds_its_lifts(recovered, loaded, sent)
   if is_whole(files.log) { a_batch_adds_its_lifts(files, loaded, sent) }
@@ -85,8 +84,6 @@ pub proof fn recording_is_safe(files: Files, loaded: Tally, mark: Mark?, sent: [
 pub proof fn a_mark_shows_lost_counters(files: Files, mark: Mark?, batches: [u8]) {
   require files.saved.is_marked_by(mark), files.log == trimmed_bytes(mark) + batches
   claim files.would_show_lost_counters()
-
-  lift_log.a_mark_stays(mark, batches)
 }
 
 // Appending `batch` is safe, and leaves a whole log and the expected tally.

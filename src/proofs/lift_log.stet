@@ -8,15 +8,12 @@ proof fn entries_join(log: [u8], more: [u8]) {
 
   if not log.is_empty() {
     prove (log + more)[..entry_size] == log[..entry_size]
-    prove (log + more)[entry_size..] == log[entry_size..] + more
     entries_join(log[entry_size..], more)
   }
 }
 
 proof fn one_entry(entry: Entry) {
   claim is_whole(entry_bytes(entry)) and entries_in(entry_bytes(entry)) == [entry]
-
-  prove entry_bytes(entry)[..entry_size] == entry_bytes(entry)
 }
 
 proof fn first_entries(first: [Entry], entries: [Entry]) {
@@ -68,10 +65,7 @@ proof fn cut_of_whole_log(log: [u8], cut: [u8]) {
   claim entries_in(cut).size == cut.size / entry_size
   claim entries_in(cut).is_prefix_of(entries_in(log))
 
-  if cut.size >= entry_size {
-    prove cut[..entry_size] == log[..entry_size]
-    cut_of_whole_log(log[entry_size..], cut[entry_size..])
-  }
+  if cut.size >= entry_size { cut_of_whole_log(log[entry_size..], cut[entry_size..]) }
 }
 
 // The search is either at the start of an entry, or inside one that was spoiled.
@@ -85,14 +79,10 @@ proof fn entries_of_torn(lifts: [Lift], torn: [u8], at: Int) {
 
   if at <= torn.size - entry_size {
     index = at / entry_size
-    prove torn[at..][..entry_size] == torn[at..at + entry_size]
     if slot(torn, index) == slot(batch_bytes(lifts), index) {
       slot_of_batch(lifts, index)
-      prove torn[at..][entry_size..] == torn[at + entry_size..]
       entries_of_torn(lifts, torn, at + entry_size)
     } else {
-      prove not passes_at(torn, at)
-      prove torn[at..][1..] == torn[at + 1..]
       entries_of_torn(lifts, torn, at + 1)
     }
   }
@@ -102,10 +92,5 @@ proof fn entries_after_junk(log: [u8], junk_size: Int) {
   require 0 <= junk_size <= log.size, every at in 0..junk_size { not passes_at(log, at) }
   claim entries_in(log) == entries_in(log[junk_size..])
 
-  if junk_size > 0 {
-    last = junk_size - 1
-    entries_after_junk(log, last)
-    prove not passes_at(log, last)
-    prove log[last..][1..] == log[junk_size..]
-  }
+  if junk_size > 0 { entries_after_junk(log, junk_size - 1) }
 }
