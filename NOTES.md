@@ -15,8 +15,8 @@
 6. This damage is reported, and never written over:
    - counters that fail their checksum, can't be decoded, or don't add up to the numbers that they
      include
-   - a missing log, or missing counters beside a log that isn't empty. No command leaves the log
-     empty once the store has confirmed a lift.
+   - a missing log, or missing counters beside a log that isn't empty. Once the store has a lift,
+     no batch or checkpoint leaves the log empty.
    - older counters, which lack lifts that were trimmed from the log beside them
 7. A log is suspect if it has a bad entry of full length anywhere, or is junk of at least that
    length. It's never trimmed unless it has been kept, byte for byte, wherever the process is killed.

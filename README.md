@@ -70,8 +70,8 @@ counts.
 - The log was cut short or emptied, or has lost whole entries. Bytes that are lost from its last
   entry look like a cut.
 - The log, or the whole folder, was replaced by an older copy.
-- The counters are older, and the log has no mark. Or they're missing, and the log is empty or
-  missing too, which is reported as no store, and `init` then starts from zero.
+- The counters are older, and the log has lost its mark or has yet to get one. Or they're missing,
+  and the log is empty or missing too. That's reported as no store, and `init` then starts from zero.
 - The counters are another store's, or from before the folder was rolled back, and have enough lifts
   and the mark's highest number.
 
@@ -105,7 +105,8 @@ So after any trouble with the disk, send the lifts again. Sending too many is ha
   once. A batch is refused only if the store can't be locked, loaded or written.
 - Whatever a crash leaves of a batch, the files stand for all that they did before, plus only lifts
   from that batch. Sending the batch again then gives the same totals as if there had been no crash.
-- A batch is added only after bytes that this run has synced, or to an empty log.
+- A batch is added only to a log that has just the counters' mark, if any, and batches that this run
+  has synced.
 - A batch or a checkpoint writes nothing unless both files have just loaded, and nothing more once
   one of its writes has failed.
 - A suspect log is never trimmed until those same bytes have been saved as a new file, and no other
