@@ -1,41 +1,56 @@
 # Notes
 
 ## Open questions about the spec
-- **Should counters from another history of the store always be noticed?** Any earlier counters are.
-  But those of another crane, or from before the folder was rolled back to a backup, pass if they
-  have as many lifts as the log's mark says, and its highest number. To check every number, the log
-  would have to grow with each gap in them, and backlogs with gaps would be slower.
+None.
 
 ## Rules that must always hold
 1. A confirmed lift is never lost, wherever the process is killed, even during recovery.
 2. No lift counts twice, however often it's sent, and even after its log entry has been trimmed.
+   Two lifts are the same just if both their logger and their number are.
 3. A lift counts in the one class whose band holds its weight.
 4. A checkpoint, whether it finishes or not, never changes the totals.
 5. A half-written entry is never counted, and never stops the store from opening.
 6. This damage is reported, and never written over:
    - counters that fail their checksum, can't be decoded, or don't add up to the numbers that they
      include
-   - a missing log, or missing counters beside a log that isn't empty. Once the store has a lift,
-     no batch or checkpoint leaves the log empty.
-   - older counters, which lack lifts that were trimmed from the log beside them
+   - a missing log, or missing counters beside a log that isn't empty. Once the store has a lift or
+     a second logger, no batch or checkpoint leaves the log empty.
+   - older counters, which lack any logger's lifts that were trimmed from the log beside them, or
+     lack a logger that the log has an entry for
 7. A log is suspect if it has a bad entry of full length anywhere, or is junk of at least that
    length. It's never trimmed unless it has been kept, byte for byte, wherever the process is killed.
    A kept log is never deleted or overwritten.
-8. `totals` warns and exits with 1 while the log is suspect, or a kept log is in the folder.
+8. `totals`, with `--logger` or without, and `loggers` warn and exit with 1 while the log is suspect,
+   or a kept log is in the folder.
 9. Kills alone, even during recovery, never cause a warning or a report of damage.
 10. Every intact logged lift counts exactly once, even in a suspect log, and even if bytes before it
     were lost or added.
+11. A lift counts for the logger that sent it, and no damage to the log moves it to another. One
+    logger's numbers never make another's lift a duplicate.
+12. In each class, the loggers' counts add up to the crane's.
+13. A number between a logger's lowest and highest is listed as missing just if sending it for that
+    logger would be answered `recorded`.
+14. Once `add-logger` exits with 0, its logger is on the disk. A kill leaves it added or not, and
+    changes no count.
+15. A command that's refused over its logger changes nothing. That's a name that was never added, a
+    `record` that starts with no `--logger` once there are several, or a 101st logger.
 
 ## Other rules
-- If a sequence number comes again with another weight, the first weight stands, and the answer is
-  `duplicate`. So a crane whose numbering starts over needs a new store.
+- If a logger's number comes again with another weight, the first weight stands, and the answer is
+  `duplicate`. So a logger whose numbering starts over has to be added under a new name.
+- A logger can't be renamed or removed.
+- Adding a new logger takes a checkpoint, so it keeps a suspect log and warns as `checkpoint` does.
+  Adding one that's already there leaves even a suspect log as it is, with no warning.
+- Damage that stops every command is reported ahead of a refusal over a logger. Such a refusal exits
+  with 3 even if the log is suspect, and doesn't warn of that.
 - A weight that's exactly on a limit is in the lighter class, and those above the last limit have a
   class of their own. The limits can't be changed.
 - A log is kept under the lowest free number. Only names like `suspect-1.log`, with a plain number
   from 1 up, are taken for kept logs. They're never read, so their lifts count just as they did.
-- Counters from an earlier checkpoint still open if no lift has been trimmed since.
+- Counters from an earlier checkpoint still open if no lift has been trimmed since, and no logger
+  added.
 - Older counters are reported even beside a suspect log, which is then neither kept nor trimmed.
-- Only `totals` warns of a log that was kept earlier, and `init` warns of nothing.
+- Only `totals` and `loggers` warn of a log that was kept earlier, and `init` warns of nothing.
 - A bad input line is reported by its number and skipped, and the lines after it are still recorded.
   Blank lines are ignored.
 - A last line with no newline is rejected, since its weight may have been cut short.
@@ -49,5 +64,5 @@
 - `init` may be repeated with the same limits, and changes nothing then.
 - Several commands may use a store at once. They all take turns, a batch at a time and in no fixed
   order. One that's suspended during its turn holds up the rest.
-- `totals` writes nothing. It includes a lift that was logged but not confirmed, which a power cut
-  may still take back until the next `record` or `checkpoint`.
+- `totals` and `loggers` write nothing. They include a lift that was logged but not confirmed, which
+  a power cut may still take back until the next `record` or `checkpoint`.
