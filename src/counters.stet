@@ -119,7 +119,7 @@ pub proof fn an_untrimmed_log_changes_nothing(counters: Counters, logged: [Lift]
 pub fn Counters.mark(self) -> Mark? {
   claim @tally().is_marked_by(result)
 
-  Mark { highest: try @included.highest(), total: @total() }
+  Mark { logger: 0, highest: try @included.highest(), total: @total() }
 }
 
 pub fn Counters.falls_short_of(self, mark: Mark) -> Bool {

@@ -1,6 +1,7 @@
 // A lift, and the line of text that reports one.
+import ./logger { LoggerId }
 
-// The number that the crane gave a lift. Two reports with the same number are the same lift.
+// The number that a logger gave a lift. Two of its reports with the same number are the same lift.
 pub type Sequence = Int where it >= 0
 
 // In whichever unit the store's class limits use.
@@ -8,6 +9,17 @@ pub type Weight = Thousandths where it >= 0
 pub type Thousandths = Decimal(3)
 
 pub data Lift { sequence: Sequence, weight: Weight }
+
+// A lift in the log, which all the loggers share.
+pub data LoggedLift { logger: LoggerId, lift: Lift }
+
+pub spec fn logged_for(logger: LoggerId, lifts: [Lift]) -> [LoggedLift] {
+  lifts.map(lift => LoggedLift { logger, lift })
+}
+
+pub spec fn sent_by(logger: Int, lifts: [LoggedLift]) -> [Lift] {
+  lifts.flat_map(logged => if logged.logger == logger { [logged.lift] } else { [] })
+}
 
 pub table Problem | message: LogLine {
   wrong_shape     | "expected a sequence number and a weight"

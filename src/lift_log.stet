@@ -1,26 +1,31 @@
 // The log's format. Each lift is one entry of a fixed size, whose numbers are little-endian:
 //
-//     sequence number (8) | weight in thousandths (8) | 1, or 0 in older logs (1) | CRC-32C (4)
+//     sequence number (8) | weight in thousandths (8) | 2 * logger + 1 (1) | CRC-32C (4)
 //
 // A log that lifts were trimmed from starts with their mark, which is an entry of the same size:
 //
-//     highest number (8)  | total (8)                 | 2 (1)                     | CRC-32C (4)
+//     highest number (8)  | total (8)                 | 2 * logger + 2 (1) | CRC-32C (4)
+//
+// Each entry has its own logger's id, so no damage to another can change whose it is. Older logs
+// may have a tag of 0, which is a lift of logger 0.
 //
 // A batch is written and synced as a unit, and starts only once all before it is on the disk. So a
 // crash can tear only the last batch: a kill cuts it short, and a power cut may leave holes in it.
 part proofs/lift_log
 
 import ./checksum
-import ./lift { Lift, Sequence, Thousandths, Weight }
+import ./lift { Lift, LoggedLift, Sequence, Thousandths, Weight }
 import ./log_mark { Mark, Total }
+import ./logger { LoggerId }
 
 const body_size = 17
 pub const entry_size = body_size + checksum.size
 
-const lift_tag: u8 = 1
-const mark_tag: u8 = 2
+type Entry = lift(LoggedLift) | mark(Mark)
 
-type Entry = lift(Lift) | mark(Mark)
+fn lift_tag(logger: LoggerId) -> u8 { u8(2 * logger + 1) }
+
+fn mark_tag(logger: LoggerId) -> u8 { u8(2 * logger + 2) }
 
 // ## What the bytes mean
 
@@ -41,8 +46,10 @@ spec fn body_bytes(entry: Entry) -> [u8] {
   claim result.size == body_size
 
   match entry {
-    :lift(lift) => word_bytes(u64(lift.sequence)) + word_bytes(u64(lift.weight.units)) + [lift_tag]
-    :mark(mark) => word_bytes(u64(mark.highest)) + word_bytes(u64(mark.total)) + [mark_tag]
+    :lift(LoggedLift { logger, lift }) =>
+      word_bytes(u64(lift.sequence)) + word_bytes(u64(lift.weight.units)) + [lift_tag(logger)]
+    :mark(mark) =>
+      word_bytes(u64(mark.highest)) + word_bytes(u64(mark.total)) + [mark_tag(mark.logger)]
   }
 }
 
@@ -53,7 +60,7 @@ spec fn entry_bytes(entry: Entry) -> [u8] {
   checksum.with_checksum(body_bytes(entry))
 }
 
-pub spec fn batch_bytes(lifts: [Lift]) -> [u8] {
+pub spec fn batch_bytes(lifts: [LoggedLift]) -> [u8] {
   claim result.size == lifts.size * entry_size
 
   lift = lifts.last() else return []
@@ -87,7 +94,7 @@ spec fn entries_in(log: [u8]) -> [Entry] {
   [entry] + entries_in(log[entry_size..])
 }
 
-spec fn lifts_of(entries: [Entry]) -> [Lift] {
+spec fn lifts_of(entries: [Entry]) -> [LoggedLift] {
   entries.flat_map(entry => if entry is :lift(lift) { [lift] } else { [] })
 }
 
@@ -95,7 +102,7 @@ spec fn marks_of(entries: [Entry]) -> [Mark] {
   entries.flat_map(entry => if entry is :mark(mark) { [mark] } else { [] })
 }
 
-pub spec fn lifts_in(log: [u8]) -> [Lift] { lifts_of(entries_in(log)) }
+pub spec fn lifts_in(log: [u8]) -> [LoggedLift] { lifts_of(entries_in(log)) }
 
 pub spec fn marks_in(log: [u8]) -> [Mark] { marks_of(entries_in(log)) }
 
@@ -121,7 +128,7 @@ pub spec fn is_torn_from(torn: [u8], batch: [u8]) -> Bool {
 
 // ## Writing and reading
 
-pub fn encode_batch(lifts: [Lift]) -> List<u8> {
+pub fn encode_batch(lifts: [LoggedLift]) -> List<u8> {
   claim result == batch_bytes(lifts)
 
   var batch = List<u8>()
@@ -136,14 +143,14 @@ pub fn encode_trimmed(mark: Mark?) -> List<u8> {
   if mark is some(made) { checksum.append_to(Entry.mark(made).encode()) } else { [] }
 }
 
-pub data Decoded { lifts: List<Lift>, marks: List<Mark> = [], is_suspect: Bool }
+pub data Decoded { lifts: List<LoggedLift>, marks: List<Mark> = [], is_suspect: Bool }
 
 // Finds the lift or the mark in each intact entry.
 pub fn decode(log: [u8]) -> Decoded {
   claim result.lifts == lifts_in(log) and result.is_suspect == is_suspect(log)
   claim result.marks == marks_in(log)
 
-  var lifts = List<Lift>(), marks = List<Mark>(), has_bad_entry = false, rest = log
+  var lifts = List<LoggedLift>(), marks = List<Mark>(), has_bad_entry = false, rest = log
   while rest.size >= entry_size {
     invariant lifts + lifts_in(rest) == lifts_in(log)
     invariant marks + marks_in(rest) == marks_in(log)
@@ -178,8 +185,9 @@ fn Entry.encode(self) -> List<u8> {
   claim result == body_bytes(self)
 
   (number, amount, tag) = match self {
-    :lift(lift) => (u64(lift.sequence), u64(lift.weight.units), lift_tag)
-    :mark(mark) => (u64(mark.highest), u64(mark.total), mark_tag)
+    :lift(LoggedLift { logger, lift }) =>
+      (u64(lift.sequence), u64(lift.weight.units), lift_tag(logger))
+    :mark(mark) => (u64(mark.highest), u64(mark.total), mark_tag(mark.logger))
   }
 
   var body = List<u8>()
@@ -193,18 +201,25 @@ fn Entry.decode(body: [u8]) -> Entry? {
   if body.size != body_size { return none }
   number = try Sequence.of(try body.le64(0))
   amount = try Int.of(try body.le64(8))
-  if body[16] == mark_tag {
-    return :mark(Mark { highest: number, total: try Total.of(amount) })
+  tag = Int(body[16])
+  if tag > 0 and tag % 2 == 0 {
+    logger = try LoggerId.of(tag / 2 - 1)
+    return :mark(Mark { logger, highest: number, total: try Total.of(amount) })
   }
 
-  :lift(Lift { sequence: number, weight: try Weight.of(Thousandths.units(amount)) })
+  lift = Lift { sequence: number, weight: try Weight.of(Thousandths.units(amount)) }
+  :lift(LoggedLift { logger: try LoggerId.of(tag / 2), lift })
 }
 
 // ## What reads back
 
 // A log of whole batches, with a mark or without, that's cut at any byte reads back as just its
 // whole entries, and isn't suspect.
-pub proof fn a_cut_log_keeps_its_whole_entries(mark: Mark?, batches: [List<Lift>], cut: [u8]) {
+pub proof fn a_cut_log_keeps_its_whole_entries(
+  mark: Mark?,
+  batches: [List<LoggedLift>],
+  cut: [u8],
+) {
   require cut.is_prefix_of(trimmed_bytes(mark) + batches.flat_map(batch_bytes))
   claim not is_suspect(cut)
   claim marks_in(cut).size + lifts_in(cut).size == cut.size / entry_size
@@ -230,7 +245,7 @@ pub proof fn a_mark_stays(mark: Mark?, later: [u8]) {
   claim is_whole(trimmed_bytes(mark) + later) == is_whole(later)
 }
 
-pub proof fn a_batch_reads_back(log: [u8], lifts: [Lift]) {
+pub proof fn a_batch_reads_back(log: [u8], lifts: [LoggedLift]) {
   require is_whole(log)
   claim is_whole(log + batch_bytes(lifts))
   claim lifts_in(log + batch_bytes(lifts)) == lifts_in(log) + lifts
@@ -241,7 +256,7 @@ pub proof fn a_batch_reads_back(log: [u8], lifts: [Lift]) {
 }
 
 // However the last batch is torn, the log has all its earlier lifts, and none is made up.
-pub proof fn a_torn_batch_does_no_harm(log: [u8], lifts: [Lift], torn: [u8]) {
+pub proof fn a_torn_batch_does_no_harm(log: [u8], lifts: [LoggedLift], torn: [u8]) {
   require is_whole(log), is_torn_from(torn, batch_bytes(lifts))
   claim lifts_in(log + torn) == lifts_in(log) + lifts_in(torn)
   claim every lift in lifts_in(torn) { lifts.has(lift) }

@@ -1,11 +1,15 @@
 import codec
 
-const first_batch: List<Lift> = [Lift { sequence: 1, weight: 2.5 }, Lift { sequence: 2, weight: 7 }]
-const last_batch: List<Lift> = [Lift { sequence: 3, weight: 0 }, Lift { sequence: 4, weight: 1 }]
+fn lift_of(logger: LoggerId, sequence: Sequence, weight: Weight) -> LoggedLift {
+  LoggedLift { logger, lift: Lift { sequence, weight } }
+}
+
+const first_batch: List<LoggedLift> = [lift_of(0, 1, 2.5), lift_of(0, 2, 7)]
+const last_batch: List<LoggedLift> = [lift_of(1, 3, 0), lift_of(1, 4, 1)]
 
 fn two_batches() -> List<u8> { encode_batch(first_batch) + encode_batch(last_batch) }
 
-test "a log reads back" (mark: Mark?, earlier: List<Lift>, later: List<Lift>) {
+test "a log reads back" (mark: Mark?, earlier: List<LoggedLift>, later: List<LoggedLift>) {
   marks: List<Mark> = if mark is some(made) { [made] } else { [] }
   expect decode(encode_trimmed(mark) + encode_batch(earlier) + encode_batch(later))
     == Decoded { lifts: earlier + later, marks, is_suspect: false }
@@ -43,7 +47,7 @@ test "a byte that's lost or added costs only its own entry" {
 
 // Tries every way to split five lifts into batches, with every choice of entries to damage.
 test "a log is suspect just when it has a bad entry, wherever its batches start" {
-  lifts = List.filled_by(5, sequence => Lift { sequence, weight: 1 })
+  lifts = List.filled_by(5, sequence => lift_of(0, sequence, 1))
   starts = List.filled_by(5, at => at == 0 or each(false, true))
   are_bad = List.filled_by(5, _ => each(false, true))
 
@@ -59,21 +63,35 @@ test "a log is suspect just when it has a bad entry, wherever its batches start"
   }
 
   expect decode(log) == Decoded {
-    lifts: lifts.filter(lift => not are_bad[lift.sequence]),
+    lifts: lifts.filter(logged => not are_bad[logged.lift.sequence]),
     is_suspect: are_bad.has(true),
   }
 }
 
 // Stores that are in use hold these bytes, so they mustn't change.
 test "an entry's layout is fixed" {
-  expect codec.hex(encode_batch([Lift { sequence: 258, weight: 2.5 }]))
+  expect codec.hex(encode_batch([lift_of(0, 258, 2.5)]))
     == "0201000000000000" + "c409000000000000" + "01" + "021221c7"
-  expect codec.hex(encode_trimmed(Mark { highest: 3, total: 2 }))
+  expect codec.hex(encode_trimmed(Mark { logger: 0, highest: 3, total: 2 }))
     == "0300000000000000" + "0200000000000000" + "02" + "9e6d6a36"
 }
 
 test "an older log's entry, with 0 for its tag, still reads" {
   body = codec.from_hex("0201000000000000" + "c409000000000000" + "00") else panic("that's hex")
   expect decode(checksum.append_to(body))
-    == Decoded { lifts: [Lift { sequence: 258, weight: 2.5 }], is_suspect: false }
+    == Decoded { lifts: [lift_of(0, 258, 2.5)], is_suspect: false }
+}
+
+test "each logger has its own two tags" {
+  logger = each(0..100)
+  mark = Mark { logger, highest: 3, total: 2 }
+  lift = lift_of(logger, 4, 1)
+  log = encode_trimmed(mark) + encode_batch([lift])
+  expect log[16] == 2 * logger + 2 and log[entry_size + 16] == 2 * logger + 1
+  expect decode(log) == Decoded { lifts: [lift], marks: [mark], is_suspect: false }
+}
+
+test "an entry whose tag no logger can have is bad" {
+  body = List.filled(16, u8(0)) + [u8(each(201..=255))]
+  expect decode(checksum.append_to(body)) == Decoded { lifts: [], is_suspect: true }
 }

@@ -3,6 +3,7 @@
 //
 // It doesn't list every number, or the log would grow with each gap in them.
 import ./lift { Sequence }
+import ./logger { LoggerId }
 
-pub data Mark { highest: Sequence, total: Total }
+pub data Mark { logger: LoggerId, highest: Sequence, total: Total }
 pub type Total = Int where it >= 0

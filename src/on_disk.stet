@@ -1,16 +1,16 @@
 // What a store's two files stand for, and what a crash can do to that. None of this is built into
 // the program.
-import ./lift { Lift }
+import ./lift { Lift, logged_for, sent_by }
 import ./lift_log { batch_bytes, is_torn_from, is_whole, lifts_in, marks_in, trimmed_bytes }
 import ./log_mark { Mark }
 import ./tally { Tally, has_number }
 
 pub spec data Files { saved: Tally, log: List<u8> }
 
-pub spec fn Files.tally(self) -> Tally { @saved.plus_all(lifts_in(@log)) }
+pub spec fn Files.tally(self) -> Tally { @saved.plus_all(sent_by(0, lifts_in(@log))) }
 
 pub spec fn Files.has(self, number: Int) -> Bool {
-  @saved.numbers.has(number) or has_number(lifts_in(@log), number)
+  @saved.numbers.has(number) or has_number(sent_by(0, lifts_in(@log)), number)
 }
 
 pub spec fn Files.have_older_counters(self) -> Bool {
@@ -46,8 +46,8 @@ pub spec fn Files.survive_a_crash_in(self, batch: [u8], sent: [Lift]) -> Bool {
 
   every torn: List<u8> {
     if is_torn_from(torn, batch) {
-      @appended(torn).open_as(@tally().plus_all(lifts_in(torn)))
-        and (every lift in lifts_in(torn) { sent.has(lift) })
+      @appended(torn).open_as(@tally().plus_all(sent_by(0, lifts_in(torn))))
+        and (every lift in sent_by(0, lifts_in(torn)) { sent.has(lift) })
         and @appended(torn).tally().plus_all(sent) == @tally().plus_all(sent)
     }
   }
@@ -60,7 +60,7 @@ pub proof fn a_checkpoint_changes_nothing(files: Files, saved: Tally, mark: Mark
   claim files.with_saved(saved).trimmed(mark).open_as(files.tally())
 
   lift_log.a_mark_reads_back(mark)
-  tally.repeats_change_nothing(saved, lifts_in(files.log))
+  tally.repeats_change_nothing(saved, sent_by(0, lifts_in(files.log)))
 }
 
 // Logging just the new lifts adds all that were sent, whether that follows a checkpoint or a whole
@@ -68,7 +68,7 @@ pub proof fn a_checkpoint_changes_nothing(files: Files, saved: Tally, mark: Mark
 pub proof fn recording_is_safe(files: Files, loaded: Tally, mark: Mark?, sent: [Lift]) {
   require files.open_as(loaded), loaded.is_marked_by(mark)
 
-  spec batch = batch_bytes(loaded.new_among(sent))
+  spec batch = batch_bytes(logged_for(0, loaded.new_among(sent)))
   spec recovered = files.with_saved(loaded).trimmed(mark)
   claim files.with_saved(loaded).open_as(files.tally()) and recovered.open_as(files.tally())
   claim recovered.accept(batch, sent, files.tally().plus_all(sent))
@@ -94,24 +94,24 @@ pub spec fn Files.accept(self, batch: [u8], sent: [Lift], expected: Tally) -> Bo
 proof fn a_batch_adds_its_lifts(files: Files, loaded: Tally, sent: [Lift]) {
   require is_whole(files.log), files.open_as(loaded)
 
-  spec batch = batch_bytes(loaded.new_among(sent))
+  spec batch = batch_bytes(logged_for(0, loaded.new_among(sent)))
   claim files.appended(batch).open_as(loaded.plus_all(sent)) and is_whole(files.log + batch)
   claim files.survive_a_crash_in(batch, sent)
 
   new = loaded.new_among(sent)
-  lift_log.a_batch_reads_back(files.log, new)
-  tally.batches_add_up(files.saved, lifts_in(files.log), new)
+  lift_log.a_batch_reads_back(files.log, logged_for(0, new))
+  tally.batches_add_up(files.saved, sent_by(0, lifts_in(files.log)), new)
   tally.only_new_lifts_matter(loaded, sent)
   prove every torn: List<u8> {
     if is_torn_from(torn, batch) {
-      files.appended(torn).open_as(files.tally().plus_all(lifts_in(torn)))
-        and (every lift in lifts_in(torn) { sent.has(lift) })
+      files.appended(torn).open_as(files.tally().plus_all(sent_by(0, lifts_in(torn))))
+        and (every lift in sent_by(0, lifts_in(torn)) { sent.has(lift) })
         and files.appended(torn).tally().plus_all(sent) == files.tally().plus_all(sent)
     }
   } by {
-    lift_log.a_torn_batch_does_no_harm(files.log, new, torn)
-    tally.batches_add_up(files.saved, lifts_in(files.log), lifts_in(torn))
+    lift_log.a_torn_batch_does_no_harm(files.log, logged_for(0, new), torn)
+    tally.batches_add_up(files.saved, sent_by(0, lifts_in(files.log)), sent_by(0, lifts_in(torn)))
     tally.equal_tallies_stay_equal(files.tally(), loaded, sent)
-    tally.sending_again_counts_once(files.tally(), sent, lifts_in(torn))
+    tally.sending_again_counts_once(files.tally(), sent, sent_by(0, lifts_in(torn)))
   }
 }

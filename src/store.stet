@@ -10,7 +10,7 @@ import ./checksum
 import ./classes { Limits }
 import ./counters { Counters }
 import ./kept_logs
-import ./lift { Lift }
+import ./lift { Lift, LoggedLift, logged_for }
 import ./lift_log { batch_bytes, is_suspect, is_whole, lifts_in, trimmed_bytes }
 import ./log_mark { Mark }
 import ./on_disk { Files }
@@ -203,17 +203,17 @@ pub fn Store.record(edit self, lifts: [Lift], checkpoint_after: Int) -> List<Boo
     cases Store.trim_log returned _
   }
 
-  spec due = batch_bytes(loaded.new_among(lifts))
+  spec due = batch_bytes(logged_for(0, loaded.new_among(lifts)))
   prove ready.accept(due, lifts, contents.files.tally().plus_all(lifts)) by {
     cases Store.trim_log returned _
   }
 
   are_new = contents.counters.add_all(lifts)
-  var new_lifts = List<Lift>()
+  var new_lifts = List<LoggedLift>()
   for at, lift in lifts {
-    invariant new_lifts == loaded.new_among(lifts[..at])
+    invariant new_lifts == logged_for(0, loaded.new_among(lifts[..at]))
 
-    if are_new[at] { new_lifts.push(lift) }
+    if are_new[at] { new_lifts.push(LoggedLift { logger: 0, lift }) }
   }
 
   proof lift_log.a_batch_reads_back(@synced_batches, new_lifts)
@@ -317,7 +317,7 @@ fn Store.load(self) -> Contents {
 
   saved_mark = saved.mark()
   spec files = Files { saved: saved.tally(), log }
-  folded = saved.folded(logged.lifts)
+  folded = saved.folded(logged.lifts.map(entry => entry.lift))
   Contents {
     log,
     has_suspect_log: logged.is_suspect,

@@ -17,7 +17,9 @@ fn restarted() -> Store { Store.at("crane") }
 
 fn lifts(sequences: [Int]) -> List<Lift> { sequences.map(sequence => Lift { sequence, weight: 1 }) }
 
-fn logged() -> List<Lift> { lift_log.decode(Fs.files["crane/log"]).lifts }
+fn logged() -> List<Lift> {
+  lift_log.decode(Fs.files["crane/log"]).lifts.map(entry => entry.lift)
+}
 
 fn expect_total(total: Int) {
   expect restarted().totals().counters.report() == "up to 5: {total}\nover 5: 0\ntotal: {total}\n"
@@ -31,7 +33,7 @@ test "new lifts are appended to the log, and a checkpoint trims it" {
   expect_total(3)
 
   store.checkpoint()
-  expect Fs.files["crane/log"] == lift_log.encode_trimmed(Mark { highest: 3, total: 3 })
+  expect Fs.files["crane/log"] == lift_log.encode_trimmed(Mark { logger: 0, highest: 3, total: 3 })
   expect_total(3)
 }
 

@@ -28,7 +28,7 @@ proof fn first_entries(first: [Entry], entries: [Entry]) {
   prove lifts_of(first + rest) == lifts_of(first) + lifts_of(rest)
 }
 
-proof fn entries_of_batch(lifts: [Lift]) {
+proof fn entries_of_batch(lifts: [LoggedLift]) {
   claim is_whole(batch_bytes(lifts))
   claim entries_in(batch_bytes(lifts)) == lifts.map(lift => Entry.lift(lift))
 
@@ -40,14 +40,14 @@ proof fn entries_of_batch(lifts: [Lift]) {
   }
 }
 
-proof fn slot_of_batch(lifts: [Lift], at: Int) {
+proof fn slot_of_batch(lifts: [LoggedLift], at: Int) {
   require 0 <= at < lifts.size
   claim slot(batch_bytes(lifts), at) == entry_bytes(:lift(lifts[at]))
 
   if at < lifts.size - 1 { slot_of_batch(lifts[..lifts.size - 1], at) }
 }
 
-proof fn batches_read_back(batches: [List<Lift>]) {
+proof fn batches_read_back(batches: [List<LoggedLift>]) {
   claim is_whole(batches.flat_map(batch_bytes))
   claim lifts_in(batches.flat_map(batch_bytes)) == batches.flat_map(batch => batch)
   claim marks_in(batches.flat_map(batch_bytes)).is_empty()
@@ -69,7 +69,7 @@ proof fn cut_of_whole_log(log: [u8], cut: [u8]) {
 }
 
 // The search is either at the start of an entry, or inside one that was spoiled.
-proof fn entries_of_torn(lifts: [Lift], torn: [u8], at: Int) {
+proof fn entries_of_torn(lifts: [LoggedLift], torn: [u8], at: Int) {
   require is_torn_from(torn, batch_bytes(lifts)), 0 <= at <= torn.size
   require at % entry_size == 0
     or at > torn.size - entry_size
