@@ -1,115 +1,92 @@
-// Lifetime counts by load class. They know which lifts they include, so adding a lift again changes
-// nothing, whether it was sent again or read from a log that a checkpoint didn't get to trim.
+// A crane's lifetime counts by load class, which are kept apart for each of its loggers.
 import bytes { Bytes }
-import ./classes { Limits, class_of, is_in_class }
-import ./lift { Lift, Sequence }
+import ./classes { Limits }
+import ./crane_tally { CraneTally }
+import ./lift { Lift, LoggedLift, logged_for, sent_by }
 import ./log_mark { Mark }
+import ./logger { LoggerId, max_loggers, original }
+import ./logger_counters { LoggerCounters }
 import ./sequences { SequenceSet }
 import ./tally { Tally, has_number }
 
-pub type Counters { pub readonly limits: Limits, counts: List<Size>, included: SequenceSet }
-  claim @counts.size == @limits.size + 1
+// The loggers are in the order of their ids.
+pub type Counters { pub readonly limits: Limits, pub readonly loggers: List<LoggerCounters> }
+  claim 1 <= @loggers.size <= max_loggers and @loggers[0].name == original
+  claim every logger in @loggers { logger.counts.size == @limits.size + 1 }
 
-  // The total is how many numbers are included. Counters that are read from a file are tested for
-  // this.
+  // allow(slow-guard): there are at most 100 loggers
+  claim every id, logger in @loggers {
+    every earlier in 0..id { @loggers[earlier].name != logger.name }
+  }
+
+pub Counters is Bytes {
+  is_saved = true
+  version = 2
+
+  fn upgrade(take old: CountersV1) -> Counters {
+    Counters {
+      limits: old.limits,
+      loggers: [LoggerCounters.of(original, old.counts, old.included)],
+    }
+  }
+}
+
+// The counters as they were saved before a store could have several loggers.
+type CountersV1 { limits: Limits, counts: List<Size>, included: SequenceSet }
+  claim @counts.size == @limits.size + 1
   claim @counts.sum() == @included.size()
 
-pub Counters is Bytes { is_saved = true }
+pub CountersV1 is Bytes
 
 pub fn Counters.new(limits: Limits) -> Counters {
-  claim result.limits == limits and result.counts.all(count => count == 0)
-  claim every number: Sequence { not result.includes(number) }
-  claim result.tally() == Tally.empty(limits)
+  claim result.limits == limits and result.tally().loggers == [Tally.empty(original, limits)]
 
-  Counters { limits, counts: List.filled(limits.size + 1, 0), included: SequenceSet.new() }
+  Counters { limits, loggers: [LoggerCounters.new(original, limits)] }
 }
 
-pub spec fn Counters.includes(self, number: Int) -> Bool { @included.has(number) }
-
-pub spec fn Counters.tally(self) -> Tally {
-  claim result.counts.sum() == result.numbers.size()
-
-  Tally { limits: @limits, numbers: @included.numbers(), counts: @counts }
+pub spec fn Counters.tally(self) -> CraneTally {
+  CraneTally { loggers: @loggers.map(logger => logger.tally(@limits)) }
 }
 
-// Counts the lifts that aren't included yet. Returns, for each lift, whether it was new.
-pub fn Counters.add_all(edit self, lifts: [Lift]) -> List<Bool> {
-  claim @tally() == (old self).tally().plus_all(lifts)
+// Counts the lifts that this logger doesn't include yet. Returns, for each, whether it was new.
+pub fn Counters.add_all(edit self, logger: LoggerId, lifts: [Lift]) -> List<Bool> {
+  proved require logger < @loggers.size
+  claim @tally() == (old self).tally().plus_all(logged_for(logger, lifts))
 
-  // A lift is new if its number is neither in the counters nor earlier in the list.
-  claim result.size == lifts.size
-  claim every at, lift in lifts {
-    result[at] == not ((old self).includes(lift.sequence) or has_number(lifts[..at], lift.sequence))
+  // No other logger has any say in the answers, and none is changed.
+  claim result.size == lifts.size and every at, lift in lifts {
+    result[at]
+      == not ((old self).tally().has(logger, lift.sequence)
+        or has_number(lifts[..at], lift.sequence))
   }
 
-  // Each new lift adds one to its own class, and nothing else changes a count.
-  claim @limits == old @limits
-  claim every class, count in @counts {
-    count
-      == (old @counts)[class] + range_list(0, lifts.size)
-        .count(at => result[at] and is_in_class(@limits, class, lifts[at].weight))
-  }
+  claim @limits == old @limits and @loggers.size == old @loggers.size
+  claim every id, other in @loggers { id == logger or other == (old @loggers)[id] }
 
-  // Whatever the limits and weights are, no new lift is left out of the total or is in it twice.
-  claim @counts.sum() == (old @counts).sum() + result.count(is_new => is_new)
-
-  // No number is forgotten, and none is taken as counted unless it was sent.
-  claim every number: Sequence {
-    @includes(number) == ((old self).includes(number) or has_number(lifts, number))
-  }
-
-  // Lifts that are all included change nothing.
-  claim if every lift in lifts { (old self).includes(lift.sequence) } { self == old self }
-
-  var are_new = List<Bool>(), new_numbers = Set<Sequence>()
-  for at, lift in lifts {
-    invariant @counts == (old self).tally().plus_all(lifts[..at]).counts
-    invariant every number: Sequence {
-      new_numbers.has(number) == (has_number(lifts[..at], number) and not @includes(number))
-    }
-
-    invariant are_new.size == at and every i in 0..at {
-      are_new[i] == not (@includes(lifts[i].sequence) or has_number(lifts[..i], lifts[i].sequence))
-    }
-
-    invariant new_numbers.size == are_new.count(is_new => is_new)
-    invariant @counts.sum() == (old @counts).sum() + new_numbers.size
-    invariant every class, count in @counts {
-      count
-        == (old @counts)[class] + range_list(0, at)
-          .count(i => are_new[i] and is_in_class(@limits, class, lifts[i].weight))
-    }
-
-    is_new = not @included.contains(lift.sequence) and new_numbers.add(lift.sequence)
-    if is_new { @counts[class_of(@limits, lift.weight)] += 1 }
-    are_new.push(is_new)
-  }
-
-  @included.add_all(new_numbers.keys().sorted())
-  prove every number: Sequence {
-    @includes(number) == ((old self).includes(number) or has_number(lifts, number))
-  }
-
-  prove every number: Int {
-    @includes(number) == ((old self).includes(number) or has_number(lifts, number))
-  }
-
-  are_new
+  @loggers[logger].add_all(@limits, lifts)
 }
 
 // Returns the counters with the logged lifts that they don't include yet.
-pub fn Counters.folded(take self, logged: [Lift]) -> Counters {
+pub fn Counters.folded(take self, logged: [LoggedLift]) -> Counters {
+  proved require every lift in logged { lift.logger < @loggers.size }
   claim result.tally() == (old self).tally().plus_all(logged)
-  claim every number: Sequence {
-    result.includes(number) == ((old self).includes(number) or has_number(logged, number))
-  }
 
-  _ = @add_all(logged)
+  for id, lifts in by_logger(logged, @loggers.size) { _ = @loggers[id].add_all(@limits, lifts) }
   self
 }
 
+fn by_logger(logged: [LoggedLift], logger_count: Size) -> List<List<Lift>> {
+  proved require every lift in logged { lift.logger < logger_count }
+  claim result.size == logger_count and every id, lifts in result { lifts == sent_by(id, logged) }
+
+  var groups = List.filled(logger_count, List<Lift>())
+  for entry in logged { groups[entry.logger].push(entry.lift) }
+  groups
+}
+
 // A checkpoint saves the folded counters, and a kill may leave the log beside them.
-pub proof fn an_untrimmed_log_changes_nothing(counters: Counters, logged: [Lift]) {
+pub proof fn an_untrimmed_log_changes_nothing(counters: Counters, logged: [LoggedLift]) {
+  require every lift in logged { lift.logger < counters.loggers.size }
   claim if counters.folded(logged) returns saved and saved.folded(logged) returns recovered {
     recovered == saved
   }
@@ -119,29 +96,53 @@ pub proof fn an_untrimmed_log_changes_nothing(counters: Counters, logged: [Lift]
 pub fn Counters.mark(self) -> Mark? {
   claim @tally().is_marked_by(result)
 
-  Mark { logger: 0, highest: try @included.highest(), total: @total() }
+  @loggers[0].mark()
 }
 
 pub fn Counters.falls_short_of(self, mark: Mark) -> Bool {
   claim result == @tally().falls_short_of(mark)
 
-  @total() < mark.total or not @included.contains(mark.highest)
+  mark.logger >= @loggers.size or @loggers[mark.logger].falls_short_of(mark)
 }
 
-fn Counters.total(self) -> Int { @counts.sum(count => Int(count)) }
-
-// A line for each class, and one for them all.
+// The counts of all the loggers together.
 pub fn Counters.report(self) -> Text {
-  // Each line has its own class's count, and the total is how many numbers are included.
-  claim result
-    == range_list(0, @counts.size).flat_map(
-      class => classes.label(@limits, class).bytes + ": " + signed_decimal(@counts[class]) + "\n"
-    )
-      + "total: "
-      + signed_decimal(@tally().numbers.size())
-      + "\n"
+  // Each class has the sum of the loggers' counts, and the total is how many numbers they include.
+  claim result == report_bytes(
+    @limits,
+    range_list(0, @limits.size + 1).map(class => count_in(@loggers, class)),
+    @loggers.sum(logger => logger.included.size()),
+  )
+
+  var counts = List.filled(@limits.size + 1, Size(0))
+  for logger in @loggers {
+    for class, count in logger.counts { counts[class] += count }
+  }
+
+  report_of(@limits, counts)
+}
+
+spec fn count_in(loggers: [LoggerCounters], class: Int) -> Int {
+  loggers.sum(logger => logger.counts.get(class) else 0)
+}
+
+// A line for each class, with its own count, and one for them all.
+spec fn report_bytes(limits: Limits, counts: [Int], total: Int) -> [u8] {
+  require counts.size == limits.size + 1
+
+  range_list(0, counts.size).flat_map(
+    class => classes.label(limits, class).bytes + ": " + signed_decimal(counts[class]) + "\n"
+  )
+    + "total: "
+    + signed_decimal(total)
+    + "\n"
+}
+
+fn report_of(limits: Limits, counts: [Size]) -> Text {
+  proved require counts.size == limits.size + 1
+  claim result == report_bytes(limits, counts, counts.sum())
 
   var report = ""
-  for class, count in @counts { report.add("{classes.label(@limits, class)}: {count}\n") }
-  report + "total: {@total()}\n"
+  for class, count in counts { report.add("{classes.label(limits, class)}: {count}\n") }
+  report + "total: {counts.sum(count => Int(count))}\n"
 }

@@ -4,3 +4,18 @@ pub const max_loggers = 100
 
 // A logger's place in the order that they were added. None is ever removed, so it never changes.
 pub type LoggerId = Int where 0 <= it < max_loggers
+
+pub type LoggerName = Text
+  where is_name(it), "a logger's name is 1 to 32 of a-z, 0-9 and -, and doesn't start with -"
+
+// Every store has this logger, with the id 0.
+pub const original: LoggerName = "original"
+
+fn is_name(text: Str) -> Bool {
+  1 <= text.size <= 32
+    and text[0] != '-'
+    and text.bytes.all(byte => byte is 'a'..='z' | '0'..='9' | '-')
+}
+
+expect is_name(each("a", "7", "b-2", "z--", "x".repeat(32)))
+expect not is_name(each("", "-", "-a", "A", "a_b", "a b", "a\n", "é", "x".repeat(33)))

@@ -13,6 +13,7 @@ import ./kept_logs
 import ./lift { Lift, LoggedLift, logged_for }
 import ./lift_log { batch_bytes, is_suspect, is_whole, lifts_in, trimmed_bytes }
 import ./log_mark { Mark }
+import ./logger { original }
 import ./on_disk { Files }
 import ./tally { Tally, has_number }
 
@@ -22,6 +23,7 @@ pub table Problem  | message: LogLine {
   damaged_counters | "the counters file is damaged"
   missing_counters | "there's a log here, but the counters file is missing"
   older_counters   | "the counters file is older than the log, and lacks lifts that were trimmed"
+  lost_logger      | "the counters file is older than the log, and lacks a logger that was added"
   missing_log      | "the log is missing"
 }
 
@@ -105,7 +107,7 @@ pub fn Store.init(self, limits: Limits) {
 
   // It starts from zero, and only where there are no counters and the log is empty.
   claim before Store.save_counters(_, first) {
-    first.tally() == Tally.empty(limits)
+    first.tally().loggers == [Tally.empty(original, limits)]
       and last io.exists(path) returned false
       and path == @counters_path()
       and last io.File.size returned 0
@@ -147,25 +149,26 @@ pub fn Store.record(edit self, lifts: [Lift], checkpoint_after: Int) -> List<Boo
   claim before Store.append(_, batch) {
     files_found() is some(found)
       and files_now(found).open_as(found.tally())
-      and files_now(found).survive_a_crash_in(batch, lifts)
+      and files_now(found).survive_a_crash_in(batch, logged_for(0, lifts))
   }
 
   // The files end up with all that they had, and with each new lift counted once.
   claim if succeeds {
-    files_found() is some(found) and files_now(found).open_as(found.tally().plus_all(lifts))
+    files_found() is some(found)
+      and files_now(found).open_as(found.tally().plus_all(logged_for(0, lifts)))
   }
 
   // A lift is answered as new just if its number was neither in the files nor earlier in the list.
   claim if succeeds {
     files_found() is some(found) and result.size == lifts.size and every at, lift in lifts {
-      result[at] == not (found.has(lift.sequence) or has_number(lifts[..at], lift.sequence))
+      result[at] == not (found.has(0, lift.sequence) or has_number(lifts[..at], lift.sequence))
     }
   }
 
   // No lift that's about to be confirmed, or that was there before, is missing from the files.
   claim if succeeds {
     files_found() is some(found) and every number: Int {
-      if has_number(lifts, number) or found.has(number) { files_now(found).has(number) }
+      if has_number(lifts, number) or found.has(0, number) { files_now(found).has(0, number) }
     }
   }
 
@@ -184,7 +187,7 @@ pub fn Store.record(edit self, lifts: [Lift], checkpoint_after: Int) -> List<Boo
   _lock = @lock()
   var contents = @load()
   spec loaded = contents.counters.tally()
-  proof on_disk.recording_is_safe(contents.files, loaded, contents.mark, lifts)
+  proof on_disk.recording_is_safe(contents.files, loaded, contents.mark, 0, lifts)
   proof lift_log.a_mark_stays(contents.saved_mark, @synced_batches)
 
   // Bytes that another run left may be torn, or may read back without being on the disk. So nothing
@@ -203,15 +206,19 @@ pub fn Store.record(edit self, lifts: [Lift], checkpoint_after: Int) -> List<Boo
     cases Store.trim_log returned _
   }
 
-  spec due = batch_bytes(logged_for(0, loaded.new_among(lifts)))
-  prove ready.accept(due, lifts, contents.files.tally().plus_all(lifts)) by {
+  spec due = batch_bytes(loaded.new_among(0, lifts))
+  prove ready.accept(
+    due,
+    logged_for(0, lifts),
+    contents.files.tally().plus_all(logged_for(0, lifts)),
+  ) by {
     cases Store.trim_log returned _
   }
 
-  are_new = contents.counters.add_all(lifts)
+  are_new = contents.counters.add_all(0, lifts)
   var new_lifts = List<LoggedLift>()
   for at, lift in lifts {
-    invariant new_lifts == logged_for(0, loaded.new_among(lifts[..at]))
+    invariant new_lifts == loaded.new_among(0, lifts[..at])
 
     if are_new[at] { new_lifts.push(LoggedLift { logger: 0, lift }) }
   }
@@ -313,11 +320,17 @@ fn Store.load(self) -> Contents {
   saved = @load_counters()
   log = io.read(@log_path()) catch io.Error { reason: :missing, .. } { fail Problem.missing_log }
   logged = lift_log.decode(log)
+  known = saved.loggers.size
+  if logged.lifts.any(lift => lift.logger >= known)
+      or logged.marks.any(mark => mark.logger >= known) {
+    fail Problem.lost_logger
+  }
+
   if logged.marks.any(mark => saved.falls_short_of(mark)) { fail Problem.older_counters }
 
   saved_mark = saved.mark()
   spec files = Files { saved: saved.tally(), log }
-  folded = saved.folded(logged.lifts.map(entry => entry.lift))
+  folded = saved.folded(logged.lifts)
   Contents {
     log,
     has_suspect_log: logged.is_suspect,

@@ -167,5 +167,15 @@ test "the counters file's layout is fixed" {
   _ = store.record(lifts([1, 2, 7]), never_due)
   store.checkpoint()
   expect codec.hex(Fs.files["crane/counters"])
-    == "83415f62ac7ae2e90188138109f7a202c090f8bb01020707420300d6fc12b6"
+    == "830000415fd87f02e9018813a103df3062ac7ae2486f726967696e616c"
+      + "8109f7a202c090f8bb01020707420300a3bef114"
+}
+
+test "the counters file's layout from before there were loggers still reads" {
+  var store = new_store()
+  Fs.files["crane/counters"] = codec.from_hex(
+    "83415f62ac7ae2e90188138109f7a202c090f8bb01020707420300d6fc12b6"
+  ) else panic("that's hex")
+  expect_total(3)
+  expect store.record(lifts([1, 2, 3, 7]), never_due) == [false, false, true, false]
 }

@@ -3,19 +3,30 @@
 import ./classes { is_in_class }
 import ./lift { Lift, Weight }
 import ./log_mark { Mark }
+import ./logger { LoggerName }
 
-// The sequence numbers that have been counted, and the count in each class.
-pub spec data Tally { limits: List<Weight>, numbers: SpecSet<Int>, counts: List<Int> }
+// The sequence numbers that have been counted for one logger, and its count in each class.
+pub spec data Tally {
+  name: LoggerName,
+  limits: List<Weight>,
+  numbers: SpecSet<Int>,
+  counts: List<Int>,
+}
 
-pub spec fn Tally.empty(limits: [Weight]) -> Tally {
-  Tally { limits, numbers: SpecSet<Int>(), counts: range_list(0, limits.size + 1).map(_ => 0) }
+pub spec fn Tally.empty(name: LoggerName, limits: [Weight]) -> Tally {
+  Tally {
+    name,
+    limits,
+    numbers: SpecSet<Int>(),
+    counts: range_list(0, limits.size + 1).map(_ => 0),
+  }
 }
 
 // A lift with a new number adds one to its class. Any other changes nothing.
 pub spec fn Tally.plus(self, lift: Lift) -> Tally {
   if @numbers.has(lift.sequence) { return self }
   Tally {
-    limits: @limits,
+    ..self,
     numbers: @numbers.with_key(lift.sequence),
     counts: range_list(0, @counts.size)
       .map(class => @counts[class] + Int(is_in_class(@limits, class, lift.weight))),

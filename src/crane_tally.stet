@@ -1,0 +1,85 @@
+// What it means to count each lift for the logger that sent it: every logger has a tally of its
+// own, which sees only its own lifts. None of this is built into the program.
+import ./lift { Lift, LoggedLift, logged_for, sent_by }
+import ./log_mark { Mark }
+import ./logger { LoggerId }
+import ./tally { Tally }
+
+// The loggers are in the order of their ids.
+pub spec data CraneTally { loggers: List<Tally> }
+
+pub spec fn CraneTally.plus_all(self, lifts: [LoggedLift]) -> CraneTally {
+  CraneTally {
+    loggers: range_list(0, @loggers.size).map(id => @loggers[id].plus_all(sent_by(id, lifts))),
+  }
+}
+
+// The lifts that have to be logged when this logger sends these.
+pub spec fn CraneTally.new_among(self, logger: LoggerId, lifts: [Lift]) -> [LoggedLift] {
+  require logger < @loggers.size
+
+  logged_for(logger, @loggers[logger].new_among(lifts))
+}
+
+pub spec fn CraneTally.has(self, logger: Int, number: Int) -> Bool {
+  0 <= logger < @loggers.size and @loggers[logger].numbers.has(number)
+}
+
+// No logger has been added, and no lift counted.
+pub spec fn CraneTally.is_new(self) -> Bool {
+  @loggers.size == 1 and @loggers[0].numbers.size() == 0
+}
+
+// It has the original logger, as all counters do, but lacks a later one, or has fewer lifts for
+// any.
+pub spec fn CraneTally.is_behind(self, later: CraneTally) -> Bool {
+  @loggers.size > 0 and any id in 0..later.loggers.size {
+    id >= @loggers.size or @loggers[id].numbers.size() < later.loggers[id].numbers.size()
+  }
+}
+
+// It lacks the mark's logger, or some of the lifts that the mark was made from.
+pub spec fn CraneTally.falls_short_of(self, mark: Mark) -> Bool {
+  mark.logger >= @loggers.size or @loggers[mark.logger].falls_short_of(mark)
+}
+
+pub spec fn CraneTally.is_marked_by(self, mark: Mark?) -> Bool {
+  @loggers.size > 0 and @loggers[0].is_marked_by(mark)
+}
+
+// ## What tally.stet proves of one logger holds for the crane
+
+pub proof fn repeats_change_nothing(crane: CraneTally, lifts: [LoggedLift]) {
+  require every logged in lifts { crane.has(logged.logger, logged.lift.sequence) }
+  claim crane.plus_all(lifts) == crane
+}
+
+pub proof fn only_new_lifts_matter(crane: CraneTally, logger: LoggerId, lifts: [Lift]) {
+  require logger < crane.loggers.size
+  claim identical(
+    crane.plus_all(crane.new_among(logger, lifts)),
+    crane.plus_all(logged_for(logger, lifts)),
+  )
+}
+
+pub proof fn batches_add_up(crane: CraneTally, first: [LoggedLift], second: [LoggedLift]) {
+  claim identical(crane.plus_all(first + second), crane.plus_all(first).plus_all(second))
+}
+
+pub proof fn equal_tallies_stay_equal(one: CraneTally, other: CraneTally, lifts: [LoggedLift]) {
+  require one == other
+  claim one.plus_all(lifts) == other.plus_all(lifts)
+}
+
+pub proof fn sending_again_counts_once(
+  crane: CraneTally,
+  logger: LoggerId,
+  lifts: [Lift],
+  kept: [LoggedLift],
+) {
+  require logger < crane.loggers.size
+  require every lift in kept { crane.new_among(logger, lifts).has(lift) }
+
+  spec sent = logged_for(logger, lifts)
+  claim crane.plus_all(kept).plus_all(sent) == crane.plus_all(sent)
+}

@@ -1,0 +1,124 @@
+// One logger's lifetime counts by load class. They know which lifts they include, so adding a lift
+// again changes nothing, whether it was sent again or read from a log that a checkpoint didn't get
+// to trim.
+import bytes { Bytes }
+import ./classes { Limits, class_of, is_in_class }
+import ./lift { Lift, Sequence }
+import ./log_mark { Mark }
+import ./logger { LoggerName }
+import ./sequences { SequenceSet }
+import ./tally { Tally, has_number }
+
+pub type LoggerCounters {
+  pub readonly name: LoggerName,
+  pub readonly counts: List<Size>,
+  pub readonly included: SequenceSet,
+}
+  // The total is how many numbers are included. Counters that are read from a file are tested for
+  // this.
+  claim @counts.sum() == @included.size()
+
+pub LoggerCounters is Bytes
+
+pub fn LoggerCounters.new(name: LoggerName, limits: Limits) -> LoggerCounters {
+  claim result.counts.all(count => count == 0)
+  claim every number: Sequence { not result.includes(number) }
+  claim result.tally(limits) == Tally.empty(name, limits)
+
+  LoggerCounters.of(name, List.filled(limits.size + 1, 0), SequenceSet.new())
+}
+
+pub fn LoggerCounters.of(
+  name: LoggerName,
+  take counts: List<Size>,
+  take included: SequenceSet,
+) -> LoggerCounters {
+  proved require counts.sum() == included.size()
+
+  LoggerCounters { name, counts, included }
+}
+
+pub spec fn LoggerCounters.includes(self, number: Int) -> Bool { @included.has(number) }
+
+pub spec fn LoggerCounters.tally(self, limits: Limits) -> Tally {
+  claim result.counts.sum() == result.numbers.size()
+
+  Tally { name: @name, limits, numbers: @included.numbers(), counts: @counts }
+}
+
+// Counts the lifts that aren't included yet. Returns, for each lift, whether it was new.
+pub fn LoggerCounters.add_all(edit self, limits: Limits, lifts: [Lift]) -> List<Bool> {
+  proved require @counts.size == limits.size + 1
+  claim @tally(limits) == (old self).tally(limits).plus_all(lifts)
+
+  // A lift is new if its number is neither in the counters nor earlier in the list.
+  claim result.size == lifts.size
+  claim every at, lift in lifts {
+    result[at] == not ((old self).includes(lift.sequence) or has_number(lifts[..at], lift.sequence))
+  }
+
+  // Each new lift adds one to its own class, and nothing else changes a count.
+  claim @name == old @name and @counts.size == old @counts.size
+  claim every class, count in @counts {
+    count
+      == (old @counts)[class] + range_list(0, lifts.size)
+        .count(at => result[at] and is_in_class(limits, class, lifts[at].weight))
+  }
+
+  // Whatever the limits and weights are, no new lift is left out of the total or is in it twice.
+  claim @counts.sum() == (old @counts).sum() + result.count(is_new => is_new)
+
+  // No number is forgotten, and none is taken as counted unless it was sent.
+  claim every number: Sequence {
+    @includes(number) == ((old self).includes(number) or has_number(lifts, number))
+  }
+
+  // Lifts that are all included change nothing.
+  claim if every lift in lifts { (old self).includes(lift.sequence) } { self == old self }
+
+  var are_new = List<Bool>(), new_numbers = Set<Sequence>()
+  for at, lift in lifts {
+    invariant @counts == (old self).tally(limits).plus_all(lifts[..at]).counts
+    invariant every number: Sequence {
+      new_numbers.has(number) == (has_number(lifts[..at], number) and not @includes(number))
+    }
+
+    invariant are_new.size == at and every i in 0..at {
+      are_new[i] == not (@includes(lifts[i].sequence) or has_number(lifts[..i], lifts[i].sequence))
+    }
+
+    invariant new_numbers.size == are_new.count(is_new => is_new)
+    invariant @counts.sum() == (old @counts).sum() + new_numbers.size
+    invariant every class, count in @counts {
+      count
+        == (old @counts)[class]
+          + range_list(0, at).count(i => are_new[i] and is_in_class(limits, class, lifts[i].weight))
+    }
+
+    is_new = not @included.contains(lift.sequence) and new_numbers.add(lift.sequence)
+    if is_new { @counts[class_of(limits, lift.weight)] += 1 }
+    are_new.push(is_new)
+  }
+
+  @included.add_all(new_numbers.keys().sorted())
+  prove every number: Sequence {
+    @includes(number) == ((old self).includes(number) or has_number(lifts, number))
+  }
+
+  prove every number: Int {
+    @includes(number) == ((old self).includes(number) or has_number(lifts, number))
+  }
+
+  are_new
+}
+
+// Returns none if no lift has been counted.
+pub fn LoggerCounters.mark(self) -> Mark? {
+  Mark { logger: 0, highest: try @included.highest(), total: @total() }
+}
+
+pub fn LoggerCounters.falls_short_of(self, mark: Mark) -> Bool {
+  @total() < mark.total or not @included.contains(mark.highest)
+}
+
+fn LoggerCounters.total(self) -> Int { @counts.sum(count => Int(count)) }
