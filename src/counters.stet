@@ -4,7 +4,7 @@ import ./classes { Limits }
 import ./crane_tally { CraneTally }
 import ./lift { Lift, LoggedLift, logged_for, sent_by }
 import ./log_mark { Mark }
-import ./logger { LoggerId, max_loggers, original }
+import ./logger { LoggerId, LoggerName, max_loggers, original }
 import ./logger_counters { LoggerCounters }
 import ./sequences { SequenceSet }
 import ./tally { Tally, has_number }
@@ -46,6 +46,20 @@ pub fn Counters.new(limits: Limits) -> Counters {
 
 pub spec fn Counters.tally(self) -> CraneTally {
   CraneTally { loggers: @loggers.map(logger => logger.tally(@limits)) }
+}
+
+pub fn Counters.find(self, name: LoggerName) -> LoggerId? {
+  claim (result is not none) == @tally().has_logger(name)
+  claim if result is some(id) { id < @loggers.size and @loggers[id].name == name }
+
+  try @loggers.find_where(logger => logger.name == name)
+}
+
+pub fn Counters.add_logger(edit self, name: LoggerName) {
+  proved require @loggers.size < max_loggers, not @tally().has_logger(name)
+  claim @tally() == (old self).tally().plus_logger(name)
+
+  @loggers.push(LoggerCounters.new(name, @limits))
 }
 
 // Counts the lifts that this logger doesn't include yet. Returns, for each, whether it was new.
@@ -92,11 +106,12 @@ pub proof fn an_untrimmed_log_changes_nothing(counters: Counters, logged: [Logge
   }
 }
 
-// Returns none if no lift has been counted.
-pub fn Counters.mark(self) -> Mark? {
+// A mark for each logger, unless the store is still as `init` made it.
+pub fn Counters.marks(self) -> List<Mark> {
   claim @tally().is_marked_by(result)
 
-  @loggers[0].mark()
+  marks = List.filled_by(@loggers.size, id => @loggers[id].mark(id))
+  if marks is [only] and only.total == 0 { [] } else { marks }
 }
 
 pub fn Counters.falls_short_of(self, mark: Mark) -> Bool {

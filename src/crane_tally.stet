@@ -2,7 +2,7 @@
 // own, which sees only its own lifts. None of this is built into the program.
 import ./lift { Lift, LoggedLift, logged_for, sent_by }
 import ./log_mark { Mark }
-import ./logger { LoggerId }
+import ./logger { LoggerId, LoggerName }
 import ./tally { Tally }
 
 // The loggers are in the order of their ids.
@@ -12,6 +12,16 @@ pub spec fn CraneTally.plus_all(self, lifts: [LoggedLift]) -> CraneTally {
   CraneTally {
     loggers: range_list(0, @loggers.size).map(id => @loggers[id].plus_all(sent_by(id, lifts))),
   }
+}
+
+// A new logger comes last, with the same classes as the others, and no lifts.
+pub spec fn CraneTally.plus_logger(self, name: LoggerName) -> CraneTally {
+  first = @loggers.first() else return self
+  CraneTally { loggers: @loggers + [Tally.empty(name, first.limits)] }
+}
+
+pub spec fn CraneTally.has_logger(self, name: LoggerName) -> Bool {
+  any logger in @loggers { logger.name == name }
 }
 
 // The lifts that have to be logged when this logger sends these.
@@ -43,8 +53,11 @@ pub spec fn CraneTally.falls_short_of(self, mark: Mark) -> Bool {
   mark.logger >= @loggers.size or @loggers[mark.logger].falls_short_of(mark)
 }
 
-pub spec fn CraneTally.is_marked_by(self, mark: Mark?) -> Bool {
-  @loggers.size > 0 and @loggers[0].is_marked_by(mark)
+// Each logger has its mark. Only a new store goes without.
+pub spec fn CraneTally.is_marked_by(self, marks: [Mark]) -> Bool {
+  if marks.is_empty() { return @is_new() }
+  marks.size == @loggers.size
+    and every id, mark in marks { mark.logger == id and @loggers[id].is_marked_by(mark) }
 }
 
 // ## What tally.stet proves of one logger holds for the crane

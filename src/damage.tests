@@ -5,14 +5,15 @@ import server/scenarios {
 }
 import ./lift_log { entry_size }
 import ./scenes {
-  contents, counters, expect_totals, failure, killed_at_each_operation, lines, log, record,
-  record_batches, remove, with_store, zero,
+  add_logger, contents, counters, expect_totals, failure, killed_at_each_operation, lines, log,
+  record, record_batches, remove, with_store, zero,
 }
 
 with scenarios
 
 const missing_counters = "there's a log here, but the counters file is missing"
 const older_counters = "the counters file is older than the log, and lacks lifts that were trimmed"
+const lost_logger = "the counters file is older than the log, and lacks a logger that was added"
 
 fn record_and_checkpoint(from: Int, to: Int) {
   expect record(lines(from, to)).exit_code == 0
@@ -21,7 +22,14 @@ fn record_and_checkpoint(from: Int, to: Int) {
 
 fn expect_every_command_refused(message: Str) {
   damaged = (read_file_bytes(log), read_file_bytes(counters))
-  for command in ["totals crane", "record crane", "checkpoint crane", "init crane 2.5 5"] {
+  for command in [
+    "totals crane",
+    "record crane",
+    "checkpoint crane",
+    "init crane 2.5 5",
+    "add-logger crane original",
+    "add-logger crane spare",
+  ] {
     expect run_command(command, input: "999 1\n") == failure(message)
     expect (read_file_bytes(log), read_file_bytes(counters)) == damaged
   }
@@ -163,6 +171,17 @@ test "wherever a checkpoint is killed, the counters before it still can't be los
 
     write_file(counters, older)
     expect_every_command_refused(older_counters)
+    remove(counters)
+    expect_every_command_refused(missing_counters)
+  })
+}
+
+test "a logger that has no lifts can't be lost in silence" {
+  with_store(() => {
+    older = contents(counters)
+    add_logger("b")
+    write_file(counters, older)
+    expect_every_command_refused(lost_logger)
     remove(counters)
     expect_every_command_refused(missing_counters)
   })

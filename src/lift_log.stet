@@ -2,7 +2,8 @@
 //
 //     sequence number (8) | weight in thousandths (8) | 2 * logger + 1 (1) | CRC-32C (4)
 //
-// A log that lifts were trimmed from starts with their mark, which is an entry of the same size:
+// A log that has been trimmed starts with a mark for each logger, which is an entry of the same
+// size:
 //
 //     highest number (8)  | total (8)                 | 2 * logger + 2 (1) | CRC-32C (4)
 //
@@ -68,8 +69,11 @@ pub spec fn batch_bytes(lifts: [LoggedLift]) -> [u8] {
 }
 
 // All that a log has once it's been trimmed.
-pub spec fn trimmed_bytes(mark: Mark?) -> [u8] {
-  if mark is some(made) { entry_bytes(:mark(made)) } else { [] }
+pub spec fn trimmed_bytes(marks: [Mark]) -> [u8] {
+  claim result.size == marks.size * entry_size
+
+  mark = marks.last() else return []
+  trimmed_bytes(marks[..marks.size - 1]) + entry_bytes(:mark(mark))
 }
 
 spec fn entry_in(stored: [u8]) -> Entry? {
@@ -137,10 +141,13 @@ pub fn encode_batch(lifts: [LoggedLift]) -> List<u8> {
   batch
 }
 
-pub fn encode_trimmed(mark: Mark?) -> List<u8> {
-  claim result == trimmed_bytes(mark)
+pub fn encode_trimmed(marks: [Mark]) -> List<u8> {
+  claim result == trimmed_bytes(marks)
 
-  if mark is some(made) { checksum.append_to(Entry.mark(made).encode()) } else { [] }
+  var log = List<u8>()
+  for mark in marks { log.append(checksum.append_to(Entry.mark(mark).encode())) }
+
+  log
 }
 
 pub data Decoded { lifts: List<LoggedLift>, marks: List<Mark> = [], is_suspect: Bool }
@@ -213,36 +220,36 @@ fn Entry.decode(body: [u8]) -> Entry? {
 
 // ## What reads back
 
-// A log of whole batches, with a mark or without, that's cut at any byte reads back as just its
+// A log of whole batches, with marks or without, that's cut at any byte reads back as just its
 // whole entries, and isn't suspect.
 pub proof fn a_cut_log_keeps_its_whole_entries(
-  mark: Mark?,
+  marks: [Mark],
   batches: [List<LoggedLift>],
   cut: [u8],
 ) {
-  require cut.is_prefix_of(trimmed_bytes(mark) + batches.flat_map(batch_bytes))
+  require cut.is_prefix_of(trimmed_bytes(marks) + batches.flat_map(batch_bytes))
   claim not is_suspect(cut)
   claim marks_in(cut).size + lifts_in(cut).size == cut.size / entry_size
-  claim marks_in(cut).is_prefix_of(marks_in(trimmed_bytes(mark)))
+  claim marks_in(cut).is_prefix_of(marks_in(trimmed_bytes(marks)))
   claim lifts_in(cut).is_prefix_of(batches.flat_map(batch => batch))
 
-  a_mark_reads_back(mark)
+  marks_read_back(marks)
   batches_read_back(batches)
-  log = trimmed_bytes(mark) + batches.flat_map(batch_bytes)
-  entries_join(trimmed_bytes(mark), batches.flat_map(batch_bytes))
+  log = trimmed_bytes(marks) + batches.flat_map(batch_bytes)
+  entries_join(trimmed_bytes(marks), batches.flat_map(batch_bytes))
   cut_of_whole_log(log, cut)
   first_entries(entries_in(cut), entries_in(log))
 }
 
-pub proof fn a_mark_reads_back(mark: Mark?) {
-  claim is_whole(trimmed_bytes(mark)) and lifts_in(trimmed_bytes(mark)).is_empty()
-  claim marks_in(trimmed_bytes(mark)) == if mark is some(made) { [made] } else { [] }
+pub proof fn marks_read_back(marks: [Mark]) {
+  claim is_whole(trimmed_bytes(marks)) and lifts_in(trimmed_bytes(marks)).is_empty()
+  claim marks_in(trimmed_bytes(marks)) == marks
 }
 
 // Nothing that comes after a mark hides it, and a mark spoils nothing that comes after it.
-pub proof fn a_mark_stays(mark: Mark?, later: [u8]) {
-  claim if mark is some(made) { marks_in(trimmed_bytes(mark) + later).has(made) }
-  claim is_whole(trimmed_bytes(mark) + later) == is_whole(later)
+pub proof fn marks_stay(marks: [Mark], later: [u8]) {
+  claim marks_in(trimmed_bytes(marks) + later) == marks + marks_in(later)
+  claim is_whole(trimmed_bytes(marks) + later) == is_whole(later)
 }
 
 pub proof fn a_batch_reads_back(log: [u8], lifts: [LoggedLift]) {

@@ -9,9 +9,8 @@ const last_batch: List<LoggedLift> = [lift_of(1, 3, 0), lift_of(1, 4, 1)]
 
 fn two_batches() -> List<u8> { encode_batch(first_batch) + encode_batch(last_batch) }
 
-test "a log reads back" (mark: Mark?, earlier: List<LoggedLift>, later: List<LoggedLift>) {
-  marks: List<Mark> = if mark is some(made) { [made] } else { [] }
-  expect decode(encode_trimmed(mark) + encode_batch(earlier) + encode_batch(later))
+test "a log reads back" (marks: List<Mark>, earlier: List<LoggedLift>, later: List<LoggedLift>) {
+  expect decode(encode_trimmed(marks) + encode_batch(earlier) + encode_batch(later))
     == Decoded { lifts: earlier + later, marks, is_suspect: false }
 }
 
@@ -72,7 +71,7 @@ test "a log is suspect just when it has a bad entry, wherever its batches start"
 test "an entry's layout is fixed" {
   expect codec.hex(encode_batch([lift_of(0, 258, 2.5)]))
     == "0201000000000000" + "c409000000000000" + "01" + "021221c7"
-  expect codec.hex(encode_trimmed(Mark { logger: 0, highest: 3, total: 2 }))
+  expect codec.hex(encode_trimmed([Mark { logger: 0, highest: 3, total: 2 }]))
     == "0300000000000000" + "0200000000000000" + "02" + "9e6d6a36"
 }
 
@@ -86,7 +85,7 @@ test "each logger has its own two tags" {
   logger = each(0..100)
   mark = Mark { logger, highest: 3, total: 2 }
   lift = lift_of(logger, 4, 1)
-  log = encode_trimmed(mark) + encode_batch([lift])
+  log = encode_trimmed([mark]) + encode_batch([lift])
   expect log[16] == 2 * logger + 2 and log[entry_size + 16] == 2 * logger + 1
   expect decode(log) == Decoded { lifts: [lift], marks: [mark], is_suspect: false }
 }

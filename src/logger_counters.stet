@@ -5,7 +5,7 @@ import bytes { Bytes }
 import ./classes { Limits, class_of, is_in_class }
 import ./lift { Lift, Sequence }
 import ./log_mark { Mark }
-import ./logger { LoggerName }
+import ./logger { LoggerId, LoggerName }
 import ./sequences { SequenceSet }
 import ./tally { Tally, has_number }
 
@@ -112,13 +112,12 @@ pub fn LoggerCounters.add_all(edit self, limits: Limits, lifts: [Lift]) -> List<
   are_new
 }
 
-// Returns none if no lift has been counted.
-pub fn LoggerCounters.mark(self) -> Mark? {
-  Mark { logger: 0, highest: try @included.highest(), total: @total() }
+pub fn LoggerCounters.mark(self, id: LoggerId) -> Mark {
+  Mark { logger: id, highest: @included.highest() else 0, total: @total() }
 }
 
 pub fn LoggerCounters.falls_short_of(self, mark: Mark) -> Bool {
-  @total() < mark.total or not @included.contains(mark.highest)
+  @total() < mark.total or (mark.total > 0 and not @included.contains(mark.highest))
 }
 
 fn LoggerCounters.total(self) -> Int { @counts.sum(count => Int(count)) }

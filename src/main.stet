@@ -4,14 +4,16 @@ import io
 import ./classes { Limits }
 import ./feed { Feed, Rejection }
 import ./lift { Lift }
+import ./logger { LoggerName }
 import ./store { Store, advice }
 
 // Keeps a crane's lifetime lift counts by load class.
 type Command =
-  | init(folder: cli.File, limits: Limits)  // make a store, given each class's heaviest weight
-  | record(folder: cli.File, Recording)     // record each "SEQUENCE WEIGHT" line of standard input
-  | checkpoint(folder: cli.File)            // fold the log into the counters, and trim it
-  | totals(folder: cli.File)                // print the count in each class
+  | init(folder: cli.File, limits: Limits)          // make a store, given each class's top weight
+  | add_logger(folder: cli.File, name: LoggerName)  // add a logger, with its own numbering
+  | record(folder: cli.File, Recording)             // record each "SEQUENCE WEIGHT" line of input
+  | checkpoint(folder: cli.File)                    // fold the log into the counters, and trim it
+  | totals(folder: cli.File)                        // print the count in each class
 
 data Recording {
   checkpoint_after: LiftCount = 10_000,  // take a checkpoint once the log has this many lifts
@@ -24,6 +26,7 @@ Command is cli.Cli
 // Files change only through these, so a new command can't go around the store's claims.
 claim never uses files except [
   Store.init,
+  Store.add_logger,
   Store.record,
   Store.checkpoint,
   Store.totals,
@@ -147,6 +150,10 @@ fn store_at(folder: cli.File) -> Store {
 fn run(command: Command) -> u8 {
   match command {
     :init(folder, limits) => store_at(folder).init(limits)
+    :add_logger(folder, name) => {
+      var store = store_at(folder)
+      store.add_logger(name)
+    }
     :record(folder, options) => {
       var store = store_at(folder)
       if not record_input(edit store, options.checkpoint_after) { return exit_rejected }

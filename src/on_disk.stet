@@ -34,8 +34,8 @@ pub spec fn Files.would_show_lost_counters(self) -> Bool {
 
 pub spec fn Files.with_saved(self, saved: CraneTally) -> Files { Files { saved, log: @log } }
 
-pub spec fn Files.trimmed(self, mark: Mark?) -> Files {
-  Files { saved: @saved, log: trimmed_bytes(mark) }
+pub spec fn Files.trimmed(self, marks: [Mark]) -> Files {
+  Files { saved: @saved, log: trimmed_bytes(marks) }
 }
 
 pub spec fn Files.appended(self, bytes: [u8]) -> Files {
@@ -57,12 +57,12 @@ pub spec fn Files.survive_a_crash_in(self, batch: [u8], sent: [LoggedLift]) -> B
 }
 
 // A checkpoint changes nothing, whether or not it gets as far as trimming the log.
-pub proof fn a_checkpoint_changes_nothing(files: Files, saved: CraneTally, mark: Mark?) {
-  require files.open_as(saved), saved.is_marked_by(mark)
+pub proof fn a_checkpoint_changes_nothing(files: Files, saved: CraneTally, marks: [Mark]) {
+  require files.open_as(saved), saved.is_marked_by(marks)
   claim files.with_saved(saved).open_as(files.tally())
-  claim files.with_saved(saved).trimmed(mark).open_as(files.tally())
+  claim files.with_saved(saved).trimmed(marks).open_as(files.tally())
 
-  lift_log.a_mark_reads_back(mark)
+  lift_log.marks_read_back(marks)
   crane_tally.repeats_change_nothing(saved, lifts_in(files.log))
 }
 
@@ -71,28 +71,28 @@ pub proof fn a_checkpoint_changes_nothing(files: Files, saved: CraneTally, mark:
 pub proof fn recording_is_safe(
   files: Files,
   loaded: CraneTally,
-  mark: Mark?,
+  marks: [Mark],
   logger: LoggerId,
   lifts: [Lift],
 ) {
-  require files.open_as(loaded), loaded.is_marked_by(mark), logger < loaded.loggers.size
+  require files.open_as(loaded), loaded.is_marked_by(marks), logger < loaded.loggers.size
 
   spec sent = logged_for(logger, lifts)
   spec batch = batch_bytes(loaded.new_among(logger, lifts))
-  spec recovered = files.with_saved(loaded).trimmed(mark)
+  spec recovered = files.with_saved(loaded).trimmed(marks)
   claim files.with_saved(loaded).open_as(files.tally()) and recovered.open_as(files.tally())
   claim recovered.accept(batch, sent, files.tally().plus_all(sent))
   claim if is_whole(files.log) { files.accept(batch, sent, files.tally().plus_all(sent)) }
 
-  a_checkpoint_changes_nothing(files, loaded, mark)
+  a_checkpoint_changes_nothing(files, loaded, marks)
   crane_tally.equal_tallies_stay_equal(files.tally(), loaded, sent)
   a_batch_adds_its_lifts(recovered, loaded, logger, lifts)
   if is_whole(files.log) { a_batch_adds_its_lifts(files, loaded, logger, lifts) }
 }
 
-// A log that starts with its counters' mark shows their loss, whatever has been added since.
-pub proof fn a_mark_shows_lost_counters(files: Files, mark: Mark?, batches: [u8]) {
-  require files.saved.is_marked_by(mark), files.log == trimmed_bytes(mark) + batches
+// A log that starts with its counters' marks shows their loss, whatever has been added since.
+pub proof fn marks_show_lost_counters(files: Files, marks: [Mark], batches: [u8]) {
+  require files.saved.is_marked_by(marks), files.log == trimmed_bytes(marks) + batches
   claim files.would_show_lost_counters()
 }
 

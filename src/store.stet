@@ -1,6 +1,6 @@
 // The storage engine. A store is a folder with two files: `counters`, as of the last checkpoint,
 // and `log`, which has the lifts since. A checkpoint replaces the counters and then trims the log
-// to just their mark, each by a rename. If it's killed in between, both files have the same lifts,
+// to just their marks, each by a rename. If it's killed in between, both files have the same lifts,
 // and the counters' sequence numbers say so. A suspect log is first kept under another name.
 //
 // Each call takes the lock and reads both files afresh, so several processes can share a store.
@@ -9,11 +9,12 @@ import io
 import ./checksum
 import ./classes { Limits }
 import ./counters { Counters }
+import ./crane_tally { CraneTally }
 import ./kept_logs
 import ./lift { Lift, LoggedLift, logged_for }
 import ./lift_log { batch_bytes, is_suspect, is_whole, lifts_in, trimmed_bytes }
 import ./log_mark { Mark }
-import ./logger { original }
+import ./logger { LoggerName, max_loggers, original }
 import ./on_disk { Files }
 import ./tally { Tally, has_number }
 
@@ -25,6 +26,7 @@ pub table Problem  | message: LogLine {
   older_counters   | "the counters file is older than the log, and lacks lifts that were trimmed"
   lost_logger      | "the counters file is older than the log, and lacks a logger that was added"
   missing_log      | "the log is missing"
+  too_many_loggers | "a store can't have more than 100 loggers"
 }
 
 // `synced_batches` is what this Store has itself appended and synced since its last checkpoint.
@@ -40,20 +42,21 @@ pub type Store { folder: Path, synced_batches: List<u8> = [] }
     before Store.append(_, _) { may_write() }
   }
 
-  // Neither step of a checkpoint changes what the files stand for, so a kill may come at any point.
+  // Neither step of a checkpoint changes what the files stand for, except by a logger that's being
+  // added. So a kill may come at any point.
   claim every pub method {
     before Store.save_counters(_, folded) {
       may_write()
         and files_found() is some(found)
-        and files_now(found).with_saved(folded.tally()).open_as(found.tally())
+        and files_now(found).with_saved(folded.tally()).open_as(tally_to_save(found))
     }
   }
 
   claim every pub method {
-    before Store.trim_log(_, mark) {
+    before Store.trim_log(_, marks) {
       may_write()
         and files_found() is some(found)
-        and files_now(found).trimmed(mark).open_as(found.tally())
+        and files_now(found).trimmed(marks).open_as(tally_to_save(found))
     }
   }
 
@@ -85,8 +88,8 @@ type Contents {
   log: List<u8>,
   has_suspect_log: Bool,
   counters: Counters,
-  mark: Mark?,        // The counters' mark, which a checkpoint would leave.
-  saved_mark: Mark?,  // Their mark before the logged lifts were folded in.
+  marks: List<Mark>,        // The counters' marks, which a checkpoint would leave.
+  saved_marks: List<Mark>,  // Their marks before the logged lifts were folded in.
   files: ProofOnly<Files>,
 }
 
@@ -143,7 +146,7 @@ pub fn Store.record(edit self, lifts: [Lift], checkpoint_after: Int) -> List<Boo
   // A batch only follows bytes that are known to be on the disk, and a crash in it does no harm.
   claim before Store.append(store, _) {
     files_found() is some(found)
-      and files_now(found).log == trimmed_bytes(mark_now()) + store.synced_batches
+      and files_now(found).log == trimmed_bytes(marks_now()) + store.synced_batches
   }
 
   claim before Store.append(_, batch) {
@@ -187,13 +190,14 @@ pub fn Store.record(edit self, lifts: [Lift], checkpoint_after: Int) -> List<Boo
   _lock = @lock()
   var contents = @load()
   spec loaded = contents.counters.tally()
-  proof on_disk.recording_is_safe(contents.files, loaded, contents.mark, 0, lifts)
-  proof lift_log.a_mark_stays(contents.saved_mark, @synced_batches)
+  proof on_disk.recording_is_safe(contents.files, loaded, contents.marks, 0, lifts)
+  proof lift_log.marks_stay(contents.saved_marks, @synced_batches)
 
   // Bytes that another run left may be torn, or may read back without being on the disk. So nothing
   // is added to them or confirmed from them until a checkpoint has saved their lifts anew. A mark
-  // is on the disk whoever wrote it, since it came by a save. A log without its mark gets it here.
-  logged = contents.log.strip_prefix(lift_log.encode_trimmed(contents.saved_mark))
+  // is on the disk whoever wrote it, since it came by a save. A log without its marks gets them
+  // now.
+  logged = contents.log.strip_prefix(lift_log.encode_trimmed(contents.saved_marks))
   needs_recovery = logged != @synced_batches
   if needs_recovery or @synced_batches.size / lift_log.entry_size >= checkpoint_after {
     @save_and_trim(contents)
@@ -201,8 +205,8 @@ pub fn Store.record(edit self, lifts: [Lift], checkpoint_after: Int) -> List<Boo
 
   // With a checkpoint or without, the files are now ready for the batch.
   spec ready = files_now(contents.files)
-  prove ready.log == trimmed_bytes(mark_now()) + @synced_batches
-      and ready.saved.is_marked_by(mark_now()) by {
+  prove ready.log == trimmed_bytes(marks_now()) + @synced_batches
+      and ready.saved.is_marked_by(marks_now()) by {
     cases Store.trim_log returned _
   }
 
@@ -226,7 +230,7 @@ pub fn Store.record(edit self, lifts: [Lift], checkpoint_after: Int) -> List<Boo
   proof lift_log.a_batch_reads_back(@synced_batches, new_lifts)
   @append(lift_log.encode_batch(new_lifts))
   prove identical(files_now(contents.files), ready.appended(due))  // That's all that was added.
-  proof on_disk.a_mark_shows_lost_counters(files_now(contents.files), mark_now(), @synced_batches)
+  proof on_disk.marks_show_lost_counters(files_now(contents.files), marks_now(), @synced_batches)
   are_new
 }
 
@@ -242,7 +246,7 @@ pub fn Store.checkpoint(edit self) {
   claim if succeeds {
     files_found() is some(found)
       and files_now(found).open_as(found.tally())
-      and files_now(found).log == trimmed_bytes(mark_now())
+      and files_now(found).log == trimmed_bytes(marks_now())
       and files_now(found).would_show_lost_counters()
   }
 
@@ -251,10 +255,58 @@ pub fn Store.checkpoint(edit self) {
   proof on_disk.a_checkpoint_changes_nothing(
     contents.files,
     contents.counters.tally(),
-    contents.mark,
+    contents.marks,
   )
   @save_and_trim(contents)
-  proof on_disk.a_mark_shows_lost_counters(files_now(contents.files), mark_now(), [])
+  proof on_disk.marks_show_lost_counters(files_now(contents.files), marks_now(), [])
+}
+
+// A logger is added by a checkpoint, so it's there as soon as the counters have been replaced, and
+// its mark then shows up any counters from before it. It's safe to repeat, as after a crash.
+pub fn Store.add_logger(edit self, name: LoggerName) {
+  claim never uses files except [
+    Store.lock,
+    Store.load,
+    Store.keep_log,
+    Store.save_counters,
+    Store.trim_log,
+    io.sync,
+  ]
+
+  claim before Counters.add_logger(_, added) { added == name }
+  claim if succeeds {
+    files_found() is some(found)
+      and if found.saved.has_logger(name) {
+        not has_written() and last io.sync(path) returned _ and path == @folder
+      } else {
+        files_now(found).open_as(found.tally().plus_logger(name))
+          and files_now(found).would_show_lost_counters()
+      }
+  }
+
+  // A store that can be opened and written refuses only a 101st logger, and then writes nothing.
+  claim if fails {
+    Store.lock failed _
+      or Store.load failed _
+      or io.sync failed _
+      or has_failed_to_write()
+      or (files_found() is some(found)
+        and found.saved.loggers.size == 100
+        and not found.saved.has_logger(name)
+        and not has_written())
+  }
+
+  _lock = @lock()
+  var contents = @load()
+  if contents.counters.find(name) is not none {
+    io.sync(@folder)  // The run that added it may have been killed before it did this.
+    return
+  }
+
+  if contents.counters.loggers.size == max_loggers { fail Problem.too_many_loggers }
+  contents.counters.add_logger(name)
+  contents.marks = contents.counters.marks()
+  @save_and_trim(contents)
 }
 
 // Changes no file, so it works on a full disk.
@@ -302,13 +354,14 @@ fn Store.load(self) -> Contents {
       and path == @log_path()
       and identical(result.files, Files { saved: saved.tally(), log })
       and result.log == log
-      and result.counters.tally().is_marked_by(result.mark)
-      and saved.tally().is_marked_by(result.saved_mark)
+      and result.counters.tally().is_marked_by(result.marks)
+      and saved.tally().is_marked_by(result.saved_marks)
       and result.has_suspect_log == is_suspect(log)
       and result.files.open_as(result.counters.tally())
   }
 
-  // Nothing in the log stops the store from opening, but a mark that the counters fall short of.
+  // Nothing in the log stops the store from opening, but an entry that shows the counters to be
+  // older.
   claim if fails {
     Store.load_counters failed _
       or io.read failed _
@@ -328,15 +381,15 @@ fn Store.load(self) -> Contents {
 
   if logged.marks.any(mark => saved.falls_short_of(mark)) { fail Problem.older_counters }
 
-  saved_mark = saved.mark()
+  saved_marks = saved.marks()
   spec files = Files { saved: saved.tally(), log }
   folded = saved.folded(logged.lifts)
   Contents {
     log,
     has_suspect_log: logged.is_suspect,
     counters: folded,
-    mark: folded.mark(),
-    saved_mark,
+    marks: folded.marks(),
+    saved_marks,
     files: proof_only(files),
   }
 }
@@ -386,7 +439,7 @@ fn Store.save_counters(self, counters: Counters) {
 fn Store.save_and_trim(edit self, contents: Contents) {
   if contents.has_suspect_log { @keep_log(contents.log) }
   @save_counters(contents.counters)
-  @trim_log(contents.mark)
+  @trim_log(contents.marks)
 }
 
 // Saves a suspect log under the first name that's free. It warns at once, since the rest of the
@@ -406,15 +459,15 @@ fn Store.keep_log(self, log: [u8]) {
   Log.line("lifts: the log is suspect, and has been kept as {kept_logs.name(number)}. {advice}")
 }
 
-fn Store.trim_log(edit self, mark: Mark?) {
+fn Store.trim_log(edit self, marks: [Mark]) {
   claim never uses files except [io.save]
   claim before io.save(path, stored, durable) {
-    path == (old self).log_path() and stored == trimmed_bytes(mark) and durable
+    path == (old self).log_path() and stored == trimmed_bytes(marks) and durable
   }
 
   claim if succeeds { io.save returned _ and @synced_batches.is_empty() }
 
-  io.save(@log_path(), lift_log.encode_trimmed(mark))
+  io.save(@log_path(), lift_log.encode_trimmed(marks))
   @synced_batches.clear()
 }
 
@@ -455,24 +508,40 @@ spec fn files_found() -> Files? {
   if last Store.load returned contents { contents.files } else { none }
 }
 
+// What they stood for, with the logger that this call is adding, if any.
+spec fn tally_to_save(found: Files) -> CraneTally {
+  if last Counters.add_logger(_, name) returned _ {
+    found.tally().plus_logger(name)
+  } else {
+    found.tally()
+  }
+}
+
 // What they hold after the writes that this call has made since.
 spec fn files_now(found: Files) -> Files {
   saved = if last Store.save_counters(_, folded) returned _ { folded.tally() } else { found.saved }
-  kept = if last Store.trim_log(_, mark) returned _ { trimmed_bytes(mark) } else { found.log }
+  kept = if last Store.trim_log(_, marks) returned _ { trimmed_bytes(marks) } else { found.log }
   added = if last Store.append(_, batch) returned _ { batch } else { [] }
   Files { saved, log: kept + added }
 }
 
-// The mark of the counters that are now saved.
-spec fn mark_now() -> Mark? {
-  found = if last Store.load returned contents { contents.saved_mark } else { none }
-  if last Store.trim_log(_, mark) returned _ { mark } else { found }
+// The marks of the counters that are now saved.
+spec fn marks_now() -> [Mark] {
+  found = if last Store.load returned contents { contents.saved_marks } else { [] }
+  if last Store.trim_log(_, marks) returned _ { marks } else { found }
 }
 
 // Nothing is written to files that couldn't be loaded, after a failed write, or after a batch. So
 // `files_now` has the writes in their real order, and leaves out none that half happened.
 spec fn may_write() -> Bool {
   Store.load returned _ and not has_failed_to_write() and not Store.append called
+}
+
+spec fn has_written() -> Bool {
+  Store.keep_log called
+    or Store.save_counters called
+    or Store.trim_log called
+    or Store.append called
 }
 
 spec fn has_failed_to_write() -> Bool {

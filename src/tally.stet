@@ -59,13 +59,12 @@ pub spec fn Tally.new_among(self, lifts: [Lift]) -> [Lift] {
 
 // It lacks some of the lifts that the mark was made from.
 pub spec fn Tally.falls_short_of(self, mark: Mark) -> Bool {
-  @numbers.size() < mark.total or not @numbers.has(mark.highest)
+  @numbers.size() < mark.total or (mark.total > 0 and not @numbers.has(mark.highest))
 }
 
-// The mark has this tally's total, and one of its numbers. Only an empty tally goes without one.
-pub spec fn Tally.is_marked_by(self, mark: Mark?) -> Bool {
-  made = mark else return @numbers.size() == 0
-  made.total == @numbers.size() and @numbers.has(made.highest)
+// The mark has this tally's total, and one of its numbers if it has any.
+pub spec fn Tally.is_marked_by(self, mark: Mark) -> Bool {
+  mark.total == @numbers.size() and (mark.total == 0 or @numbers.has(mark.highest))
 }
 
 pub spec fn has_number(lifts: [Lift], number: Int) -> Bool {
