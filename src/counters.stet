@@ -38,6 +38,8 @@ type CountersV1 { limits: Limits, counts: List<Size>, included: SequenceSet }
 
 pub CountersV1 is Bytes
 
+pub type NoSuchLogger = unknown(LoggerName) | unnamed
+
 pub fn Counters.new(limits: Limits) -> Counters {
   claim result.limits == limits and result.tally().loggers == [Tally.empty(original, limits)]
 
@@ -53,6 +55,15 @@ pub fn Counters.find(self, name: LoggerName) -> LoggerId? {
   claim if result is some(id) { id < @loggers.size and @loggers[id].name == name }
 
   try @loggers.find_where(logger => logger.name == name)
+}
+
+// The name may be left out while there's just one logger.
+pub fn Counters.id_of(self, name: LoggerName?) -> LoggerId {
+  claim every id: Int { @tally().means(name, id) == (succeeds and result == id) }
+
+  if name is some(given) { return @find(given) else fail NoSuchLogger.unknown(given) }
+  if @loggers.size > 1 { fail NoSuchLogger.unnamed }
+  0
 }
 
 pub fn Counters.add_logger(edit self, name: LoggerName) {

@@ -24,6 +24,12 @@ pub spec fn CraneTally.has_logger(self, name: LoggerName) -> Bool {
   any logger in @loggers { logger.name == name }
 }
 
+// A command that gives this name means this logger. One that gives none means the only logger.
+pub spec fn CraneTally.means(self, name: LoggerName?, id: Int) -> Bool {
+  0 <= id < @loggers.size
+    and if name is some(given) { @loggers[id].name == given } else { @loggers.size == 1 }
+}
+
 // The lifts that have to be logged when this logger sends these.
 pub spec fn CraneTally.new_among(self, logger: LoggerId, lifts: [Lift]) -> [LoggedLift] {
   require logger < @loggers.size

@@ -29,6 +29,8 @@ fn expect_every_command_refused(message: Str) {
     "init crane 2.5 5",
     "add-logger crane original",
     "add-logger crane spare",
+    "record crane --logger original",
+    "record crane --logger b",
   ] {
     expect run_command(command, input: "999 1\n") == failure(message)
     expect (read_file_bytes(log), read_file_bytes(counters)) == damaged

@@ -1,9 +1,11 @@
 // A store with several loggers, through the real main.
 import server/scenarios {
-  CommandResult, check_all_or_nothing, read_file_bytes, run_command, write_file,
+  CommandResult, check_all_or_nothing, read_file_bytes, run_command, start_command, wait,
+  write_file,
 }
 import ./scenes {
-  add_logger, contents, counters, expect_totals, failure, log, record, with_machine, with_store,
+  add_logger, contents, counters, expect_totals, failure, log, record, record_for, with_machine,
+  with_store,
 }
 
 with scenarios
@@ -32,6 +34,7 @@ test "a store may have 100 loggers, and no more" {
   with_store(() => {
     for number in 2..=100 { add_logger("{number}") }
     add_logger("100")
+    expect record_for("100", "1 1\n") == CommandResult { stdout: "recorded 1\n" }
     expect run_changing_nothing("add-logger crane 101")
       == failure("a store can't have more than 100 loggers")
   })
@@ -40,7 +43,12 @@ test "a store may have 100 loggers, and no more" {
 test "a bad name is a wrong command line" {
   with_machine(() => {
     name = each("''", "-", "-b", "-2", "B", "b_2", "'b 2'", "../b", "é", "b".repeat(33))
-    command = each("add-logger crane ", "add-logger crane -- ")
+    command = each(
+      "add-logger crane ",
+      "add-logger crane -- ",
+      "record crane --logger ",
+      "record crane --logger=",
+    )
     expect run_command(command + name).exit_code == 2
   })
 }
@@ -60,5 +68,52 @@ test "adding a logger keeps a suspect log" {
     expect added.exit_code == 0 and added.stdout == "" and added.stderr.contains("suspect-1.log")
     expect contents(kept_log) == damaged
     expect run_command("totals crane").stdout.ends_with("total: 1\n")
+  })
+}
+
+test "each logger has its own numbers, before and after a checkpoint" {
+  with_store(() => {
+    expect record("1 1\n3 1\n").exit_code == 0
+    add_logger("b")
+    expect record_for("b", "1 9\n2 9\n1 1\n")
+      == CommandResult { stdout: "recorded 1\nrecorded 2\nduplicate 1\n" }
+    expect_totals(2, 0, 2)
+
+    expect run_command("checkpoint crane") == CommandResult {}
+    expect record_for("original", "1 3\n2 3\n").stdout == "duplicate 1\nrecorded 2\n"
+    expect record_for("b", "2 3\n3 3\n").stdout == "duplicate 2\nrecorded 3\n"
+    expect_totals(2, 2, 2)
+  })
+}
+
+test "once there are several loggers, a recorder has to name one" {
+  with_store(() => {
+    add_logger("b")
+    expect run_changing_nothing("record crane", each("", "1 1\n"))
+      == failure("there are several loggers, so give --logger NAME")
+  })
+}
+
+test "a name that was never added is refused" {
+  with_store(() => {
+    expect record("1 1\n").exit_code == 0
+    if each(false, true) { add_logger("b-2") }
+    expect run_changing_nothing("record crane --logger b2", each("", "1 1\n"))
+      == failure("no logger named b2 has been added")
+  })
+}
+
+test "a recorder that was running when a logger was added goes on as the original" {
+  with_store(() => {
+    recorder = start_command("record crane")
+    wait(1s)
+    add_logger("b")
+    expect record_for("b", "1 9\n").stdout == "recorded 1\n"
+
+    recorder.type_text("1 1\n")
+    recorder.close_input()
+    expect recorder.wait_for_exit(1s) == 0 and recorder.stdout() == "recorded 1\n"
+    expect record_for("original", "1 1\n").stdout == "duplicate 1\n"
+    expect_totals(1, 0, 1)
   })
 }

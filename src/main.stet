@@ -2,9 +2,10 @@
 import cli
 import io
 import ./classes { Limits }
+import ./counters { NoSuchLogger }
 import ./feed { Feed, Rejection }
 import ./lift { Lift }
-import ./logger { LoggerName }
+import ./logger { LoggerName, original }
 import ./store { Store, advice }
 
 // Keeps a crane's lifetime lift counts by load class.
@@ -16,12 +17,14 @@ type Command =
   | totals(folder: cli.File)                        // print the count in each class
 
 data Recording {
+  logger: LoggerName?,                   // whose lifts they are, needed once there are several
   checkpoint_after: LiftCount = 10_000,  // take a checkpoint once the log has this many lifts
 }
 
 type LiftCount = Int where it >= 1
 
 Command is cli.Cli
+Recording is cli.Cli { logger as "--logger NAME" }
 
 // Files change only through these, so a new command can't go around the store's claims.
 claim never uses files except [
@@ -42,14 +45,23 @@ const exit_failed: u8 = 3
 
 // Records whatever has arrived as one batch, so a long backlog shares its syncs, and a sender that
 // waits for each confirmation gets it at once. Returns false if a line was rejected.
-fn record_input(edit store: Store, checkpoint_after: LiftCount) -> Bool {
-  // Each batch is all the lifts that have just been read.
-  claim before record_and_confirm(_, lifts, _) {
-    last Feed.read returned batch and lifts == batch.lifts
+fn record_input(edit store: Store, options: Recording) -> Bool {
+  // Each batch is all the lifts that have just been read, and goes to the logger that was asked
+  // for.
+  claim before record_and_confirm(_, name, lifts, _) {
+    last Feed.read returned batch
+      and lifts == batch.lifts
+      and name == (options.logger else original)
   }
 
+  // No input is read until the store has accepted the logger's name, or the lack of one.
+  claim before io.read_stdin_chunk() { Store.record(name: options.logger) returned _ }
+
   // An empty batch recovers the store, and reports a problem with it before any lift is waiting.
-  _ = store.record([], checkpoint_after)
+  _ = store.record(options.logger, [], options.checkpoint_after)
+
+  // From here on it has a name, so that it isn't refused if another logger is added meanwhile.
+  logger = options.logger else original
 
   var feed = Feed.new(), all_accepted = true
   while io.read_stdin_chunk() is some(chunk) {
@@ -60,7 +72,7 @@ fn record_input(edit store: Store, checkpoint_after: LiftCount) -> Bool {
     }
 
     if not batch.lifts.is_empty() {
-      record_and_confirm(edit store, batch.lifts, checkpoint_after)
+      record_and_confirm(edit store, logger, batch.lifts, options.checkpoint_after)
     }
   }
 
@@ -69,7 +81,12 @@ fn record_input(edit store: Store, checkpoint_after: LiftCount) -> Bool {
   false
 }
 
-fn record_and_confirm(edit store: Store, lifts: [Lift], checkpoint_after: LiftCount) {
+fn record_and_confirm(
+  edit store: Store,
+  logger: LoggerName,
+  lifts: [Lift],
+  checkpoint_after: LiftCount,
+) {
   // Nothing is confirmed until these lifts have been recorded and the log has been synced.
   claim before io.write_stdout(_) {
     Store.record(lifts: lifts) returned _ and io.File.sync returned _
@@ -77,7 +94,8 @@ fn record_and_confirm(edit store: Store, lifts: [Lift], checkpoint_after: LiftCo
 
   // Each lift gets the store's own answer, and nothing else is confirmed.
   claim before io.write_stdout(printed) {
-    last Store.record(_, recorded, _) returned are_new
+    last Store.record(_, name, recorded, _) returned are_new
+      and name == logger
       and recorded == lifts
       and are_answers(printed, lifts, are_new)
   }
@@ -86,7 +104,7 @@ fn record_and_confirm(edit store: Store, lifts: [Lift], checkpoint_after: LiftCo
   claim Store.record.calls.size <= 1 and io.write_stdout.calls.size <= 1
   claim if succeeds { io.write_stdout returned _ }
 
-  are_new = store.record(lifts, checkpoint_after)
+  are_new = store.record(logger, lifts, checkpoint_after)
   io.write_stdout(confirmations(lifts, are_new))
 }
 
@@ -156,7 +174,7 @@ fn run(command: Command) -> u8 {
     }
     :record(folder, options) => {
       var store = store_at(folder)
-      if not record_input(edit store, options.checkpoint_after) { return exit_rejected }
+      if not record_input(edit store, options) { return exit_rejected }
     }
     :checkpoint(folder) => {
       var store = store_at(folder)
@@ -173,6 +191,10 @@ fn main() -> u8 {
   run(command) catch e {
     match e {
       store.Problem(problem) => io.report(exit_failed, "lifts: {problem.message}")
+      NoSuchLogger(:unknown(name)) =>
+        io.report(exit_failed, "lifts: no logger named {name} has been added")
+      NoSuchLogger(:unnamed) =>
+        io.report(exit_failed, "lifts: there are several loggers, so give --logger NAME")
       io.Error(reason) => io.report(exit_failed, "lifts: {reason}")
     }
   }

@@ -20,6 +20,10 @@ pub fn with_store(scene: fn()) {
 
 pub fn record(input: Str) -> CommandResult { run_command("record crane", input: input) }
 
+pub fn record_for(logger: Str, input: Str) -> CommandResult {
+  run_command("record crane --logger {logger}", input: input)
+}
+
 pub fn add_logger(name: Str) {
   expect run_command("add-logger crane {name}") == CommandResult {}
 }

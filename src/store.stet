@@ -14,7 +14,7 @@ import ./kept_logs
 import ./lift { Lift, LoggedLift, logged_for }
 import ./lift_log { batch_bytes, is_suspect, is_whole, lifts_in, trimmed_bytes }
 import ./log_mark { Mark }
-import ./logger { LoggerName, max_loggers, original }
+import ./logger { LoggerId, LoggerName, max_loggers, original }
 import ./on_disk { Files }
 import ./tally { Tally, has_number }
 
@@ -129,10 +129,15 @@ pub fn Store.init(self, limits: Limits) {
   @save_counters(Counters.new(limits))
 }
 
-// Logs the lifts that are new, and returns for each lift whether it was. Once this returns, all of
-// them are on the disk and may be confirmed. It first takes a checkpoint if the log has
-// `checkpoint_after` lifts, or needs recovery.
-pub fn Store.record(edit self, lifts: [Lift], checkpoint_after: Int) -> List<Bool> {
+// Logs the lifts that are new for the named logger, and returns for each lift whether it was. Once
+// this returns, all of them are on the disk and may be confirmed. It first takes a checkpoint if
+// the log has `checkpoint_after` lifts, or needs recovery.
+pub fn Store.record(
+  edit self,
+  name: LoggerName?,
+  lifts: [Lift],
+  checkpoint_after: Int,
+) -> List<Bool> {
   claim before Store.trim_log(_, _) { has_saved_what_it_loaded() }
   claim never uses files except [
     Store.lock,
@@ -143,6 +148,11 @@ pub fn Store.record(edit self, lifts: [Lift], checkpoint_after: Int) -> List<Boo
     Store.append,
   ]
 
+  // The sender is the logger that was named. If there's no such logger, nothing is written.
+  claim if succeeds or has_written() {
+    files_found() is some(found) and found.saved.means(name, sender())
+  }
+
   // A batch only follows bytes that are known to be on the disk, and a crash in it does no harm.
   claim before Store.append(store, _) {
     files_found() is some(found)
@@ -152,26 +162,30 @@ pub fn Store.record(edit self, lifts: [Lift], checkpoint_after: Int) -> List<Boo
   claim before Store.append(_, batch) {
     files_found() is some(found)
       and files_now(found).open_as(found.tally())
-      and files_now(found).survive_a_crash_in(batch, logged_for(0, lifts))
+      and files_now(found).survive_a_crash_in(batch, logged_for(sender(), lifts))
   }
 
   // The files end up with all that they had, and with each new lift counted once.
   claim if succeeds {
     files_found() is some(found)
-      and files_now(found).open_as(found.tally().plus_all(logged_for(0, lifts)))
+      and files_now(found).open_as(found.tally().plus_all(logged_for(sender(), lifts)))
   }
 
-  // A lift is answered as new just if its number was neither in the files nor earlier in the list.
+  // A lift is answered as new just if its number was neither among the sender's in the files nor
+  // earlier in the list.
   claim if succeeds {
     files_found() is some(found) and result.size == lifts.size and every at, lift in lifts {
-      result[at] == not (found.has(0, lift.sequence) or has_number(lifts[..at], lift.sequence))
+      result[at]
+        == not (found.has(sender(), lift.sequence) or has_number(lifts[..at], lift.sequence))
     }
   }
 
   // No lift that's about to be confirmed, or that was there before, is missing from the files.
   claim if succeeds {
     files_found() is some(found) and every number: Int {
-      if has_number(lifts, number) or found.has(0, number) { files_now(found).has(0, number) }
+      if has_number(lifts, number) or found.has(sender(), number) {
+        files_now(found).has(sender(), number)
+      }
     }
   }
 
@@ -182,15 +196,19 @@ pub fn Store.record(edit self, lifts: [Lift], checkpoint_after: Int) -> List<Boo
 
   claim if succeeds { io.File.sync returned _ }
 
-  // It refuses no lift, unless the store can't be opened or written.
+  // It refuses no lift, unless the store can't be opened or written, or has no such logger.
   claim if fails {
-    Store.lock failed _ or Store.load failed _ or has_failed_to_write()
+    Store.lock failed _
+      or Store.load failed _
+      or has_failed_to_write()
+      or (files_found() is some(found) and every id: Int { not found.saved.means(name, id) })
   }
 
   _lock = @lock()
   var contents = @load()
+  logger = contents.counters.id_of(name)
   spec loaded = contents.counters.tally()
-  proof on_disk.recording_is_safe(contents.files, loaded, contents.marks, 0, lifts)
+  proof on_disk.recording_is_safe(contents.files, loaded, contents.marks, logger, lifts)
   proof lift_log.marks_stay(contents.saved_marks, @synced_batches)
 
   // Bytes that another run left may be torn, or may read back without being on the disk. So nothing
@@ -210,21 +228,21 @@ pub fn Store.record(edit self, lifts: [Lift], checkpoint_after: Int) -> List<Boo
     cases Store.trim_log returned _
   }
 
-  spec due = batch_bytes(loaded.new_among(0, lifts))
+  spec due = batch_bytes(loaded.new_among(logger, lifts))
   prove ready.accept(
     due,
-    logged_for(0, lifts),
-    contents.files.tally().plus_all(logged_for(0, lifts)),
+    logged_for(logger, lifts),
+    contents.files.tally().plus_all(logged_for(logger, lifts)),
   ) by {
     cases Store.trim_log returned _
   }
 
-  are_new = contents.counters.add_all(0, lifts)
+  are_new = contents.counters.add_all(logger, lifts)
   var new_lifts = List<LoggedLift>()
   for at, lift in lifts {
-    invariant new_lifts == loaded.new_among(0, lifts[..at])
+    invariant new_lifts == loaded.new_among(logger, lifts[..at])
 
-    if are_new[at] { new_lifts.push(LoggedLift { logger: 0, lift }) }
+    if are_new[at] { new_lifts.push(LoggedLift { logger, lift }) }
   }
 
   proof lift_log.a_batch_reads_back(@synced_batches, new_lifts)
@@ -523,6 +541,11 @@ spec fn files_now(found: Files) -> Files {
   kept = if last Store.trim_log(_, marks) returned _ { trimmed_bytes(marks) } else { found.log }
   added = if last Store.append(_, batch) returned _ { batch } else { [] }
   Files { saved, log: kept + added }
+}
+
+// The logger that this call is recording for.
+spec fn sender() -> LoggerId {
+  if last Counters.id_of returned id { id } else { 0 }
 }
 
 // The marks of the counters that are now saved.

@@ -27,8 +27,8 @@ fn expect_total(total: Int) {
 
 test "new lifts are appended to the log, and a checkpoint trims it" {
   var store = new_store()
-  expect store.record(lifts([1, 2]), never_due) == [true, true]
-  expect store.record(lifts([2, 3, 3]), never_due) == [false, true, false]
+  expect store.record(original, lifts([1, 2]), never_due) == [true, true]
+  expect store.record(original, lifts([2, 3, 3]), never_due) == [false, true, false]
   expect logged() == lifts([1, 2, 3])
   expect_total(3)
 
@@ -40,43 +40,43 @@ test "new lifts are appended to the log, and a checkpoint trims it" {
 
 test "a long log gets a checkpoint before the next batch" {
   var store = new_store()
-  for sequence in 1..=5 { _ = store.record(lifts([sequence]), 3) }
+  for sequence in 1..=5 { _ = store.record(original, lifts([sequence]), 3) }
   expect logged() == lifts([4, 5])
   expect_total(5)
 }
 
 test "a lift that's sent again after its entry was trimmed counts once" {
   var store = new_store()
-  _ = store.record(lifts([1, 3]), never_due)
+  _ = store.record(original, lifts([1, 3]), never_due)
   store.checkpoint()
 
   store = restarted()
-  expect store.record(lifts([1, 2, 3]), never_due) == [false, true, false]
+  expect store.record(original, lifts([1, 2, 3]), never_due) == [false, true, false]
   expect_total(3)
 }
 
 test "a log that a checkpoint didn't get to trim isn't counted again" {
   var store = new_store()
-  _ = store.record(lifts([1, 2]), never_due)
+  _ = store.record(original, lifts([1, 2]), never_due)
   untrimmed = copy Fs.files["crane/log"]
   store.checkpoint()
   Fs.files["crane/log"] = untrimmed
   expect_total(2)
 
   store = restarted()
-  expect store.record(lifts([2, 3]), never_due) == [false, true]
+  expect store.record(original, lifts([2, 3]), never_due) == [false, true]
   expect_total(3)
 }
 
 test "a half-written last entry is discarded, and its lift can be sent again" {
   var store = new_store()
-  _ = store.record(lifts([1, 2]), never_due)
+  _ = store.record(original, lifts([1, 2]), never_due)
   written = each(1..lift_log.entry_size)
   Fs.files["crane/log"].truncate(lift_log.entry_size + written)
   expect_total(1)
 
   store = restarted()
-  expect store.record(lifts([2]), never_due) == [true]
+  expect store.record(original, lifts([2]), never_due) == [true]
   expect_total(2)
 }
 
@@ -86,10 +86,10 @@ fn cut_power_in_a_long_batch(changes: Int, seed: Int) -> Bool {
   io.remove_tree("crane")
   var store = new_store()
   all = lifts(List.filled_by(130, sequence => sequence))
-  _ = store.record(all[..30], never_due)
+  _ = store.record(original, all[..30], never_due)
 
   Fs.power_loss_after = changes
-  is_confirmed = (store.record(all, never_due).size == 130) catch io.Error(_) { false }
+  is_confirmed = (store.record(original, all, never_due).size == 130) catch io.Error(_) { false }
   if changes == most_changes { expect is_confirmed }  // So no change was left out.
   Disk.restart(seed)
 
@@ -98,7 +98,7 @@ fn cut_power_in_a_long_batch(changes: Int, seed: Int) -> Bool {
   expect_total(kept.size)
 
   store = restarted()
-  expect store.record(all, never_due) == all.map(lift => not kept.has(lift))
+  expect store.record(original, all, never_due) == all.map(lift => not kept.has(lift))
   expect_total(130)
   not all.starts_with(kept)
 }
@@ -118,13 +118,13 @@ test "a power cut in a long batch loses no confirmed lift, and never stops the s
 
 test "damaged counters are reported and left as they are" {
   var store = new_store()
-  for sequence in 1..=2 { _ = store.record(lifts([sequence]), never_due) }
+  for sequence in 1..=2 { _ = store.record(original, lifts([sequence]), never_due) }
   at = each(0..lift_log.entry_size)
   Fs.files["crane/counters"][at] ^= 1
   damaged = copy Fs.files
 
   expect store.totals() fails Problem(:damaged_counters)
-  expect store.record(lifts([3]), never_due) fails Problem(:damaged_counters)
+  expect store.record(original, lifts([3]), never_due) fails Problem(:damaged_counters)
   expect store.checkpoint() fails Problem(:damaged_counters)
   expect store.init([5]) fails Problem(:damaged_counters)
   expect Fs.files == damaged
@@ -133,13 +133,13 @@ test "damaged counters are reported and left as they are" {
 test "a missing log isn't taken for an empty one" {
   var store = new_store()
   io.remove("crane/log")
-  expect store.record(lifts([1]), never_due) fails Problem(:missing_log)
+  expect store.record(original, lifts([1]), never_due) fails Problem(:missing_log)
   expect store.init([5]) fails Problem(:missing_log)
 }
 
 test "init doesn't start again from zero beside a log that has lifts" {
   var store = new_store()
-  _ = store.record(lifts([1]), never_due)
+  _ = store.record(original, lifts([1]), never_due)
   io.remove("crane/counters")
   expect store.init([5]) fails Problem(:missing_counters)
 }
@@ -152,7 +152,7 @@ test "counters that pass their checksum but can't be decoded are reported" {
 
 test "counters whose total isn't how many numbers they include are reported" {
   var store = new_store()
-  _ = store.record(lifts([1, 2, 7]), never_due)
+  _ = store.record(original, lifts([1, 2, 7]), never_due)
   store.checkpoint()
 
   var body = copy checksum.verified(Fs.files["crane/counters"]) else panic("it was just saved")
@@ -165,7 +165,7 @@ test "counters whose total isn't how many numbers they include are reported" {
 // Stores that are in use hold these bytes, so they have to stay readable.
 test "the counters file's layout is fixed" {
   var store = new_store()
-  _ = store.record(lifts([1, 2, 7]), never_due)
+  _ = store.record(original, lifts([1, 2, 7]), never_due)
   store.checkpoint()
   expect codec.hex(Fs.files["crane/counters"])
     == "830000415fd87f02e9018813a103df3062ac7ae2486f726967696e616c"
@@ -178,5 +178,5 @@ test "the counters file's layout from before there were loggers still reads" {
     "83415f62ac7ae2e90188138109f7a202c090f8bb01020707420300d6fc12b6"
   ) else panic("that's hex")
   expect_total(3)
-  expect store.record(lifts([1, 2, 3, 7]), never_due) == [false, false, true, false]
+  expect store.record(original, lifts([1, 2, 3, 7]), never_due) == [false, false, true, false]
 }
