@@ -148,6 +148,20 @@ pub fn Counters.report(self) -> Text {
   report_of(@limits, counts)
 }
 
+// The same lines, for one logger alone.
+pub fn Counters.report_for(self, name: LoggerName) -> Text {
+  claim succeeds == @tally().has_logger(name)
+  claim if succeeds {
+    every logger in @loggers {
+      if logger.name == name {
+        result == report_bytes(@limits, logger.counts, logger.included.size())
+      }
+    }
+  }
+
+  report_of(@limits, @loggers[@id_of(name)].counts)
+}
+
 spec fn count_in(loggers: [LoggerCounters], class: Int) -> Int {
   loggers.sum(logger => logger.counts.get(class) else 0)
 }

@@ -48,6 +48,8 @@ test "a bad name is a wrong command line" {
       "add-logger crane -- ",
       "record crane --logger ",
       "record crane --logger=",
+      "totals crane --logger ",
+      "totals crane --logger=",
     )
     expect run_command(command + name).exit_code == 2
   })
@@ -98,7 +100,7 @@ test "a name that was never added is refused" {
   with_store(() => {
     expect record("1 1\n").exit_code == 0
     if each(false, true) { add_logger("b-2") }
-    expect run_changing_nothing("record crane --logger b2", each("", "1 1\n"))
+    expect run_changing_nothing("{each("record", "totals")} crane --logger b2", each("", "1 1\n"))
       == failure("no logger named b2 has been added")
   })
 }
@@ -115,5 +117,34 @@ test "a recorder that was running when a logger was added goes on as the origina
     expect recorder.wait_for_exit(1s) == 0 and recorder.stdout() == "recorded 1\n"
     expect record_for("original", "1 1\n").stdout == "duplicate 1\n"
     expect_totals(1, 0, 1)
+  })
+}
+
+test "totals are the whole crane's, or one logger's" {
+  with_store(() => {
+    expect record("1 1\n2 3\n").exit_code == 0
+    expect_totals(1, 1, 0, logger: "original")
+
+    for name in ["b", "spare"] { add_logger(name) }
+    expect record_for("b", "1 3\n2 9\n").exit_code == 0
+    expect_totals(1, 2, 1)
+    expect_totals(1, 1, 0, logger: "original")
+    expect_totals(0, 1, 1, logger: "b")
+    expect_totals(0, 0, 0, logger: "spare")
+  })
+}
+
+test "every report warns of a suspect or kept log as `totals` does" {
+  with_store(() => {
+    add_logger("b")
+    expect record_for("b", "1 1\n").exit_code == 0
+    command = each("totals crane --logger b", "totals crane --logger original")
+    stdout = run_command(command).stdout
+
+    write_file(log, contents(log) + "x".repeat(30).bytes)
+    if each(false, true) { expect run_command("checkpoint crane").exit_code == 0 }
+    stderr = run_command("totals crane").stderr
+    expect stderr.contains("suspect")
+    expect run_command(command) == CommandResult { exit_code: 1, stdout, stderr }
   })
 }

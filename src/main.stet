@@ -6,7 +6,7 @@ import ./counters { NoSuchLogger }
 import ./feed { Feed, Rejection }
 import ./lift { Lift }
 import ./logger { LoggerName, original }
-import ./store { Store, advice }
+import ./store { Store, Totals, advice }
 
 // Keeps a crane's lifetime lift counts by load class.
 type Command =
@@ -14,17 +14,22 @@ type Command =
   | add_logger(folder: cli.File, name: LoggerName)  // add a logger, with its own numbering
   | record(folder: cli.File, Recording)             // record each "SEQUENCE WEIGHT" line of input
   | checkpoint(folder: cli.File)                    // fold the log into the counters, and trim it
-  | totals(folder: cli.File)                        // print the count in each class
+  | totals(folder: cli.File, Selection)             // print the count in each class
 
 data Recording {
   logger: LoggerName?,                   // whose lifts they are, needed once there are several
   checkpoint_after: LiftCount = 10_000,  // take a checkpoint once the log has this many lifts
 }
 
+data Selection {
+  logger: LoggerName?,  // count only this logger's lifts
+}
+
 type LiftCount = Int where it >= 1
 
 Command is cli.Cli
 Recording is cli.Cli { logger as "--logger NAME" }
+Selection is cli.Cli { logger as "--logger NAME" }
 
 // Files change only through these, so a new command can't go around the store's claims.
 claim never uses files except [
@@ -137,19 +142,38 @@ fn report_rejection(rejection: Rejection) {
 }
 
 // Returns the exit code.
-fn print_totals(store: Store) -> u8 {
+fn print_totals(store: Store, logger: LoggerName?) -> u8 {
   claim before io.write_stdout(printed) {
-    last Store.totals returned totals and printed == totals.counters.report()
+    last Store.totals returned totals
+      and if logger is some(name) {
+        totals.counters.report_for(name) returns report and printed == report
+      } else {
+        printed == totals.counters.report()
+      }
   }
 
   claim if succeeds { io.write_stdout returned _ }
   claim if succeeds {
-    last Store.totals returned totals
-      and result == if totals.has_suspect_log or totals.kept_logs.size > 0 { 1 } else { 0 }
+    last Store.totals returned totals and result == exit_code_for(totals)
   }
 
   totals = store.totals()
-  io.write_stdout(totals.counters.report())
+  report = if logger is some(name) {
+    totals.counters.report_for(name)
+  } else {
+    totals.counters.report()
+  }
+
+  io.write_stdout(report)
+  warn_of_suspect_logs(totals)
+}
+
+spec fn exit_code_for(totals: Totals) -> Int {
+  if totals.has_suspect_log or totals.kept_logs.size > 0 { 1 } else { 0 }
+}
+
+// Returns the exit code.
+fn warn_of_suspect_logs(totals: Totals) -> u8 {
   if totals.has_suspect_log { Log.line("lifts: the log is suspect. {advice}") }
   for name in totals.kept_logs {
     Log.line("lifts: a suspect log was kept as {name}. {advice} Then delete that file.")
@@ -180,7 +204,7 @@ fn run(command: Command) -> u8 {
       var store = store_at(folder)
       store.checkpoint()
     }
-    :totals(folder) => return print_totals(store_at(folder))
+    :totals(folder, options) => return print_totals(store_at(folder), options.logger)
   }
 
   0

@@ -32,7 +32,7 @@ pub fn failure(message: Str) -> CommandResult {
   CommandResult { exit_code: 3, stderr: "lifts: {message}\n" }
 }
 
-pub fn expect_totals(light: Int, medium: Int, heavy: Int) {
+pub fn expect_totals(light: Int, medium: Int, heavy: Int, logger: Str? = none) {
   stdout = """
     up to 2.5: {light}
     over 2.5, up to 5: {medium}
@@ -40,7 +40,8 @@ pub fn expect_totals(light: Int, medium: Int, heavy: Int) {
     total: {light + medium + heavy}
 
     """
-  expect run_command("totals crane") == CommandResult { stdout }
+  option = if logger is some(name) { " --logger {name}" } else { "" }
+  expect run_command("totals crane{option}") == CommandResult { stdout }
 }
 
 pub fn contents(file: Str) -> List<u8> {
