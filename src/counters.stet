@@ -162,6 +162,9 @@ pub fn Counters.report_for(self, name: LoggerName) -> Text {
   report_of(@limits, @loggers[@id_of(name)].counts)
 }
 
+// A line for each logger, in the order that they were added.
+pub fn Counters.summaries(self) -> Text { @loggers.map(logger => logger.summary()).join("") }
+
 spec fn count_in(loggers: [LoggerCounters], class: Int) -> Int {
   loggers.sum(logger => logger.counts.get(class) else 0)
 }

@@ -24,6 +24,9 @@ fn expect_every_command_refused(message: Str) {
   damaged = (read_file_bytes(log), read_file_bytes(counters))
   for command in [
     "totals crane",
+    "totals crane --logger original",
+    "totals crane --logger b",
+    "loggers crane",
     "record crane",
     "checkpoint crane",
     "init crane 2.5 5",

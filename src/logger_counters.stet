@@ -6,7 +6,7 @@ import ./classes { Limits, class_of, is_in_class }
 import ./lift { Lift, Sequence }
 import ./log_mark { Mark }
 import ./logger { LoggerId, LoggerName }
-import ./sequences { SequenceSet }
+import ./sequences { Gap, SequenceSet, is_in_gap }
 import ./tally { Tally, has_number }
 
 pub type LoggerCounters {
@@ -121,3 +121,53 @@ pub fn LoggerCounters.falls_short_of(self, mark: Mark) -> Bool {
 }
 
 fn LoggerCounters.total(self) -> Int { @counts.sum(count => Int(count)) }
+
+// A line such as "original: 6 counted, from 1 to 9, missing 5 7-8".
+pub fn LoggerCounters.summary(self) -> Text {
+  spec counted = @name.bytes + ": " + signed_decimal(@included.size()) + " counted"
+  claim result
+    == if @included.lowest() is some(lowest) and @included.highest() is some(highest) {
+      counted
+        + ", from "
+        + signed_decimal(lowest)
+        + " to "
+        + signed_decimal(highest)
+        + ", missing"
+        + gaps_bytes(@included.gaps())
+        + "\n"
+    } else {
+      counted + "\n"
+    }
+
+  (some(from), some(to)) =
+    (@included.lowest(), @included.highest()) else return "{@name}: 0 counted\n"
+  "{@name}: {@total()} counted, from {from} to {to}, missing{listed(@included.gaps())}\n"
+}
+
+spec fn gaps_bytes(gaps: [Gap]) -> [u8] {
+  if gaps.is_empty() { return " none" }
+  gaps.flat_map(
+    gap => [' ']
+      + signed_decimal(gap.first)
+      + if gap.last > gap.first { ['-'] + signed_decimal(gap.last) } else { [] }
+  )
+}
+
+fn listed(gaps: [Gap]) -> Text {
+  claim result == gaps_bytes(gaps)
+
+  if gaps.is_empty() { return " none" }
+  var text = ""
+  for gap in gaps {
+    text.add(if gap.first == gap.last { " {gap.first}" } else { " {gap.first}-{gap.last}" })
+  }
+
+  text
+}
+
+// A number between the lowest and the highest is in a gap just if a lift with it would be new.
+pub proof fn a_missing_lift_is_a_new_one(counters: LoggerCounters, lift: Lift, limits: Limits) {
+  require counters.included.spans(lift.sequence)
+  claim is_in_gap(counters.included.gaps(), lift.sequence)
+    == (counters.tally(limits).new_among([lift]) == [lift])
+}

@@ -4,8 +4,8 @@ import server/scenarios {
   write_file,
 }
 import ./scenes {
-  add_logger, contents, counters, expect_totals, failure, log, record, record_for, with_machine,
-  with_store,
+  add_logger, contents, counters, expect_loggers, expect_totals, failure, log, record, record_for,
+  with_machine, with_store,
 }
 
 with scenarios
@@ -138,7 +138,7 @@ test "every report warns of a suspect or kept log as `totals` does" {
   with_store(() => {
     add_logger("b")
     expect record_for("b", "1 1\n").exit_code == 0
-    command = each("totals crane --logger b", "totals crane --logger original")
+    command = each("totals crane --logger b", "totals crane --logger original", "loggers crane")
     stdout = run_command(command).stdout
 
     write_file(log, contents(log) + "x".repeat(30).bytes)
@@ -146,5 +146,51 @@ test "every report warns of a suspect or kept log as `totals` does" {
     stderr = run_command("totals crane").stderr
     expect stderr.contains("suspect")
     expect run_command(command) == CommandResult { exit_code: 1, stdout, stderr }
+  })
+}
+
+test "a crane keeps counting when its logger is replaced" {
+  with_store(() => {
+    expect record("1 2.5\n2 7\n6 1\n4 4.2\n9 5\n")
+      == CommandResult { stdout: "recorded 1\nrecorded 2\nrecorded 6\nrecorded 4\nrecorded 9\n" }
+    add_logger("b-2")
+    expect record("5 7\n") == failure("there are several loggers, so give --logger NAME")
+    expect record_for("b-2", "1 7\n2 7\n1 1\n0 2\n")
+      == CommandResult { stdout: "recorded 1\nrecorded 2\nduplicate 1\nrecorded 0\n" }
+    expect record_for("original", "2 1\n3 6\n")
+      == CommandResult { stdout: "duplicate 2\nrecorded 3\n" }
+    expect_loggers([
+      "original: 6 counted, from 1 to 9, missing 5 7-8",
+      "b-2: 3 counted, from 0 to 2, missing none",
+    ])
+    expect_totals(3, 2, 4)
+  })
+}
+
+test "loggers are listed in the order that they were added" {
+  with_store(() => {
+    for name in ["z", "a", "z"] { add_logger(name) }
+    expect record_for("a", "0 1\n").exit_code == 0
+    expect_loggers([
+      "original: 0 counted",
+      "z: 0 counted",
+      "a: 1 counted, from 0 to 0, missing none",
+    ])
+  })
+}
+
+test "the widest gap is listed like any other" {
+  with_store(() => {
+    top = Int.max_value()
+    expect record("{top} 1\n0 1\n").exit_code == 0
+    expect_loggers(["original: 2 counted, from 0 to {top}, missing 1-{top - 1}"])
+  })
+}
+
+test "`loggers` includes logged lifts, and writes nothing" {
+  with_store(() => {
+    expect record("3 1\n5 1\n").exit_code == 0
+    expect run_changing_nothing("loggers crane").stdout
+      == "original: 2 counted, from 3 to 5, missing 4\n"
   })
 }

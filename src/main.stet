@@ -15,6 +15,7 @@ type Command =
   | record(folder: cli.File, Recording)             // record each "SEQUENCE WEIGHT" line of input
   | checkpoint(folder: cli.File)                    // fold the log into the counters, and trim it
   | totals(folder: cli.File, Selection)             // print the count in each class
+  | loggers(folder: cli.File)                       // print which numbers each logger is missing
 
 data Recording {
   logger: LoggerName?,                   // whose lifts they are, needed once there are several
@@ -42,7 +43,13 @@ claim never uses files except [
 ]
 
 // Confirmations and totals are all that's printed, apart from help.
-claim never uses Stdout except [record_and_confirm, print_totals, cli.read, cli.report]
+claim never uses Stdout except [
+  record_and_confirm,
+  print_totals,
+  print_loggers,
+  cli.read,
+  cli.report,
+]
 
 const exit_rejected: u8 = 1
 const exit_suspect: u8 = 1
@@ -168,6 +175,22 @@ fn print_totals(store: Store, logger: LoggerName?) -> u8 {
   warn_of_suspect_logs(totals)
 }
 
+// Returns the exit code.
+fn print_loggers(store: Store) -> u8 {
+  claim before io.write_stdout(printed) {
+    last Store.totals returned totals and printed == totals.counters.summaries()
+  }
+
+  claim if succeeds { io.write_stdout returned _ }
+  claim if succeeds {
+    last Store.totals returned totals and result == exit_code_for(totals)
+  }
+
+  totals = store.totals()
+  io.write_stdout(totals.counters.summaries())
+  warn_of_suspect_logs(totals)
+}
+
 spec fn exit_code_for(totals: Totals) -> Int {
   if totals.has_suspect_log or totals.kept_logs.size > 0 { 1 } else { 0 }
 }
@@ -205,6 +228,7 @@ fn run(command: Command) -> u8 {
       store.checkpoint()
     }
     :totals(folder, options) => return print_totals(store_at(folder), options.logger)
+    :loggers(folder) => return print_loggers(store_at(folder))
   }
 
   0

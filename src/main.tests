@@ -64,8 +64,9 @@ test "init refuses limits that don't make classes" {
 test "a folder with no store is refused" {
   with_machine(() => {
     write_file("other/notes", "")
-    expect run_command("{each("totals", "record", "checkpoint")} {each("crane", "other")}")
-      == failure("there's no store here, so run init first")
+    expect run_command(
+      "{each("totals", "loggers", "record", "checkpoint")} {each("crane", "other")}"
+    ) == failure("there's no store here, so run init first")
   })
 }
 

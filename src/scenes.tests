@@ -44,6 +44,10 @@ pub fn expect_totals(light: Int, medium: Int, heavy: Int, logger: Str? = none) {
   expect run_command("totals crane{option}") == CommandResult { stdout }
 }
 
+pub fn expect_loggers(expected: [Text]) {
+  expect run_command("loggers crane") == CommandResult { stdout: expected.join("\n") + "\n" }
+}
+
 pub fn contents(file: Str) -> List<u8> {
   read_file_bytes(file) else panic("the store has this file")
 }

@@ -1,9 +1,12 @@
 // A set of sequence numbers, kept as runs of consecutive ones. It outlives the log, so it has to
-// stay small: a crane that skips no number needs one run for its whole life.
+// stay small: a logger that skips no number needs one run for its whole life.
 import bytes { Bytes }
 import ./lift { Sequence }
 
 data Run { first: Sequence, last: Sequence } where first <= last
+
+// The numbers between two runs.
+pub data Gap { first: Sequence, last: Sequence } where first <= last
 
 pub type SequenceSet { runs: List<Run> = [] }
   // The runs are in order, with a gap between each two.
@@ -65,10 +68,47 @@ pub fn SequenceSet.contains(self, number: Sequence) -> Bool {
   at < @runs.size and @runs[at].first <= number
 }
 
+pub fn SequenceSet.lowest(self) -> Sequence? {
+  claim if result is some(number) { @has(number) } else { @size() == 0 }
+  claim every other: Int {
+    if @has(other) { result is some(number) and number <= other }
+  }
+
+  @runs.first()?.first
+}
+
 pub fn SequenceSet.highest(self) -> Sequence? {
   claim if result is some(number) { @has(number) } else { @size() == 0 }
+  claim every other: Int {
+    if @has(other) { result is some(number) and other <= number }
+  }
 
   @runs.last()?.last
+}
+
+pub fn SequenceSet.gaps(self) -> List<Gap> {
+  // They have just the numbers between the lowest and the highest that the set lacks.
+  claim every number: Int {
+    is_in_gap(result, number) == (@spans(number) and not @has(number))
+  }
+
+  // They're in order, and none is split in two.
+  claim every i in 1..result.size { result[i - 1].last < result[i].first - 1 }
+
+  var gaps = List<Gap>()
+  for at in 1..@runs.size {
+    gaps.push(Gap { first: @runs[at - 1].last + 1, last: @runs[at].first - 1 })
+  }
+
+  gaps
+}
+
+pub spec fn is_in_gap(gaps: [Gap], number: Int) -> Bool {
+  any gap in gaps { gap.first <= number <= gap.last }
+}
+
+pub spec fn SequenceSet.spans(self, number: Int) -> Bool {
+  @lowest() is some(lowest) and @highest() is some(highest) and lowest <= number <= highest
 }
 
 // Adds numbers that the set doesn't have, in one pass. Inserting each by itself would move all the
