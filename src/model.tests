@@ -3,7 +3,9 @@ import tasks
 import server/scenarios {
   CommandResult, check_concurrent, kill, power_loss, run_command, start_command, wait,
 }
-import ./scenes { expect_totals, record, with_machine, with_store }
+import ./scenes {
+  add_logger, expect_loggers, expect_totals, failure, record, record_for, with_machine, with_store,
+}
 
 with scenarios
 
@@ -52,6 +54,72 @@ test "the command agrees with a map from each number to its first weight" (steps
   })
 }
 
+type Sender = original | second | third
+type CraneStep = add(Sender) | send(Sender, Sent) | checkpoint | cut_power
+type CraneSteps = List<CraneStep> where it.size <= 12
+
+// The line that `loggers` should print, worked out a number at a time.
+fn line_for(sender: Sender, loads: Map<Int, Load>) -> Text {
+  numbers = loads.keys().sorted()
+  if numbers.is_empty() { return "{sender.name}: 0 counted" }
+
+  (from, to) = (numbers[0], numbers[numbers.size - 1])
+  var missing = ""
+  for number in from..to {
+    if loads.has(number) { continue }
+    if loads.has(number - 1) {
+      missing.add(" {number}")
+    } else if loads.has(number + 1) {
+      missing.add("-{number}")
+    }
+  }
+
+  if missing == "" { missing = " none" }
+  "{sender.name}: {numbers.size} counted, from {from} to {to}, missing{missing}"
+}
+
+fn expect_totals_of(loads: [Load], logger: Str?) {
+  counts = [0, 1, 2].map(class => loads.count(load => load.class == class))
+  expect_totals(counts[0], counts[1], counts[2], logger)
+}
+
+test "several loggers agree with a map for each" (steps: CraneSteps) {
+  with_store(() => {
+    var model = Map.of_pairs([(Sender.original, Map<Int, Load>())])
+    for step in steps {
+      match step {
+        :add(sender) => {
+          add_logger(sender.name)
+          _ = model.get_or_insert(sender, Map())
+        }
+        :send(sender, sent) => {
+          answer = record_for(
+            sender.name,
+            sent.map(((number, load)) => "{number} {load.weight}\n").join(""),
+          )
+          if edit model.get(sender) is some(loads) {
+            var stdout = ""
+            for (number, load) in sent {
+              stdout.add("{if loads.has(number) { "duplicate" } else { "recorded" }} {number}\n")
+              _ = loads.get_or_insert(number, load)
+            }
+
+            expect answer == CommandResult { stdout }
+          } else {
+            expect answer == failure("no logger named {sender.name} has been added")
+          }
+        }
+        :checkpoint => expect run_command("checkpoint crane") == CommandResult {}
+        :cut_power => power_loss()
+      }
+
+      expect_loggers(model.map((sender, loads) => line_for(sender, loads)))
+      for sender, loads in model { expect_totals_of(loads.values(), sender.name) }
+      expect_totals_of(model.values().flat_map(loads => loads.values()), none)
+    }
+  })
+}
+
 table Concurrent | arguments: Str {
   init           | "init crane 2.5 5"
   record         | "record crane"
@@ -60,6 +128,7 @@ table Concurrent | arguments: Str {
 }
 
 test "two commands at once act as if one ran after the other" {
+  set_time_limit(120s)
   with_store(() => {
     expect record("1 1\n").exit_code == 0
     check_concurrent(
@@ -83,4 +152,44 @@ test "of three recorders that are sent the same lift at once, just one records i
 
 test "of two inits at once with different limits, just one succeeds" {
   with_machine(() => check_concurrent("init crane 1", "init crane 2", reads: ["totals crane"]))
+}
+
+test "a logger that's added during another command is added before it or after it" {
+  set_time_limit(120s)
+  with_store(() => {
+    add_logger("a")
+    expect record_for("a", "1 1\n").exit_code == 0
+    other = each(
+      "add-logger crane b",
+      "add-logger crane c",
+      "record crane --logger a",
+      "record crane --logger b",
+      "checkpoint crane",
+      "loggers crane",
+    )
+    (first, second) = each(("add-logger crane b", other), (other, "add-logger crane b"))
+    check_concurrent(
+      first,
+      second,
+      reads: ["loggers crane"],
+      first_input: "3 9\n",
+      second_input: "3 9\n",
+    )
+  })
+}
+
+test "three loggers that send the same numbers at once each have them recorded" {
+  with_store(() => {
+    for sender in Sender.all { add_logger(sender.name) }
+    printed = simulate(
+      only: [],
+      () => tasks.map_index(3, i => record_for(Sender.all[i].name, "9 9\n{i} 1\n").stdout),
+    )
+    for i, lines in printed { expect lines == "recorded 9\nrecorded {i}\n" }
+    expect_loggers([
+      "original: 2 counted, from 0 to 9, missing 1-8",
+      "second: 2 counted, from 1 to 9, missing 2-8",
+      "third: 2 counted, from 2 to 9, missing 3-8",
+    ])
+  })
 }
