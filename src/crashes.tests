@@ -6,7 +6,8 @@ import server/scenarios {
 import ./checksum
 import ./lift_log { entry_size }
 import ./scenes {
-  contents, expect_totals, killed_at_each_operation, log, record, remove, with_store,
+  add_logger, contents, counters, expect_loggers, expect_totals, killed_at_each_operation, log,
+  record, record_for, remove, with_store,
 }
 
 with scenarios
@@ -16,8 +17,8 @@ const lifts: List<Text> = ["1 1\n", "2 3\n", "3 9\n"]
 const kept_log = "crane/suspect-1.log"
 
 // Sends the lifts as separate batches, with checkpoints between them, and returns what was printed.
-fn send_one_by_one() -> Text {
-  recorder = start_command("record crane --checkpoint-after 2")
+fn send_one_by_one(options: Str = "") -> Text {
+  recorder = start_command("record crane --checkpoint-after 2 {options}")
   for lift in lifts {
     recorder.type_text(lift)
     wait(1s)
@@ -39,9 +40,9 @@ fn is_suspect_or_kept() -> Bool { has_bad_entry() or read_file_bytes(kept_log) i
 
 // Returns whether each lift is in the totals, after checking that none is there twice, and that
 // each one that `printed` confirms is there.
-fn counted_lifts(printed: Str) -> List<Bool> {
+fn counted_lifts(printed: Str, options: Str = "") -> List<Bool> {
   is_warning_due = is_suspect_or_kept()
-  totals = run_command("totals crane")
+  totals = run_command("totals crane {options}")
   expect totals.exit_code == Int(is_warning_due) and totals.stderr.is_empty() != is_warning_due
 
   var counted = List<Bool>()
@@ -86,7 +87,7 @@ fn leave_torn_log() -> Text {
 
 test "whatever fails while lifts arrive, each counts once" {
   with_store(() => {
-    printed = simulate(send_one_by_one)
+    printed = simulate(() => send_one_by_one())
     power_loss()
     expect_exactly_once(printed)
   })
@@ -148,11 +149,84 @@ test "a kill at any point, and another at any point of the recovery, leaves each
   set_time_limit(120s)
   with_store(() => {
     earlier = leave_torn_log()
-    printed = killed_at_each_operation(80, send_one_by_one)
+    printed = killed_at_each_operation(80, () => send_one_by_one())
     counted = counted_lifts(earlier + printed)
     _ = killed_at_each_operation(40, () => record("").stdout)
     expect counted_lifts(earlier + printed) == counted
     expect not is_suspect_or_kept()  // Kills alone never raise an alarm.
     expect_exactly_once(earlier + printed)
+  })
+}
+
+const original_line = "original: 1 counted, from 1 to 1, missing none"
+
+test "whatever fails, a logger is added or not, and running it again finishes the work" {
+  with_store(() => {
+    _ = leave_torn_log()
+    check_all_or_nothing(
+      "add-logger crane b",
+      reads: ["loggers crane", "totals crane"],
+      ignored_files: [log],  // A second run that finds the logger there doesn't trim it.
+    )
+  })
+}
+
+test "wherever adding a logger is killed, no count changes, and its lifts can't be lost in silence" {
+  with_store(() => {
+    _ = leave_torn_log()
+    older = contents(counters)
+    _ = killed_at_each_operation(40, () => run_command("add-logger crane b").stdout)
+    expect_totals(1, 0, 0)
+
+    add_logger("b")
+    power_loss()
+    expect_loggers([original_line, "b: 0 counted"])
+    expect record_for("b", lifts[0]) == CommandResult { stdout: "recorded 1\n" }
+    expect_totals(2, 0, 0)
+
+    write_file(counters, older)
+    totals = run_command("totals crane")
+    expect totals.exit_code == 3 and totals.stderr.contains("older")
+  })
+}
+
+// Like `expect_exactly_once`, for the logger b, beside the original's one lift.
+fn expect_exactly_once_for_b(printed: Str) {
+  _ = counted_lifts(printed, "--logger b")
+  expect record_for("original", lifts[0]).stdout == "duplicate 1\n"  // This does the recovery.
+
+  var answers = ""
+  for at, is_counted in counted_lifts(printed, "--logger b") {
+    answers.add("{if is_counted { "duplicate" } else { "recorded" }} {at + 1}\n")
+  }
+
+  expect record_for("b", lifts.join("")) == CommandResult { stdout: answers }
+  remove(kept_log)
+  power_loss()
+  expect_loggers([original_line, "b: 3 counted, from 1 to 3, missing none"])
+  expect_totals(2, 1, 1)
+}
+
+test "whatever fails while a second logger's lifts arrive, each counts once, as its own" {
+  with_store(() => {
+    _ = leave_torn_log()
+    add_logger("b")
+    printed = simulate(() => send_one_by_one("--logger b"))
+    power_loss()
+    expect_exactly_once_for_b(printed)
+  })
+}
+
+test "a kill at any point of one logger's run, and of another's recovery, moves no lift" {
+  set_time_limit(120s)
+  with_store(() => {
+    _ = leave_torn_log()
+    add_logger("b")
+    printed = killed_at_each_operation(80, () => send_one_by_one("--logger b"))
+    counted = counted_lifts(printed, "--logger b")
+    _ = killed_at_each_operation(40, () => record_for("original", "").stdout)
+    expect counted_lifts(printed, "--logger b") == counted
+    expect not is_suspect_or_kept()
+    expect_exactly_once_for_b(printed)
   })
 }

@@ -5,8 +5,8 @@ import server/scenarios {
 }
 import ./lift_log { entry_size }
 import ./scenes {
-  add_logger, contents, counters, expect_totals, failure, killed_at_each_operation, lines, log,
-  record, record_batches, remove, with_store, zero,
+  add_logger, contents, counters, expect_loggers, expect_totals, failure, killed_at_each_operation,
+  lines, log, record, record_batches, record_for, remove, with_store, zero,
 }
 
 with scenarios
@@ -192,6 +192,61 @@ test "a logger that has no lifts can't be lost in silence" {
   })
 }
 
+test "counters from before a logger was added are reported, with its lifts logged or folded" {
+  with_store(() => {
+    record_and_checkpoint(0, 5)
+    older = contents(counters)
+    add_logger("b")
+    expect record_for("b", lines(0, 2)).exit_code == 0
+    if each(false, true) { expect run_command("checkpoint crane") == CommandResult {} }
+    write_file(counters, older)
+    expect_every_command_refused(lost_logger)
+  })
+}
+
+test "a logged lift shows that its logger was lost, even if the marks are damaged" {
+  with_store(() => {
+    older = contents(counters)
+    add_logger("b")
+    expect record_for("b", "1 1\n").exit_code == 0
+    zero(log, 0, 2 * entry_size)
+    write_file(counters, older)
+    expect_every_command_refused(lost_logger)
+  })
+}
+
+test "counters that lack one trimmed lift of any logger are reported" {
+  with_store(() => {
+    names = ["original", "b", "c"]
+    for name in names {
+      add_logger(name)
+      expect record_for(name, "5 1\n").exit_code == 0
+    }
+
+    expect run_command("checkpoint crane") == CommandResult {}
+    older = contents(counters)
+    expect record_for(each(names), "4 1\n").exit_code == 0
+    expect run_command("checkpoint crane") == CommandResult {}
+    write_file(counters, older)
+    expect_every_command_refused(older_counters)
+  })
+}
+
+test "a running recorder doesn't send to a logger that took its place after a rollback" {
+  with_store(() => {
+    older = contents(counters)
+    add_logger("b")
+    recorder = start_command("record crane --logger b")
+    wait(1s)
+    write_file(counters, older)
+    write_file(log, "")
+    add_logger("c")
+    recorder.type_text("1 1\n")
+    expect recorder.wait_for_exit(1s) == 3 and recorder.stdout() == ""
+    expect_loggers(["original: 0 counted", "c: 0 counted"])
+  })
+}
+
 fn write_hex(file: Str, hex: Str) {
   write_file(file, codec.from_hex(hex) else panic("that's hex"))
 }
@@ -208,6 +263,31 @@ test "a store with no mark opens, and gains one from its next checkpoint" {
 
     write_file(counters, older)
     expect_every_command_refused(older_counters)
+  })
+}
+
+// The program wrote these before there were loggers. The counters have lifts 1, 2 and 7, and the
+// log has their mark and lifts 4 and 9.
+test "a store from before loggers is all the original's, even with a torn or suspect log" {
+  with_store(() => {
+    junk_size = each(0, 10, 30)
+    write_hex(counters, "83415f62ac7ae2e902c40988138109f7a202c090f8bb0102070743010101ae7ad0bd")
+    write_hex(
+      log,
+      "07000000000000000300000000000000025bbc2bb8"
+        + "0400000000000000282300000000000001be10d9d6"
+        + "0900000000000000e80300000000000001899d167d"
+        + "0a".repeat(junk_size),
+    )
+
+    original_line = "original: 5 counted, from 1 to 9, missing 3 5-6 8"
+    listed = run_command("loggers crane")
+    expect listed.stdout == "{original_line}\n" and listed.exit_code == Int(junk_size >= entry_size)
+
+    expect run_command("add-logger crane b").exit_code == 0
+    remove("crane/suspect-1.log")
+    expect_loggers([original_line, "b: 0 counted"])
+    expect_totals(2, 1, 2, logger: "original")
   })
 }
 

@@ -1,7 +1,6 @@
 // A store with several loggers, through the real main.
 import server/scenarios {
-  CommandResult, check_all_or_nothing, read_file_bytes, run_command, start_command, wait,
-  write_file,
+  CommandResult, read_file_bytes, run_command, start_command, wait, write_file,
 }
 import ./scenes {
   add_logger, contents, counters, expect_loggers, expect_totals, failure, log, record, record_for,

@@ -5,10 +5,11 @@ import server/scenarios {
   CommandResult, becomes_true, power_loss, read_file_bytes, run_command, set_disk_fault,
   start_command, write_file,
 }
+import ./lift { Lift, LoggedLift }
 import ./lift_log { entry_size }
 import ./scenes {
-  contents, counters, expect_totals, killed_at_each_operation, lines, log, record, record_batches,
-  remove, with_machine, with_store, zero,
+  add_logger, contents, counters, expect_totals, killed_at_each_operation, lines, log, record,
+  record_batches, record_for, remove, with_machine, with_store, zero,
 }
 
 with scenarios
@@ -260,6 +261,28 @@ test "whatever the damage, just the lifts whose entries are still in the log cou
 
     expect run_command("totals crane").stdout.ends_with("total: {answers.count("duplicate")}\n")
     expect record(lines(0, sizes.sum())).stdout == answers
+  })
+}
+
+test "whatever the damage, each intact entry counts for its own logger" (harms: Harms) {
+  with_store(() => {
+    names = ["original", "b", "c"]
+    for name in names { add_logger(name) }
+    entries = List.filled_by(6, number => lift_log.encode_batch([
+      LoggedLift { logger: number % 3, lift: Lift { sequence: number, weight: 1 } },
+    ]))
+    damaged = harmed(contents(log) + entries.flat_map(entry => entry), harms)
+    write_file(log, damaged)
+
+    for id, name in names {
+      var answers = ""
+      for number, entry in entries {
+        is_counted = number % 3 == id and damaged.contains(entry)
+        answers.add("{if is_counted { "duplicate" } else { "recorded" }} {number}\n")
+      }
+
+      expect record_for(name, lines(0, 6)).stdout == answers
+    }
   })
 }
 
