@@ -10,12 +10,18 @@ import ./store { Store, Totals, advice }
 
 // Keeps a crane's lifetime lift counts by load class.
 type Command =
-  | init(folder: cli.File, limits: Limits)          // make a store, given each class's top weight
-  | add_logger(folder: cli.File, name: LoggerName)  // add a logger, with its own numbering
-  | record(folder: cli.File, Recording)             // record each "SEQUENCE WEIGHT" line of input
-  | checkpoint(folder: cli.File)                    // fold the log into the counters, and trim it
-  | totals(folder: cli.File, Selection)             // print the count in each class
-  | loggers(folder: cli.File)                       // print which numbers each logger is missing
+  // make a store, given each class's heaviest weight
+  | init(folder: cli.File, limits: Limits)
+  // add a logger, which has its own numbering
+  | add_logger(folder: cli.File, name: LoggerName)
+  // record each "SEQUENCE WEIGHT" line of standard input
+  | record(folder: cli.File, Recording)
+  // fold the log into the counters, and trim it
+  | checkpoint(folder: cli.File)
+  // print the count in each class
+  | totals(folder: cli.File, Selection)
+  // print which numbers each logger is missing
+  | loggers(folder: cli.File)
 
 data Recording {
   logger: LoggerName?,                   // whose lifts they are, needed once there are several
