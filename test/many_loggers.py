@@ -1,0 +1,43 @@
+#!/usr/bin/env python3
+"""Fills a store with 100 loggers that all use the same numbers, several at once, by $PROGRAM."""
+import os
+import subprocess
+from concurrent.futures import ThreadPoolExecutor
+
+PROGRAM = os.environ["PROGRAM"]
+NAMES = ["original"] + [f"{number:032}" for number in range(99, 0, -1)]
+END, TOP = 20_000, 2**63 - 1
+SKIPPED = range(100, END, 100)
+NUMBERS = [number for number in range(END) if number not in SKIPPED] + [TOP]
+
+
+def run(*arguments, lines=""):
+    return subprocess.check_output([PROGRAM, *arguments], input=lines, text=True)
+
+
+def send(name):
+    weight = 1 if name == "original" else 9
+    return run("record", "crane", "--logger", name, lines="".join(f"{n} {weight}\n" for n in NUMBERS))
+
+
+def totals(light, heavy):
+    return f"up to 5: {light}\nover 5: {heavy}\ntotal: {light + heavy}\n"
+
+
+run("init", "crane", "5")
+for name in NAMES:
+    assert run("add-logger", "crane", name) == ""
+
+with ThreadPoolExecutor(4) as senders:
+    for answer in ("recorded", "duplicate"):
+        expected = "".join(f"{answer} {number}\n" for number in NUMBERS)
+        assert all(printed == expected for printed in senders.map(send, NAMES)), answer
+
+count = len(NUMBERS)
+missing = " ".join(map(str, SKIPPED)) + f" {END}-{TOP - 1}"
+assert run("loggers", "crane") == "".join(
+    f"{name}: {count} counted, from 0 to {TOP}, missing {missing}\n" for name in NAMES
+)
+assert run("totals", "crane") == totals(count, 99 * count)
+assert run("totals", "crane", "--logger", "original") == totals(count, 0)
+assert run("totals", "crane", "--logger", NAMES[-1]) == totals(0, count)
