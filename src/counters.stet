@@ -2,7 +2,7 @@
 import bytes { Bytes }
 import ./classes { Limits }
 import ./crane_tally { CraneTally }
-import ./lift { Lift, LoggedLift, logged_for, sent_by }
+import ./lift { Lift, LoggedLift, Sequence, logged_for, sent_by }
 import ./log_mark { Mark }
 import ./logger { LoggerId, LoggerName, max_loggers, original }
 import ./logger_counters { LoggerCounters }
@@ -95,8 +95,31 @@ pub fn Counters.add_all(edit self, logger: LoggerId, lifts: [Lift]) -> List<Bool
 pub fn Counters.folded(take self, logged: [LoggedLift]) -> Counters {
   proved require every lift in logged { lift.logger < @loggers.size }
   claim result.tally() == (old self).tally().plus_all(logged)
+  claim every id: LoggerId {
+    every number: Sequence {
+      result.tally().has(id, number)
+        == ((old self).tally().has(id, number) or has_number(sent_by(id, logged), number))
+    }
+  }
 
-  for id, lifts in by_logger(logged, @loggers.size) { _ = @loggers[id].add_all(@limits, lifts) }
+  spec are_repeats = every entry in logged {
+    (old self).tally().has(entry.logger, entry.lift.sequence)
+  }
+
+  claim if are_repeats { result == old self }
+
+  for id, lifts in by_logger(logged, @loggers.size) {
+    invariant @limits == old @limits and @loggers.size == old @loggers.size
+    invariant every at in 0..id {
+      @loggers[at].tally(@limits) == (old @loggers)[at].tally(@limits).plus_all(sent_by(at, logged))
+    }
+
+    invariant every at in id..@loggers.size { @loggers[at] == (old @loggers)[at] }
+    invariant if are_repeats { self == old self }
+
+    _ = @loggers[id].add_all(@limits, lifts)
+  }
+
   self
 }
 
@@ -115,6 +138,8 @@ pub proof fn an_untrimmed_log_changes_nothing(counters: Counters, logged: [Logge
   claim if counters.folded(logged) returns saved and saved.folded(logged) returns recovered {
     recovered == saved
   }
+
+  crane_tally.every_lift_is_counted(counters.tally(), logged)
 }
 
 // A mark for each logger, unless the store is still as `init` made it.
@@ -141,8 +166,12 @@ pub fn Counters.report(self) -> Text {
   )
 
   var counts = List.filled(@limits.size + 1, Size(0))
-  for logger in @loggers {
-    for class, count in logger.counts { counts[class] += count }
+  for id, logger in @loggers {
+    invariant counts
+      == range_list(0, @limits.size + 1).map(class => count_in(@loggers[..id], class))
+    invariant counts.sum() == @loggers[..id].sum(earlier => earlier.included.size())
+
+    add_counts(edit counts, logger.counts)
   }
 
   report_of(@limits, counts)
@@ -164,6 +193,14 @@ pub fn Counters.report_for(self, name: LoggerName) -> Text {
 
 // A line for each logger, in the order that they were added.
 pub fn Counters.summaries(self) -> Text { @loggers.map(logger => logger.summary()).join("") }
+
+fn add_counts(edit sums: [Size], counts: [Size]) {
+  proved require sums.size == counts.size
+  claim every class, count in counts { sums[class] == (old sums)[class] + count }
+  claim sums.sum() == (old sums).sum() + counts.sum()
+
+  for class, count in counts { sums[class] += count }
+}
 
 spec fn count_in(loggers: [LoggerCounters], class: Int) -> Int {
   loggers.sum(logger => logger.counts.get(class) else 0)

@@ -9,6 +9,13 @@ import ./tally { Tally }
 pub spec data CraneTally { loggers: List<Tally> }
 
 pub spec fn CraneTally.plus_all(self, lifts: [LoggedLift]) -> CraneTally {
+  opaque
+
+  claim result.loggers.size == @loggers.size
+  claim every id in 0..@loggers.size {
+    result.loggers[id] == @loggers[id].plus_all(sent_by(id, lifts))
+  }
+
   CraneTally {
     loggers: range_list(0, @loggers.size).map(id => @loggers[id].plus_all(sent_by(id, lifts))),
   }
@@ -68,9 +75,20 @@ pub spec fn CraneTally.is_marked_by(self, marks: [Mark]) -> Bool {
 
 // ## What tally.stet proves of one logger holds for the crane
 
+pub proof fn every_lift_is_counted(crane: CraneTally, lifts: [LoggedLift]) {
+  require every logged in lifts { logged.logger < crane.loggers.size }
+  claim every logged in lifts {
+    crane.plus_all(lifts).has(logged.logger, logged.lift.sequence)
+  }
+}
+
 pub proof fn repeats_change_nothing(crane: CraneTally, lifts: [LoggedLift]) {
   require every logged in lifts { crane.has(logged.logger, logged.lift.sequence) }
   claim crane.plus_all(lifts) == crane
+
+  prove every id, logger in crane.loggers { logger.plus_all(sent_by(id, lifts)) == logger } by {
+    tally.repeats_change_nothing(logger, sent_by(id, lifts))
+  }
 }
 
 pub proof fn only_new_lifts_matter(crane: CraneTally, logger: LoggerId, lifts: [Lift]) {
@@ -85,11 +103,6 @@ pub proof fn batches_add_up(crane: CraneTally, first: [LoggedLift], second: [Log
   claim identical(crane.plus_all(first + second), crane.plus_all(first).plus_all(second))
 }
 
-pub proof fn equal_tallies_stay_equal(one: CraneTally, other: CraneTally, lifts: [LoggedLift]) {
-  require one == other
-  claim one.plus_all(lifts) == other.plus_all(lifts)
-}
-
 pub proof fn sending_again_counts_once(
   crane: CraneTally,
   logger: LoggerId,
@@ -101,4 +114,7 @@ pub proof fn sending_again_counts_once(
 
   spec sent = logged_for(logger, lifts)
   claim crane.plus_all(kept).plus_all(sent) == crane.plus_all(sent)
+
+  prove every id in 0..crane.loggers.size { id == logger or sent_by(id, kept).is_empty() }
+  tally.sending_again_counts_once(crane.loggers[logger], lifts, sent_by(logger, kept))
 }

@@ -14,10 +14,22 @@ pub data Lift { sequence: Sequence, weight: Weight }
 pub data LoggedLift { logger: LoggerId, lift: Lift }
 
 pub spec fn logged_for(logger: LoggerId, lifts: [Lift]) -> [LoggedLift] {
+  claim every id: Int {
+    sent_by(id, result) == if id == logger { lifts } else { [] }
+  }
+
   lifts.map(lift => LoggedLift { logger, lift })
 }
 
 pub spec fn sent_by(logger: Int, lifts: [LoggedLift]) -> [Lift] {
+  claim every lift in result {
+    any logged in lifts { logged.logger == logger and logged.lift == lift }
+  }
+
+  claim every logged in lifts {
+    if logged.logger == logger { result.has(logged.lift) }
+  }
+
   lifts.flat_map(logged => if logged.logger == logger { [logged.lift] } else { [] })
 }
 

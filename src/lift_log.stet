@@ -244,12 +244,22 @@ pub proof fn a_cut_log_keeps_its_whole_entries(
 pub proof fn marks_read_back(marks: [Mark]) {
   claim is_whole(trimmed_bytes(marks)) and lifts_in(trimmed_bytes(marks)).is_empty()
   claim marks_in(trimmed_bytes(marks)) == marks
+
+  if marks.last() is some(mark) {
+    earlier = marks[..marks.size - 1]
+    marks_read_back(earlier)
+    one_entry(:mark(mark))
+    entries_join(trimmed_bytes(earlier), entry_bytes(:mark(mark)))
+  }
 }
 
 // Nothing that comes after a mark hides it, and a mark spoils nothing that comes after it.
 pub proof fn marks_stay(marks: [Mark], later: [u8]) {
   claim marks_in(trimmed_bytes(marks) + later) == marks + marks_in(later)
   claim is_whole(trimmed_bytes(marks) + later) == is_whole(later)
+
+  marks_read_back(marks)
+  entries_join(trimmed_bytes(marks), later)
 }
 
 pub proof fn a_batch_reads_back(log: [u8], lifts: [LoggedLift]) {

@@ -6,6 +6,7 @@ import ./classes { Limits, class_of, is_in_class }
 import ./lift { Lift, Sequence }
 import ./log_mark { Mark }
 import ./logger { LoggerId, LoggerName }
+import ./number_set { same_numbers_make_one_set }
 import ./sequences { Gap, SequenceSet, is_in_gap }
 import ./tally { Tally, has_number }
 
@@ -109,6 +110,10 @@ pub fn LoggerCounters.add_all(edit self, limits: Limits, lifts: [Lift]) -> List<
     @includes(number) == ((old self).includes(number) or has_number(lifts, number))
   }
 
+  proof same_numbers_make_one_set(
+    @included.numbers(),
+    (old self).tally(limits).plus_all(lifts).numbers,
+  )
   are_new
 }
 

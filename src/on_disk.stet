@@ -4,7 +4,7 @@ import ./crane_tally { CraneTally }
 import ./lift { Lift, LoggedLift, logged_for, sent_by }
 import ./lift_log { batch_bytes, is_torn_from, is_whole, lifts_in, marks_in, trimmed_bytes }
 import ./log_mark { Mark }
-import ./logger { LoggerId }
+import ./logger { LoggerId, LoggerName }
 import ./tally { has_number }
 
 pub spec data Files { saved: CraneTally, log: List<u8> }
@@ -63,6 +63,25 @@ pub proof fn a_checkpoint_changes_nothing(files: Files, saved: CraneTally, marks
   claim files.with_saved(saved).trimmed(marks).open_as(files.tally())
 
   lift_log.marks_read_back(marks)
+  crane_tally.every_lift_is_counted(files.saved, lifts_in(files.log))
+  crane_tally.repeats_change_nothing(saved, lifts_in(files.log))
+}
+
+// Nor does one that adds a logger change anything else.
+pub proof fn adding_a_logger_changes_no_count(
+  files: Files,
+  name: LoggerName,
+  saved: CraneTally,
+  marks: [Mark],
+) {
+  require not files.have_older_counters(),
+    saved == files.tally().plus_logger(name),
+    saved.is_marked_by(marks)
+  claim files.with_saved(saved).open_as(saved)
+  claim files.with_saved(saved).trimmed(marks).open_as(saved)
+
+  lift_log.marks_read_back(marks)
+  crane_tally.every_lift_is_counted(files.saved, lifts_in(files.log))
   crane_tally.repeats_change_nothing(saved, lifts_in(files.log))
 }
 
@@ -85,7 +104,7 @@ pub proof fn recording_is_safe(
   claim if is_whole(files.log) { files.accept(batch, sent, files.tally().plus_all(sent)) }
 
   a_checkpoint_changes_nothing(files, loaded, marks)
-  crane_tally.equal_tallies_stay_equal(files.tally(), loaded, sent)
+  lift_log.marks_read_back(marks)
   a_batch_adds_its_lifts(recovered, loaded, logger, lifts)
   if is_whole(files.log) { a_batch_adds_its_lifts(files, loaded, logger, lifts) }
 }
@@ -94,6 +113,8 @@ pub proof fn recording_is_safe(
 pub proof fn marks_show_lost_counters(files: Files, marks: [Mark], batches: [u8]) {
   require files.saved.is_marked_by(marks), files.log == trimmed_bytes(marks) + batches
   claim files.would_show_lost_counters()
+
+  lift_log.marks_stay(marks, batches)
 }
 
 // Appending `batch` is safe, and leaves a whole log and the expected tally.
@@ -122,7 +143,6 @@ proof fn a_batch_adds_its_lifts(files: Files, loaded: CraneTally, logger: Logger
   } by {
     lift_log.a_torn_batch_does_no_harm(files.log, new, torn)
     crane_tally.batches_add_up(files.saved, lifts_in(files.log), lifts_in(torn))
-    crane_tally.equal_tallies_stay_equal(files.tally(), loaded, sent)
     crane_tally.sending_again_counts_once(files.tally(), logger, lifts, lifts_in(torn))
   }
 }

@@ -2,6 +2,7 @@
 // stay small: a logger that skips no number needs one run for its whole life.
 import bytes { Bytes }
 import ./lift { Sequence }
+import ./number_set { NumberSet }
 
 data Run { first: Sequence, last: Sequence } where first <= last
 
@@ -26,14 +27,14 @@ pub spec fn SequenceSet.has(self, number: Int) -> Bool { covers(@runs, number) }
 pub spec fn SequenceSet.size(self) -> Int { @runs.sum(run => run.last - run.first + 1) }
 
 // The plain set that the runs stand for.
-pub spec fn SequenceSet.numbers(self) -> SpecSet<Int> {
+pub spec fn SequenceSet.numbers(self) -> NumberSet {
   claim every number: Int { result.has(number) == @has(number) }
   claim result.size() == @size()
 
   numbers_in(@runs)
 }
 
-spec fn numbers_in(runs: [Run]) -> SpecSet<Int> {
+spec fn numbers_in(runs: [Run]) -> NumberSet {
   require every i in 1..runs.size { runs[i - 1].last < runs[i].first }
   claim every number: Int {
     result.has(number) == any run in runs { run.first <= number <= run.last }
@@ -41,11 +42,11 @@ spec fn numbers_in(runs: [Run]) -> SpecSet<Int> {
 
   claim result.size() == runs.sum(run => run.last - run.first + 1)
 
-  run = runs.last() else return SpecSet<Int>()
+  run = runs.last() else return NumberSet.empty()
   with_range(numbers_in(runs[..runs.size - 1]), run.first, run.last)
 }
 
-spec fn with_range(numbers: SpecSet<Int>, first: Int, last: Int) -> SpecSet<Int> {
+spec fn with_range(numbers: NumberSet, first: Int, last: Int) -> NumberSet {
   require 0 <= first <= last + 1, last <= Int.max_value()
   require every number: Int {
     if numbers.has(number) { number < first }

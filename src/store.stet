@@ -180,11 +180,13 @@ pub fn Store.record(
     }
   }
 
-  // No lift that's about to be confirmed, or that was there before, is missing from the files.
+  // No lift that's about to be confirmed, or that any logger had before, is missing from the files.
   claim if succeeds {
     files_found() is some(found) and every number: Int {
-      if has_number(lifts, number) or found.has(sender(), number) {
-        files_now(found).has(sender(), number)
+      every id: LoggerId {
+        if (id == sender() and has_number(lifts, number)) or found.has(id, number) {
+          files_now(found).has(id, number)
+        }
       }
     }
   }
@@ -213,8 +215,7 @@ pub fn Store.record(
 
   // Bytes that another run left may be torn, or may read back without being on the disk. So nothing
   // is added to them or confirmed from them until a checkpoint has saved their lifts anew. A mark
-  // is on the disk whoever wrote it, since it came by a save. A log without its marks gets them
-  // now.
+  // is on the disk whoever wrote it, since it came by a save. A log that lacks one gets it here.
   logged = contents.log.strip_prefix(lift_log.encode_trimmed(contents.saved_marks))
   needs_recovery = logged != @synced_batches
   if needs_recovery or @synced_batches.size / lift_log.entry_size >= checkpoint_after {
@@ -324,7 +325,14 @@ pub fn Store.add_logger(edit self, name: LoggerName) {
   if contents.counters.loggers.size == max_loggers { fail Problem.too_many_loggers }
   contents.counters.add_logger(name)
   contents.marks = contents.counters.marks()
+  proof on_disk.adding_a_logger_changes_no_count(
+    contents.files,
+    name,
+    contents.counters.tally(),
+    contents.marks,
+  )
   @save_and_trim(contents)
+  proof on_disk.marks_show_lost_counters(files_now(contents.files), marks_now(), [])
 }
 
 // Changes no file, so it works on a full disk.

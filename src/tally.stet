@@ -4,12 +4,13 @@ import ./classes { is_in_class }
 import ./lift { Lift, Weight }
 import ./log_mark { Mark }
 import ./logger { LoggerName }
+import ./number_set { NumberSet, same_numbers_make_one_set }
 
 // The sequence numbers that have been counted for one logger, and its count in each class.
 pub spec data Tally {
   name: LoggerName,
   limits: List<Weight>,
-  numbers: SpecSet<Int>,
+  numbers: NumberSet,
   counts: List<Int>,
 }
 
@@ -17,7 +18,7 @@ pub spec fn Tally.empty(name: LoggerName, limits: [Weight]) -> Tally {
   Tally {
     name,
     limits,
-    numbers: SpecSet<Int>(),
+    numbers: NumberSet.empty(),
     counts: range_list(0, limits.size + 1).map(_ => 0),
   }
 }
@@ -34,7 +35,7 @@ pub spec fn Tally.plus(self, lift: Lift) -> Tally {
 }
 
 pub spec fn Tally.plus_all(self, lifts: [Lift]) -> Tally {
-  claim result.limits == @limits and result.counts.size == @counts.size
+  claim result.name == @name and result.limits == @limits and result.counts.size == @counts.size
   claim result.numbers.size() >= @numbers.size()
   claim every number: Int {
     result.numbers.has(number) == (@numbers.has(number) or has_number(lifts, number))
@@ -96,13 +97,6 @@ pub proof fn batches_add_up(tally: Tally, first: [Lift], second: [Lift]) {
   claim identical(tally.plus_all(first + second), tally.plus_all(first).plus_all(second))
 }
 
-// Equal sets may hold their numbers in different orders, which makes no difference either.
-pub proof fn equal_tallies_stay_equal(one: Tally, other: Tally, lifts: [Lift]) {
-  require one == other
-  claim one.plus_all(lifts) == other.plus_all(lifts)
-  claim one.new_among(lifts) == other.new_among(lifts)
-}
-
 // If only some of the new lifts were kept, in any order, sending them all again counts each once.
 pub proof fn sending_again_counts_once(tally: Tally, sent: [Lift], kept: [Lift]) {
   require every lift in kept { tally.new_among(sent).has(lift) }
@@ -142,4 +136,9 @@ proof fn a_first_lift_may_come_early(tally: Tally, lifts: [Lift], lift: Lift) {
 proof fn other_numbers_may_come_first(tally: Tally, lifts: [Lift], lift: Lift) {
   require not has_number(lifts, lift.sequence)
   claim tally.plus(lift).plus_all(lifts) == tally.plus_all(lifts).plus(lift)
+
+  same_numbers_make_one_set(
+    tally.plus(lift).plus_all(lifts).numbers,
+    tally.plus_all(lifts).plus(lift).numbers,
+  )
 }
