@@ -23,25 +23,49 @@ called `lifts` here.
 - `record` reads lines of `SEQUENCE WEIGHT`, in any order, and can be left running. A whole line of
   `recorded N` or `duplicate N` confirms that lift N is on the disk. Send again any lift that got
   neither.
-- The exit code is 1 if a line was rejected or `totals` warned, 2 for a wrong command line, and 3 if
-  the store or a stream failed.
+- The exit code is 1 if a line was rejected or `totals` or `loggers` warned, 2 for a wrong command
+  line, and 3 if a logger was refused or the store or a stream failed.
+
+## Replacing a logger
+A new logger starts its numbers again, so add it under a name of its own. Two lifts are the same
+just if both logger and number are. Every store has a logger named `original`, which also has all
+the lifts from before there were loggers.
+
+    $ lifts add-logger crane b-2
+    $ printf '1 7\n3 7\n6 1\n' | lifts record crane --logger b-2
+    recorded 1
+    recorded 3
+    recorded 6
+    $ lifts loggers crane
+    original: 3 counted, from 1 to 3, missing none
+    b-2: 3 counted, from 1 to 6, missing 2 4-5
+
+- A name is 1 to 32 of `a-z`, `0-9` and `-`, and doesn't start with `-`. A store may have 100
+  loggers. Adding one again changes nothing.
+- Once there are several, `record` needs `--logger`. One that was already running goes on as
+  `original`. Any logger may still send, and several may at once.
+- `totals` is for all the loggers together, or with `--logger NAME` for that one alone.
+- `record` and `totals` refuse a name that was never added.
+- `loggers` lists the gaps between each logger's lowest and highest numbers.
 
 ## How it works
-The folder has two files. `log` has a checksummed entry for each lift since the last checkpoint.
-`counters` has the limits, the counts, and the sequence numbers that they include, as runs of
-consecutive numbers. Those numbers say which logged lifts are already counted, and which lifts are
-repeats.
+The folder has two files. `log` has a checksummed entry for each lift since the last checkpoint,
+which says whose it is. `counters` has the limits and, for each logger, its name, its counts and the
+sequence numbers that they include, as runs of consecutive numbers. Those numbers say which logged
+lifts are already counted, and which lifts are repeats. Files from before there were loggers still
+open, but the program from then can't read counters that this one has saved.
 
 A checkpoint replaces `counters` and then trims `log`, each by a rename. It leaves one entry in the
-log, the *mark*, which has the counters' total and highest number. A store with no lifts has none.
+log for each logger, its *mark*, which has its total and highest number. A store with one logger and
+no lifts has none. `add-logger` is a checkpoint that saves one more logger.
 
 `record` takes a checkpoint before a batch if the log has 10,000 lifts (`--checkpoint-after N`), or
-holds anything other than the counters' mark followed by this run's own lifts. That's all there is
+holds anything other than the counters' marks followed by this run's own lifts. That's all there is
 to recovery, so recovery is as safe to kill as a checkpoint is. It's also how a log from before
-there were marks, or an empty file, gets one.
+there were marks, or an empty file, gets them.
 
 Ten million lifts in order take about 3 seconds, and a million in any order about as long. Each gap
-in the numbers adds 8 to 14 bytes to `counters`, which every batch reads. So if the numbers skip
+in any logger's numbers adds 8 to 14 bytes to `counters`, which every batch reads. So if they skip
 after every lift, a backlog of three million takes over half a minute.
 
 ## Damage
@@ -50,44 +74,51 @@ A kill or a power cut loses no confirmed lift, but a failing disk or a careless 
 **A log is suspect** if it has a bad entry of full length (21 bytes), or that much junk. A kill never
 leaves one, but a power cut may raise a false alarm. The store still opens, and every intact entry
 counts.
-- Before `record` or `checkpoint` trims a suspect log, it keeps it in the folder as `suspect-1.log`,
-  or the next free number, warns, and goes on. If it can't keep it, it trims nothing and exits
-  with 3. A kill may leave the same log kept twice.
-- While the log is suspect or a kept log is in the folder, `totals` prints as usual, warns, and exits
-  with 1. Send the crane's recent lifts again, and then delete the kept logs. A log may have held
-  10,000 lifts or more.
+- Before `record`, `checkpoint` or `add-logger` trims a suspect log, it keeps it in the folder as
+  `suspect-1.log`, or the next free number, warns, and goes on. If it can't keep it, it trims
+  nothing and exits with 3. A kill may leave the same log kept twice.
+- While the log is suspect or a kept log is in the folder, `totals` and `loggers` print as usual,
+  warn, and exit with 1. Send each logger's recent lifts again, and then delete the kept logs. A log
+  may have held 10,000 lifts or more.
 
 **Every command stops** with exit code 3, and changes nothing, if:
 - the counters fail their checksum, can't be decoded, or don't add up to the numbers that they
   include. They need a backup of the folder.
 - the counters are missing beside a log that isn't empty. They need a backup too.
-- the counters are older than the log: they have fewer lifts than its mark says, or lack its highest
-  number. Put the latest ones back. If those are gone, move the log out of the folder, put an empty
-  file in its place, and send again every lift since those counters were saved.
-- the log is missing. Put an empty file in its place, and send the crane's recent lifts again.
+- the counters are older than the log: they lack a logger that it has an entry for, have fewer lifts
+  than a mark says, or lack its highest number. Put the latest ones back. If those are gone, move
+  the log out of the folder, put an empty file in its place, add again any logger that's gone, and
+  send again every lift since those counters were saved.
+- the log is missing. Put an empty file in its place, and send each logger's recent lifts again.
 
 **No other damage is noticed.** In these cases the totals may be too low with no warning:
 - The log was cut short or emptied, or has lost whole entries. Bytes that are lost from its last
   entry look like a cut.
 - The log, or the whole folder, was replaced by an older copy.
-- The counters are older, and the log has lost its mark or has yet to get one. Or they're missing,
-  and the log is empty or missing too. That's reported as no store, and `init` then starts from zero.
+- The counters are older, and the log has lost its mark or has yet to get one. After a killed
+  `add-logger`, the new logger may have none until the next `record` or `checkpoint`.
+- The counters are missing, and the log is empty or missing too. That's reported as no store, and
+  `init` then starts from zero.
 - The counters are another store's, or from before the folder was rolled back, and have enough lifts
-  and the mark's highest number.
+  for each mark, and its highest number. The log knows a logger by its place in the order added, so
+  if such counters have another name in that place, its logged lifts count for that name.
 
-So after any trouble with the disk, send the lifts again. Sending too many is harmless.
+So after any trouble with the disk, send the lifts again. Sending too many is harmless, so long as
+each goes under its own logger.
 
 ## What's proved
 **Counting**
 - A weight is put in the one class whose band holds it.
-- A lift with a new number adds one to its class. One with a known number changes nothing. No number
-  is forgotten, and none is known unless it was given. Folding a log does that for each lift in
-  it.
-- The total always equals how many numbers are included.
+- A lift whose number is new for its logger adds one to that logger's count in its class. Any other
+  changes nothing. No number is forgotten, and none is known unless it was given. Folding a log does
+  that for each lift in it.
+- One logger's lifts change no other logger's counts or answers.
+- Each logger's total always equals how many numbers it includes.
+- There are at most 100 loggers, no two have the same name, and the first is `original`.
 
 **The log**
-- A log of whole batches, with a mark or without, that's cut at any byte reads back as just its whole
-  entries, in order, and isn't suspect.
+- A log of whole batches, with marks or without, that's cut at any byte reads back as just its whole
+  entries, in order, each with its own logger, and isn't suspect.
 - However its last batch is torn, the log opens with all its earlier lifts, and none is made up.
 - It's found suspect just when it has a bad entry of full length.
 - Junk of any length costs no entry before or after it, so long as nothing that starts in the junk
@@ -96,31 +127,42 @@ So after any trouble with the disk, send the lifts again. Sending too many is ha
 **The files**
 - Loading gives the saved counters plus every lift in the log.
 - Saved counters read back as they were.
-- Counters that can be read are refused just if they fall short of a mark in the log.
-- After a batch or a checkpoint, any counters with fewer lifts than the saved ones would be refused,
-  and the log isn't empty if the store has a lift. Reporting missing counters is only tested.
+- Counters that can be read are refused just if they fall short of a mark in the log, or lack the
+  logger of one of its entries.
+- After a batch, a checkpoint or adding a new logger, any counters with fewer loggers than the saved
+  ones, or fewer lifts for any of them, would be refused. The log isn't empty then if the store has
+  a lift or a second logger. Reporting missing counters is only tested.
 - Neither write of a checkpoint changes the totals that the files stand for. Neither of them, nor a
   crash in a batch, makes the counters look older.
 - When a batch has been recorded, the files stand for all that they did before, plus each new lift
-  once. A batch is refused only if the store can't be locked, loaded or written.
+  once, for the logger that was named. A batch is refused only if the store can't be locked, loaded
+  or written, or if it names an unknown logger, or none of several. Those two write nothing.
+- After either write of `add-logger`, the files stand for all that they did before, plus that logger
+  with no lifts. If it was already there, the folder is synced and nothing is written. A store that
+  works refuses only a 101st logger, and writes nothing then.
 - Whatever a crash leaves of a batch, the files stand for all that they did before, plus only lifts
   from that batch. Sending the batch again then gives the same totals as if there had been no crash.
-- A batch is added only to a log that has just the counters' mark, if any, and batches that this run
+- A batch is added only to a log that has just the counters' marks, if any, and batches that this run
   has synced.
-- A batch or a checkpoint writes nothing unless both files have just loaded, and nothing more once
-  one of its writes has failed.
+- A batch, a checkpoint or `add-logger` writes nothing unless both files have just loaded, and
+  nothing more once one of its writes has failed.
 - A suspect log is never trimmed until those same bytes have been saved as a new file, and no other
   log is kept. That file's name and folder are only tested.
 - `init` saves counters only where it found none and an empty log, and they start at zero.
 
 **What's printed**
 - Confirmations are printed only after their batch has been recorded and the log synced. Each lift
-  in the batch gets one line, which says `recorded` just if its number was new.
-- `totals` prints each class's count as the files stand for it, and their total. Unless it fails,
-  its exit code is 1 just if the log is suspect or it found a kept log. Finding those is only tested.
+  in the batch gets one line, which says `recorded` just if its number was new for its logger.
+- `totals --logger` prints that logger's count in each class as the files stand for it, and their
+  total. Plain `totals` prints the sum of the loggers' counts in each class, and their total.
+- A logger's line in `loggers` has its total, its lowest and highest numbers, and its gaps, whole
+  and in order. A number between those two is in a gap just if a lift with it would be new. That
+  each logger gets one line, in the order added, is only tested.
+- Unless they fail, both exit with 1 just if the log is suspect or they found a kept log. Finding
+  those is only tested.
 
 ### Where the proofs stop
-The proofs about files cover one batch, checkpoint or `totals` at a time, starting from whatever it
+The proofs about files cover one batch or other command at a time, starting from whatever it
 loaded. To follow a lift from one of those to the next, they take for granted that:
 - the next one reads what the last one left, and nothing else writes in between. Taking a lock is
   proved, but that it's the folder's, and is held to the end, is only tested.
@@ -134,11 +176,13 @@ Those assumptions are tested by running the real command on a simulated machine,
 file operation followed by a kill at each one of the recovery. The tests also try power cuts, holes
 in a long batch, failed syncs, a full disk, random damage to the log and several commands at once.
 Scripts run the built program through 300 real kills, nine million lifts, backlogs in several orders,
-and lifts that arrive while others keep asking for the totals.
+100 loggers, and lifts that arrive while others keep asking for the totals.
 
 These are only tested too: reading lifts from the input and handing every batch to the store, the
 command line, the classes' names, warnings, error messages and the other exit codes, when a
-checkpoint is due, the rest of `init`, and each case under Damage that isn't listed as proved.
+checkpoint is due, the rest of `init`, opening files from before there were loggers, and each case
+under Damage that isn't listed as proved.
 
 ## What's checked at run time
-Each read checks the checksums, and that the counters add up to the numbers that they include.
+Each read checks the checksums, the loggers' names, and that each logger's counts add up to the
+numbers that they include.
