@@ -50,11 +50,6 @@ pub proof fn same_numbers_make_one_set(one: NumberSet, other: NumberSet) {
   require every number: Int { one.has(number) == other.has(number) }
   claim identical(one, other)
 
-  prove every number: Int { one.sorted.has(number) == other.sorted.has(number) } by {
-    unfold one.has(number)
-    unfold other.has(number)
-  }
-
   same_numbers_rise_alike(one.sorted, other.sorted)
 }
 
@@ -64,11 +59,7 @@ proof fn same_numbers_rise_alike(one: [Int], other: [Int]) {
     every number: Int { one.has(number) == other.has(number) }
   claim one == other
 
-  prove if one.last() is some(highest) { other.has(highest) }
-  prove if other.last() is some(highest) { one.has(highest) }
-
   if not one.is_empty() {
-    prove one.last() == other.last()
     same_numbers_rise_alike(one[..one.size - 1], other[..other.size - 1])
   }
 }
