@@ -18,10 +18,10 @@ None.
    - older counters, which lack any logger's lifts that were trimmed from the log beside them, or
      lack a logger that the log has an entry for
 7. A log is suspect if it has a bad entry of full length anywhere, or is junk of at least that
-   length. It's never trimmed unless it has been kept, byte for byte, wherever the process is killed.
-   A kept log is never deleted or overwritten.
-8. `totals`, with `--logger` or without, and `loggers` warn and exit with 1 while the log is suspect,
-   or a kept log is in the folder.
+   length. It's never trimmed unless it has been kept, byte for byte, wherever the process is
+   killed. A kept log is never deleted or overwritten.
+8. `totals`, with `--logger` or without, and `loggers` warn and exit with 1 while the log is
+   suspect, or a kept log is in the folder.
 9. Kills alone, even during recovery, never cause a warning or a report of damage.
 10. Every intact logged lift counts exactly once, even in a suspect log, and even if bytes before it
     were lost or added.

@@ -71,9 +71,9 @@ after every lift, a backlog of three million takes over half a minute.
 ## Damage
 A kill or a power cut loses no confirmed lift, but a failing disk or a careless hand can.
 
-**A log is suspect** if it has a bad entry of full length (21 bytes), or that much junk. A kill never
-leaves one, but a power cut may raise a false alarm. The store still opens, and every intact entry
-counts.
+**A log is suspect** if it has a bad entry of full length (21 bytes), or that much junk. A kill
+never leaves one, but a power cut may raise a false alarm. The store still opens, and every intact
+entry counts.
 - Before `record`, `checkpoint` or `add-logger` trims a suspect log, it keeps it in the folder as
   `suspect-1.log`, or the next free number, warns, and goes on. If it can't keep it, it trims
   nothing and exits with 3. A kill may leave the same log kept twice.
@@ -142,8 +142,8 @@ each goes under its own logger.
   works refuses only a 101st logger, and writes nothing then.
 - Whatever a crash leaves of a batch, the files stand for all that they did before, plus only lifts
   from that batch. Sending the batch again then gives the same totals as if there had been no crash.
-- A batch is added only to a log that has just the counters' marks, if any, and batches that this run
-  has synced.
+- A batch is added only to a log that has just the counters' marks, if any, and batches that this
+  run has synced.
 - A batch, a checkpoint or `add-logger` writes nothing unless both files have just loaded, and
   nothing more once one of its writes has failed.
 - A suspect log is never trimmed until those same bytes have been saved as a new file, and no other
@@ -168,15 +168,15 @@ loaded. To follow a lift from one of those to the next, they take for granted th
   proved, but that it's the folder's, and is held to the end, is only tested.
 - a save leaves the old file or the new one, and synced bytes stay on the disk.
 - a crash harms only the batch that's being written, and each entry that it spoils is cut short, or
-  has nothing starting in it that passes a checksum. Garbage passes about once in four billion tries,
-  and there's a try for each bad byte.
+  has nothing starting in it that passes a checksum. Garbage passes about once in four billion
+  tries, and there's a try for each bad byte.
 
 ## What's only tested
 Those assumptions are tested by running the real command on a simulated machine, with a kill at each
 file operation followed by a kill at each one of the recovery. The tests also try power cuts, holes
 in a long batch, failed syncs, a full disk, random damage to the log and several commands at once.
-Scripts run the built program through 300 real kills, nine million lifts, backlogs in several orders,
-100 loggers, and lifts that arrive while others keep asking for the totals.
+Scripts run the built program through 300 real kills, nine million lifts, backlogs in several
+orders, 100 loggers, and lifts that arrive while others keep asking for the totals.
 
 These are only tested too: reading lifts from the input and handing every batch to the store, the
 command line, the classes' names, warnings, error messages and the other exit codes, when a

@@ -17,7 +17,8 @@ def run(*arguments, lines=""):
 
 def send(name):
     weight = 1 if name == "original" else 9
-    return run("record", "crane", "--logger", name, lines="".join(f"{n} {weight}\n" for n in NUMBERS))
+    lines = "".join(f"{number} {weight}\n" for number in NUMBERS)
+    return run("record", "crane", "--logger", name, lines=lines)
 
 
 def totals(light, heavy):
