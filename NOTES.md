@@ -1,7 +1,12 @@
 # Notes
 
 ## Open questions about the spec
-None.
+- Should a logger that has lifts ever be removable? The ticket doesn't mention them, and removing it
+  would lose them, against rule 1. So it's refused.
+- Is this gap in rules 6 and 11 acceptable? After 99 loggers have been added in a store's life, a
+  new one takes a removed one's id in the log. If counters from before that removal are then put
+  back, and the log has also lost the new logger's mark, its logged lifts count for the removed one.
+  It's taken to fall under the settled limit on rollbacks, since closing it needs longer entries.
 
 ## Rules that must always hold
 1. A confirmed lift is never lost, wherever the process is killed, even during recovery.
@@ -33,14 +38,24 @@ None.
 14. Once `add-logger` exits with 0, its logger is on the disk. A kill leaves it added or not, and
     changes no count.
 15. A command that's refused over its logger changes nothing. That's a name that was never added, a
-    `record` that starts with no `--logger` once there are several, or a 101st logger.
+    `record` that starts with no `--logger` once there are several, a 101st logger, or the removal
+    of `original` or of a logger that has lifts. A removed name counts as one that was never added.
+16. Once `remove-logger` exits with 0, the removal is on the disk. A kill leaves the logger removed
+    or not, and changes no count.
+17. After a new logger is added and at once removed, `totals` and `loggers` print just what they did
+    before.
 
 ## Other rules
 - If a logger's number comes again with another weight, the first weight stands, and the answer is
   `duplicate`. So a logger whose numbering starts over has to be added under a new name.
-- A logger can't be renamed or removed.
-- Adding a new logger takes a checkpoint, so it keeps a suspect log and warns as `checkpoint` does.
-  Adding one that's already there leaves even a suspect log as it is, with no warning.
+- A logger can't be renamed.
+- Any lift that `loggers` counts stops its logger's removal, even if it was never confirmed. One
+  that damage to the log has taken doesn't.
+- A running `record` goes by its logger's name. If that's removed and added again before it next has
+  lifts, it records them for the new logger.
+- Adding a new logger or removing one takes a checkpoint, so it keeps a suspect log and warns as
+  `checkpoint` does. Adding one that's already there leaves even a suspect log as it is, with no
+  warning.
 - Damage that stops every command is reported ahead of a refusal over a logger. Such a refusal exits
   with 3 even if the log is suspect, and doesn't warn of that.
 - A weight that's exactly on a limit is in the lighter class, and those above the last limit have a
@@ -48,7 +63,7 @@ None.
 - A log is kept under the lowest free number. Only names like `suspect-1.log`, with a plain number
   from 1 up, are taken for kept logs. They're never read, so their lifts count just as they did.
 - Counters from an earlier checkpoint still open if no lift has been trimmed since, and no logger
-  added.
+  added, even one that was then removed. Any logger that they have is back, if it was removed since.
 - Older counters are reported even beside a suspect log, which is then neither kept nor trimmed.
 - Only `totals` and `loggers` warn of a log that was kept earlier, and `init` warns of nothing.
 - A bad input line is reported by its number and skipped, and the lines after it are still recorded.
