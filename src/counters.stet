@@ -16,7 +16,7 @@ pub type Counters { pub readonly limits: Limits, pub readonly loggers: List<Logg
 
   // allow(slow-guard): there are at most 100 loggers
   claim every id, logger in @loggers {
-    every earlier in 0..id { @loggers[earlier].name != logger.name }
+    logger.name is none or every earlier in 0..id { @loggers[earlier].name != logger.name }
   }
 
 pub Counters is Bytes {
@@ -39,6 +39,7 @@ type CountersV1 { limits: Limits, counts: List<Size>, included: SequenceSet }
 pub CountersV1 is Bytes
 
 pub type NoSuchLogger = unknown(LoggerName) | unnamed
+pub type Unremovable = is_original | has_lifts(LoggerName)
 
 pub fn Counters.new(limits: Limits) -> Counters {
   claim result.limits == limits and result.tally().loggers == [Tally.empty(original, limits)]
@@ -57,12 +58,18 @@ pub fn Counters.find(self, name: LoggerName) -> LoggerId? {
   try @loggers.find_where(logger => logger.name == name)
 }
 
+pub fn Counters.has_id(self, id: LoggerId) -> Bool {
+  claim result == @tally().has_id(id)
+
+  id < @loggers.size and @loggers[id].name is not none
+}
+
 // The name may be left out while there's just one logger.
 pub fn Counters.id_of(self, name: LoggerName?) -> LoggerId {
   claim every id: Int { @tally().means(name, id) == (succeeds and result == id) }
 
   if name is some(given) { return @find(given) else fail NoSuchLogger.unknown(given) }
-  if @loggers.size > 1 { fail NoSuchLogger.unnamed }
+  if @loggers[1..].any(logger => logger.name is not none) { fail NoSuchLogger.unnamed }
   0
 }
 
@@ -73,9 +80,19 @@ pub fn Counters.add_logger(edit self, name: LoggerName) {
   @loggers.push(LoggerCounters.new(name, @limits))
 }
 
+pub fn Counters.remove_logger(edit self, name: LoggerName) {
+  claim succeeds == (old self).tally().may_remove(name)
+  claim if succeeds { @tally() == (old self).tally().minus_logger(name) }
+
+  if name == original { fail Unremovable.is_original }
+  id = @id_of(name)
+  if @loggers[id].total() > 0 { fail Unremovable.has_lifts(name) }
+  @loggers[id].remove()
+}
+
 // Counts the lifts that this logger doesn't include yet. Returns, for each, whether it was new.
 pub fn Counters.add_all(edit self, logger: LoggerId, lifts: [Lift]) -> List<Bool> {
-  proved require logger < @loggers.size
+  proved require @tally().has_id(logger)
   claim @tally() == (old self).tally().plus_all(logged_for(logger, lifts))
 
   // No other logger has any say in the answers, and none is changed.
@@ -93,7 +110,7 @@ pub fn Counters.add_all(edit self, logger: LoggerId, lifts: [Lift]) -> List<Bool
 
 // Returns the counters with the logged lifts that they don't include yet.
 pub fn Counters.folded(take self, logged: [LoggedLift]) -> Counters {
-  proved require every lift in logged { lift.logger < @loggers.size }
+  proved require every lift in logged { @tally().has_id(lift.logger) }
   claim result.tally() == (old self).tally().plus_all(logged)
   claim every id: LoggerId {
     every number: Sequence {
@@ -134,7 +151,7 @@ fn by_logger(logged: [LoggedLift], logger_count: Size) -> List<List<Lift>> {
 
 // A checkpoint saves the folded counters, and a kill may leave the log beside them.
 pub proof fn an_untrimmed_log_changes_nothing(counters: Counters, logged: [LoggedLift]) {
-  require every lift in logged { lift.logger < counters.loggers.size }
+  require every lift in logged { counters.tally().has_id(lift.logger) }
   claim if counters.folded(logged) returns saved and saved.folded(logged) returns recovered {
     recovered == saved
   }

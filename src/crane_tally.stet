@@ -27,14 +27,39 @@ pub spec fn CraneTally.plus_logger(self, name: LoggerName) -> CraneTally {
   CraneTally { loggers: @loggers + [Tally.empty(name, first.limits)] }
 }
 
+// The logger loses its name, and nothing else changes.
+pub spec fn CraneTally.minus_logger(self, name: LoggerName) -> CraneTally {
+  CraneTally {
+    loggers: @loggers.map(logger => if logger.name == name {
+      Tally { ..logger, name: none }
+    } else {
+      logger
+    }),
+  }
+}
+
+pub spec fn CraneTally.may_remove(self, name: LoggerName) -> Bool {
+  name != "original"
+    and any logger in @loggers { logger.name == name and logger.numbers.size() == 0 }
+}
+
+// A logger has this id, and hasn't been removed.
+pub spec fn CraneTally.has_id(self, id: Int) -> Bool {
+  0 <= id < @loggers.size and @loggers[id].name is not none
+}
+
 pub spec fn CraneTally.has_logger(self, name: LoggerName) -> Bool {
   any logger in @loggers { logger.name == name }
 }
 
 // A command that gives this name means this logger. One that gives none means the only logger.
 pub spec fn CraneTally.means(self, name: LoggerName?, id: Int) -> Bool {
-  0 <= id < @loggers.size
-    and if name is some(given) { @loggers[id].name == given } else { @loggers.size == 1 }
+  @has_id(id)
+    and if name is some(given) {
+      @loggers[id].name == given
+    } else {
+      every other in 0..@loggers.size { other == id or not @has_id(other) }
+    }
 }
 
 // The lifts that have to be logged when this logger sends these.

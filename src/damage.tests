@@ -6,7 +6,7 @@ import server/scenarios {
 import ./lift_log { entry_size }
 import ./scenes {
   add_logger, contents, counters, expect_loggers, expect_totals, failure, killed_at_each_operation,
-  lines, log, record, record_batches, record_for, remove, with_store, zero,
+  lines, log, record, record_batches, record_for, remove, remove_logger, with_store, zero,
 }
 
 with scenarios
@@ -32,6 +32,8 @@ fn expect_every_command_refused(message: Str) {
     "init crane 2.5 5",
     "add-logger crane original",
     "add-logger crane spare",
+    "remove-logger crane original",
+    "remove-logger crane b",
     "record crane --logger original",
     "record crane --logger b",
   ] {
@@ -288,6 +290,41 @@ test "a store from before loggers is all the original's, even with a torn or sus
     remove("crane/suspect-1.log")
     expect_loggers([original_line, "b: 0 counted"])
     expect_totals(2, 1, 2, logger: "original")
+  })
+}
+
+// The program wrote these before loggers could be removed. The log has four marks, and c's lift.
+test "a store from before removals opens, and only its empty logger can be removed" {
+  with_store(() => {
+    write_hex(
+      counters,
+      "830000415fd87f02e902c4098813a403df3062ac7ae2486f726967696e616c8109f7a202c090f8bb0101"
+        + "03034301000141628109f7604300000041638109f7604300000041648109f7a102c090f8bb0505430001"
+        + "00b2224f69",
+    )
+    write_hex(
+      log,
+      "03000000000000000200000000000000029e6d6a36"
+        + "0000000000000000000000000000000004f634771d"
+        + "000000000000000000000000000000000601444cfc"
+        + "0500000000000000010000000000000008bcf69181"
+        + "02000000000000002823000000000000059238f5d4",
+    )
+
+    listed: List<Text> = [
+      "original: 2 counted, from 1 to 3, missing 2",
+      "b: 0 counted",
+      "c: 1 counted, from 2 to 2, missing none",
+      "d: 1 counted, from 5 to 5, missing none",
+    ]
+    expect_loggers(listed)
+    for name in ["c", "d"] {
+      expect run_command("remove-logger crane {name}").exit_code == 3
+    }
+
+    remove_logger("b")
+    expect_loggers(listed[..1] + listed[2..])
+    expect_totals(1, 1, 2)
   })
 }
 

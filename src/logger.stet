@@ -2,7 +2,7 @@
 
 pub const max_loggers = 100
 
-// A logger's place in the order that they were added. None is ever removed, so it never changes.
+// What the log knows a logger by. It never changes, even when an earlier logger is removed.
 pub type LoggerId = Int where 0 <= it < max_loggers
 
 pub type LoggerName = Text

@@ -10,14 +10,18 @@ import ./number_set { same_numbers_make_one_set }
 import ./sequences { Gap, SequenceSet, is_in_gap }
 import ./tally { Tally, has_number }
 
+// A logger that has been removed has no name, and only holds its id's place.
 pub type LoggerCounters {
-  pub readonly name: LoggerName,
+  pub readonly name: LoggerName?,
   pub readonly counts: List<Size>,
   pub readonly included: SequenceSet,
 }
   // The total is how many numbers are included. Counters that are read from a file are tested for
   // this.
   claim @counts.sum() == @included.size()
+
+  // Every lift belongs to a logger that's still there.
+  claim @name is not none or @included.size() == 0
 
 pub LoggerCounters is Bytes
 
@@ -49,7 +53,7 @@ pub spec fn LoggerCounters.tally(self, limits: Limits) -> Tally {
 
 // Counts the lifts that aren't included yet. Returns, for each lift, whether it was new.
 pub fn LoggerCounters.add_all(edit self, limits: Limits, lifts: [Lift]) -> List<Bool> {
-  proved require @counts.size == limits.size + 1
+  proved require @counts.size == limits.size + 1, @name is not none or lifts.is_empty()
   claim @tally(limits) == (old self).tally(limits).plus_all(lifts)
 
   // A lift is new if its number is neither in the counters nor earlier in the list.
@@ -117,6 +121,12 @@ pub fn LoggerCounters.add_all(edit self, limits: Limits, lifts: [Lift]) -> List<
   are_new
 }
 
+pub fn LoggerCounters.remove(edit self) {
+  proved require @included.size() == 0
+
+  @name = none
+}
+
 pub fn LoggerCounters.mark(self, id: LoggerId) -> Mark {
   Mark { logger: id, highest: @included.highest() else 0, total: @total() }
 }
@@ -125,13 +135,16 @@ pub fn LoggerCounters.falls_short_of(self, mark: Mark) -> Bool {
   @total() < mark.total or (mark.total > 0 and not @included.contains(mark.highest))
 }
 
-fn LoggerCounters.total(self) -> Int { @counts.sum(count => Int(count)) }
+pub fn LoggerCounters.total(self) -> Int { @counts.sum(count => Int(count)) }
 
-// A line such as "original: 6 counted, from 1 to 9, missing 5 7-8".
+// A line such as "original: 6 counted, from 1 to 9, missing 5 7-8". A removed logger has none.
 pub fn LoggerCounters.summary(self) -> Text {
-  spec counted = @name.bytes + ": " + signed_decimal(@included.size()) + " counted"
+  spec named = if @name is some(given) { given.bytes } else { [] }
+  spec counted = named + ": " + signed_decimal(@included.size()) + " counted"
   claim result
-    == if @included.lowest() is some(lowest) and @included.highest() is some(highest) {
+    == if @name is none {
+      []
+    } else if @included.lowest() is some(lowest) and @included.highest() is some(highest) {
       counted
         + ", from "
         + signed_decimal(lowest)
@@ -144,9 +157,10 @@ pub fn LoggerCounters.summary(self) -> Text {
       counted + "\n"
     }
 
+  name = @name else return ""
   (some(from), some(to)) =
-    (@included.lowest(), @included.highest()) else return "{@name}: 0 counted\n"
-  "{@name}: {@total()} counted, from {from} to {to}, missing{listed(@included.gaps())}\n"
+    (@included.lowest(), @included.highest()) else return "{name}: 0 counted\n"
+  "{name}: {@total()} counted, from {from} to {to}, missing{listed(@included.gaps())}\n"
 }
 
 spec fn gaps_bytes(gaps: [Gap]) -> [u8] {

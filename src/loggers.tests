@@ -4,7 +4,7 @@ import server/scenarios {
 }
 import ./scenes {
   add_logger, contents, counters, expect_loggers, expect_totals, failure, log, record, record_for,
-  with_machine, with_store,
+  remove_logger, with_machine, with_store,
 }
 
 with scenarios
@@ -45,6 +45,8 @@ test "a bad name is a wrong command line" {
     command = each(
       "add-logger crane ",
       "add-logger crane -- ",
+      "remove-logger crane ",
+      "remove-logger crane -- ",
       "record crane --logger ",
       "record crane --logger=",
       "totals crane --logger ",
@@ -191,5 +193,132 @@ test "`loggers` includes logged lifts, and writes nothing" {
     expect record("3 1\n5 1\n").exit_code == 0
     expect run_changing_nothing("loggers crane").stdout
       == "original: 2 counted, from 3 to 5, missing 4\n"
+  })
+}
+
+// ## Removing a logger
+
+test "loggers that were added by mistake can be removed" {
+  with_store(() => {
+    for name in ["b2", "spare"] { add_logger(name) }
+    remove_logger("b2")
+    expect record_for("b2", "1 7\n") == failure("no logger named b2 has been added")
+    expect_loggers(["original: 0 counted", "spare: 0 counted"])
+    expect record("1 1\n") == failure("there are several loggers, so give --logger NAME")
+
+    remove_logger("spare")
+    expect record("1 2.5\n2 7\n") == CommandResult { stdout: "recorded 1\nrecorded 2\n" }
+  })
+}
+
+test "the help lists remove-logger" {
+  with_machine(() => {
+    expect run_command("--help").stdout.contains("remove-logger FOLDER NAME")
+  })
+}
+
+test "a logger can't be removed where there's no store" {
+  with_machine(() => {
+    expect run_command("remove-logger crane {each("b", "original")}")
+      == failure("there's no store here, so run init first")
+  })
+}
+
+test "a removed name is refused like one that was never added" {
+  with_store(() => {
+    add_logger("b")
+    remove_logger("b")
+    name = each("b", "c")
+    command = each("remove-logger crane", "record crane --logger", "totals crane --logger")
+    expect run_changing_nothing("{command} {name}")
+      == failure("no logger named {name} has been added")
+  })
+}
+
+test "the original logger can't be removed" {
+  with_store(() => {
+    if each(false, true) { add_logger("b") }
+    expect run_changing_nothing("remove-logger crane original")
+      == failure("the logger named original can't be removed")
+  })
+}
+
+test "a logger that has a lift, logged or folded, can't be removed" {
+  with_store(() => {
+    add_logger("b")
+    expect record_for("b", "0 0\n").exit_code == 0
+    if each(false, true) { expect run_command("checkpoint crane") == CommandResult {} }
+    expect run_changing_nothing("remove-logger crane b")
+      == failure("the logger named b has lifts, so it can't be removed")
+  })
+}
+
+test "the other loggers keep their lifts and their order, and a name that's added again comes last" {
+  with_store(() => {
+    for name in ["b", "c", "d"] { add_logger(name) }
+    expect record_for("d", "2 1\n").exit_code == 0
+    expect record_for("c", "1 9\n").exit_code == 0
+    others: List<Text> = [
+      "original: 0 counted",
+      "c: 1 counted, from 1 to 1, missing none",
+      "d: 1 counted, from 2 to 2, missing none",
+    ]
+    remove_logger("b")
+    expect_loggers(others)
+    expect record_for("c", "1 1\n").stdout == "duplicate 1\n"
+
+    add_logger("b")
+    expect record_for("b", "1 3\n").stdout == "recorded 1\n"
+    expect_loggers(others + ["b: 1 counted, from 1 to 1, missing none"])
+    expect_totals(1, 1, 1)
+  })
+}
+
+test "a removed logger's recorder is refused at its next lift, and the others go on" {
+  with_store(() => {
+    for name in ["b", "c"] { add_logger(name) }
+    removed = start_command("record crane --logger b")
+    other = start_command("record crane --logger c")
+    other.type_text("1 1\n")
+    wait(1s)
+    remove_logger("b")
+
+    removed.type_text("2 9\n")
+    expect removed.wait_for_exit(1s) == 3 and removed.stdout() == ""
+    expect removed.stderr() == "lifts: no logger named b has been added\n"
+
+    other.type_text("1 1\n2 1\n")
+    other.close_input()
+    expect other.wait_for_exit(1s) == 0
+    expect other.stdout() == "recorded 1\nduplicate 1\nrecorded 2\n"
+    expect_loggers(["original: 0 counted", "c: 2 counted, from 1 to 2, missing none"])
+  })
+}
+
+test "a recorder goes on if its name is added again before its next lift" {
+  with_store(() => {
+    add_logger("b")
+    recorder = start_command("record crane --logger b")
+    wait(1s)
+    remove_logger("b")
+    add_logger("b")
+
+    recorder.type_text("1 1\n")
+    recorder.close_input()
+    expect recorder.wait_for_exit(1s) == 0 and recorder.stdout() == "recorded 1\n"
+    expect_totals(1, 0, 0, logger: "b")
+  })
+}
+
+test "removing a logger keeps a suspect log" {
+  with_store(() => {
+    add_logger("b")
+    expect record_for("original", "1 1\n").exit_code == 0
+    damaged = "x".repeat(30).bytes + contents(log)
+    write_file(log, damaged)
+    removed = run_command("remove-logger crane b")
+    expect removed.exit_code == 0 and removed.stdout == ""
+    expect removed.stderr.contains("suspect-1.log") and contents(kept_log) == damaged
+    expect run_command("loggers crane").stdout == "original: 1 counted, from 1 to 1, missing none\n"
   })
 }

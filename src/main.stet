@@ -2,7 +2,7 @@
 import cli
 import io
 import ./classes { Limits }
-import ./counters { NoSuchLogger }
+import ./counters { NoSuchLogger, Unremovable }
 import ./feed { Feed, Rejection }
 import ./lift { Lift }
 import ./logger { LoggerName, original }
@@ -14,6 +14,8 @@ type Command =
   | init(folder: cli.File, limits: Limits)
   // add a logger, which has its own numbering
   | add_logger(folder: cli.File, name: LoggerName)
+  // remove a logger that has no lifts
+  | remove_logger(folder: cli.File, name: LoggerName)
   // record each "SEQUENCE WEIGHT" line of standard input
   | record(folder: cli.File, Recording)
   // fold the log into the counters, and trim it
@@ -42,6 +44,7 @@ Selection is cli.Cli { logger as "--logger NAME" }
 claim never uses files except [
   Store.init,
   Store.add_logger,
+  Store.remove_logger,
   Store.record,
   Store.checkpoint,
   Store.totals,
@@ -225,6 +228,10 @@ fn run(command: Command) -> u8 {
       var store = store_at(folder)
       store.add_logger(name)
     }
+    :remove_logger(folder, name) => {
+      var store = store_at(folder)
+      store.remove_logger(name)
+    }
     :record(folder, options) => {
       var store = store_at(folder)
       if not record_input(edit store, options) { return exit_rejected }
@@ -249,6 +256,10 @@ fn main() -> u8 {
         io.report(exit_failed, "lifts: no logger named {name} has been added")
       NoSuchLogger(:unnamed) =>
         io.report(exit_failed, "lifts: there are several loggers, so give --logger NAME")
+      Unremovable(:is_original) =>
+        io.report(exit_failed, "lifts: the logger named original can't be removed")
+      Unremovable(:has_lifts(name)) =>
+        io.report(exit_failed, "lifts: the logger named {name} has lifts, so it can't be removed")
       io.Error(reason) => io.report(exit_failed, "lifts: {reason}")
     }
   }

@@ -17,7 +17,7 @@ pub spec fn Files.has(self, logger: Int, number: Int) -> Bool {
 
 pub spec fn Files.have_older_counters(self) -> Bool {
   (any mark in marks_in(@log) { @saved.falls_short_of(mark) })
-    or (any lift in lifts_in(@log) { lift.logger >= @saved.loggers.size })
+    or (any lift in lifts_in(@log) { not @saved.has_id(lift.logger) })
 }
 
 // The files stand for just this tally, and aren't refused.
@@ -94,7 +94,7 @@ pub proof fn recording_is_safe(
   logger: LoggerId,
   lifts: [Lift],
 ) {
-  require files.open_as(loaded), loaded.is_marked_by(marks), logger < loaded.loggers.size
+  require files.open_as(loaded), loaded.is_marked_by(marks), loaded.has_id(logger)
 
   spec sent = logged_for(logger, lifts)
   spec batch = batch_bytes(loaded.new_among(logger, lifts))
@@ -123,7 +123,7 @@ pub spec fn Files.accept(self, batch: [u8], sent: [LoggedLift], expected: CraneT
 }
 
 proof fn a_batch_adds_its_lifts(files: Files, loaded: CraneTally, logger: LoggerId, lifts: [Lift]) {
-  require is_whole(files.log), files.open_as(loaded), logger < loaded.loggers.size
+  require is_whole(files.log), files.open_as(loaded), loaded.has_id(logger)
 
   spec sent = logged_for(logger, lifts)
   spec batch = batch_bytes(loaded.new_among(logger, lifts))

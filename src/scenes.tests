@@ -28,6 +28,10 @@ pub fn add_logger(name: Str) {
   expect run_command("add-logger crane {name}") == CommandResult {}
 }
 
+pub fn remove_logger(name: Str) {
+  expect run_command("remove-logger crane {name}") == CommandResult {}
+}
+
 pub fn failure(message: Str) -> CommandResult {
   CommandResult { exit_code: 3, stderr: "lifts: {message}\n" }
 }

@@ -43,7 +43,7 @@ pub type Store { folder: Path, synced_batches: List<u8> = [] }
   }
 
   // Neither step of a checkpoint changes what the files stand for, except by a logger that's being
-  // added. So a kill may come at any point.
+  // added or removed. So a kill may come at any point.
   claim every pub method {
     before Store.save_counters(_, folded) {
       may_write()
@@ -335,6 +335,23 @@ pub fn Store.add_logger(edit self, name: LoggerName) {
   proof on_disk.marks_show_lost_counters(files_now(contents.files), marks_now(), [])
 }
 
+// A logger is removed by a checkpoint too. Every id keeps its place, so the new counters suit the
+// log whether or not it gets trimmed.
+pub fn Store.remove_logger(edit self, name: LoggerName) {
+  claim never uses files except [
+    Store.lock,
+    Store.load,
+    Store.keep_log,
+    Store.save_counters,
+    Store.trim_log,
+  ]
+
+  _lock = @lock()
+  var contents = @load()
+  contents.counters.remove_logger(name)
+  @save_and_trim(contents)
+}
+
 // Changes no file, so it works on a full disk.
 pub fn Store.totals(self) -> Totals {
   claim never uses files except [Store.lock, Store.load, io.list_names]
@@ -399,9 +416,8 @@ fn Store.load(self) -> Contents {
   saved = @load_counters()
   log = io.read(@log_path()) catch io.Error { reason: :missing, .. } { fail Problem.missing_log }
   logged = lift_log.decode(log)
-  known = saved.loggers.size
-  if logged.lifts.any(lift => lift.logger >= known)
-      or logged.marks.any(mark => mark.logger >= known) {
+  if logged.lifts.any(lift => not saved.has_id(lift.logger))
+      or logged.marks.any(mark => mark.logger >= saved.loggers.size) {
     fail Problem.lost_logger
   }
 
@@ -534,10 +550,13 @@ spec fn files_found() -> Files? {
   if last Store.load returned contents { contents.files } else { none }
 }
 
-// What they stood for, with the logger that this call is adding, if any.
+// What they stood for, with any logger that this call is adding, and without any that it's
+// removing.
 spec fn tally_to_save(found: Files) -> CraneTally {
   if last Counters.add_logger(_, name) returned _ {
     found.tally().plus_logger(name)
+  } else if last Counters.remove_logger(_, name) returned _ {
+    found.tally().minus_logger(name)
   } else {
     found.tally()
   }

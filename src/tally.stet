@@ -8,7 +8,7 @@ import ./number_set { NumberSet, same_numbers_make_one_set }
 
 // The sequence numbers that have been counted for one logger, and its count in each class.
 pub spec data Tally {
-  name: LoggerName,
+  name: LoggerName?,  // A logger that has been removed has none.
   limits: List<Weight>,
   numbers: NumberSet,
   counts: List<Int>,
