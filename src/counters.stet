@@ -42,7 +42,7 @@ pub type NoSuchLogger = unknown(LoggerName) | unnamed
 pub type Unremovable = is_original | has_lifts(LoggerName)
 
 pub fn Counters.new(limits: Limits) -> Counters {
-  claim result.limits == limits and result.tally().loggers == [Tally.empty(original, limits)]
+  claim result.limits == limits and result.tally().loggers == [Tally.empty(original, limits, 0)]
 
   Counters { limits, loggers: [LoggerCounters.new(original, limits)] }
 }
@@ -73,11 +73,26 @@ pub fn Counters.id_of(self, name: LoggerName?) -> LoggerId {
   0
 }
 
+pub fn Counters.has_room(self) -> Bool {
+  claim result == @tally().has_room()
+
+  @loggers.count(logger => logger.name is not none) < max_loggers
+}
+
+// A removed logger's id is the last resort, since only a mark can tell two loggers with one id
+// apart.
 pub fn Counters.add_logger(edit self, name: LoggerName) {
-  proved require @loggers.size < max_loggers, not @tally().has_logger(name)
+  proved require @tally().has_room(), not @tally().has_logger(name)
   claim @tally() == (old self).tally().plus_logger(name)
 
-  @loggers.push(LoggerCounters.new(name, @limits))
+  if @loggers.size < max_loggers {
+    @loggers.push(LoggerCounters.new(name, @limits))
+    return
+  }
+
+  free = @loggers.find_where(logger => logger.name is none) else panic("there's room")
+  latest = @loggers.map(logger => logger.generation).max() else panic("there are loggers")
+  @loggers[free] = LoggerCounters.new(name, @limits, latest + 1)
 }
 
 pub fn Counters.remove_logger(edit self, name: LoggerName) {
@@ -209,7 +224,9 @@ pub fn Counters.report_for(self, name: LoggerName) -> Text {
 }
 
 // A line for each logger, in the order that they were added.
-pub fn Counters.summaries(self) -> Text { @loggers.map(logger => logger.summary()).join("") }
+pub fn Counters.summaries(self) -> Text {
+  @loggers.sorted_by(logger => logger.generation).map(logger => logger.summary()).join("")
+}
 
 fn add_counts(edit sums: [Size], counts: [Size]) {
   proved require sums.size == counts.size

@@ -21,10 +21,25 @@ pub spec fn CraneTally.plus_all(self, lifts: [LoggedLift]) -> CraneTally {
   }
 }
 
-// A new logger comes last, with the same classes as the others, and no lifts.
+// There are fewer than 100 loggers, apart from those that were removed.
+pub spec fn CraneTally.has_room(self) -> Bool {
+  @loggers.count(logger => logger.name is not none) < 100
+}
+
+// A new logger has the same classes as the others, and no lifts. It takes a new id while there's
+// one left, and then the first that's free.
 pub spec fn CraneTally.plus_logger(self, name: LoggerName) -> CraneTally {
   first = @loggers.first() else return self
-  CraneTally { loggers: @loggers + [Tally.empty(name, first.limits)] }
+  if @loggers.size < 100 {
+    return CraneTally { loggers: @loggers + [Tally.empty(name, first.limits, 0)] }
+  }
+
+  free = @loggers.find_where(logger => logger.name is none) else return self
+  latest = @loggers.map(logger => logger.generation).max() else return self
+  added = Tally.empty(name, first.limits, latest + 1)
+  CraneTally {
+    loggers: range_list(0, @loggers.size).map(id => if id == free { added } else { @loggers[id] }),
+  }
 }
 
 // The logger loses its name, and nothing else changes.
@@ -82,7 +97,10 @@ pub spec fn CraneTally.is_new(self) -> Bool {
 // any.
 pub spec fn CraneTally.is_behind(self, later: CraneTally) -> Bool {
   @loggers.size > 0 and any id in 0..later.loggers.size {
-    id >= @loggers.size or @loggers[id].numbers.size() < later.loggers[id].numbers.size()
+    id >= @loggers.size
+      or @loggers[id].numbers.size() < later.loggers[id].numbers.size()
+      or (later.loggers[id].numbers.size() == 0
+        and @loggers[id].generation < later.loggers[id].generation)
   }
 }
 

@@ -6,7 +6,8 @@ import server/scenarios {
 import ./lift_log { entry_size }
 import ./scenes {
   add_logger, contents, counters, expect_loggers, expect_totals, failure, killed_at_each_operation,
-  lines, log, record, record_batches, record_for, remove, remove_logger, with_store, zero,
+  lines, log, record, record_batches, record_for, remove, remove_logger, use_up_ids, with_store,
+  zero,
 }
 
 with scenarios
@@ -246,6 +247,71 @@ test "a running recorder doesn't send to a logger that took its place after a ro
     recorder.type_text("1 1\n")
     expect recorder.wait_for_exit(1s) == 3 and recorder.stdout() == ""
     expect_loggers(["original: 0 counted", "c: 0 counted"])
+  })
+}
+
+test "counters that have a removed logger in place of a newer one are reported" {
+  with_store(() => {
+    add_logger("b")
+    use_up_ids(each(0, 98))
+    with_b = contents(counters)
+    remove_logger("b")
+    older = each(with_b, contents(counters))
+    name = each("b", "c")
+    add_logger(name)
+    if each(false, true) { expect record_for(name, "1 1\n").exit_code == 0 }
+    write_file(counters, older)
+    expect_every_command_refused(lost_logger)
+  })
+}
+
+test "while there are new ids, even damaged marks don't give a removed logger a newer one's lift" {
+  with_store(() => {
+    add_logger("b")
+    older = contents(counters)
+    remove_logger("b")
+    add_logger("c")
+    expect record_for("c", "1 1\n").exit_code == 0
+    zero(log, 0, contents(log).size - entry_size)
+    write_file(counters, older)
+    expect_every_command_refused(lost_logger)
+  })
+}
+
+test "the counters from before a removal undo it, and that logger's lifts can't then be lost" {
+  with_store(() => {
+    for name in ["b", "c"] { add_logger(name) }
+    with_b = contents(counters)
+    remove_logger("b")
+    without_b = contents(counters)
+    expect record_for("c", "1 1\n").exit_code == 0
+    write_file(counters, with_b)
+    expect_loggers([
+      "original: 0 counted",
+      "b: 0 counted",
+      "c: 1 counted, from 1 to 1, missing none",
+    ])
+
+    expect record_for("b", "1 1\n").exit_code == 0
+    write_file(counters, without_b)
+    expect_every_command_refused(lost_logger)
+  })
+}
+
+test "the log from before a removal moves no lift, and brings no logger back" {
+  with_store(() => {
+    for name in ["b", "c"] { add_logger(name) }
+    use_up_ids(each(0, 97))
+    expect record_for("c", "1 1\n").exit_code == 0
+    older = contents(log)
+    remove_logger("b")
+    add_logger("d")
+    write_file(log, older)
+    expect_loggers([
+      "original: 0 counted",
+      "c: 1 counted, from 1 to 1, missing none",
+      "d: 0 counted",
+    ])
   })
 }
 

@@ -50,7 +50,7 @@ spec fn body_bytes(entry: Entry) -> [u8] {
     :lift(LoggedLift { logger, lift }) =>
       word_bytes(u64(lift.sequence)) + word_bytes(u64(lift.weight.units)) + [lift_tag(logger)]
     :mark(mark) =>
-      word_bytes(u64(mark.highest)) + word_bytes(u64(mark.total)) + [mark_tag(mark.logger)]
+      word_bytes(u64(mark.number)) + word_bytes(u64(mark.total)) + [mark_tag(mark.logger)]
   }
 }
 
@@ -194,7 +194,7 @@ fn Entry.encode(self) -> List<u8> {
   (number, amount, tag) = match self {
     :lift(LoggedLift { logger, lift }) =>
       (u64(lift.sequence), u64(lift.weight.units), lift_tag(logger))
-    :mark(mark) => (u64(mark.highest), u64(mark.total), mark_tag(mark.logger))
+    :mark(mark) => (u64(mark.number), u64(mark.total), mark_tag(mark.logger))
   }
 
   var body = List<u8>()
@@ -211,7 +211,7 @@ fn Entry.decode(body: [u8]) -> Entry? {
   tag = Int(body[16])
   if tag > 0 and tag % 2 == 0 {
     logger = try LoggerId.of(tag / 2 - 1)
-    return :mark(Mark { logger, highest: number, total: try Total.of(amount) })
+    return :mark(Mark { logger, number: number, total: try Total.of(amount) })
   }
 
   lift = Lift { sequence: number, weight: try Weight.of(Thousandths.units(amount)) }

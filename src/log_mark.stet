@@ -6,6 +6,7 @@
 import ./lift { Sequence }
 import ./logger { LoggerId }
 
-// A logger with no lifts has 0 for both numbers. Its mark only shows that it was added.
-pub data Mark { logger: LoggerId, highest: Sequence, total: Total }
+// `number` is the logger's highest. If it has no lifts, that's its generation instead, which shows
+// up counters that still have an earlier logger with its id.
+pub data Mark { logger: LoggerId, number: Sequence, total: Total }
 pub type Total = Int where it >= 0

@@ -5,6 +5,10 @@ pub const max_loggers = 100
 // What the log knows a logger by. It never changes, even when an earlier logger is removed.
 pub type LoggerId = Int where 0 <= it < max_loggers
 
+// Once every id has been used, a new logger takes a removed one's, and a higher generation than any
+// before it. Until then, each has the generation 0.
+pub type Generation = Int where it >= 0
+
 pub type LoggerName = Text
   where is_name(it), "a logger's name is 1 to 32 of a-z, 0-9 and -, and doesn't start with -"
 

@@ -5,7 +5,7 @@ import bytes { Bytes }
 import ./classes { Limits, class_of, is_in_class }
 import ./lift { Lift, Sequence }
 import ./log_mark { Mark }
-import ./logger { LoggerId, LoggerName }
+import ./logger { Generation, LoggerId, LoggerName }
 import ./number_set { same_numbers_make_one_set }
 import ./sequences { Gap, SequenceSet, is_in_gap }
 import ./tally { Tally, has_number }
@@ -13,6 +13,7 @@ import ./tally { Tally, has_number }
 // A logger that has been removed has no name, and only holds its id's place.
 pub type LoggerCounters {
   pub readonly name: LoggerName?,
+  pub readonly generation: Generation = 0,
   pub readonly counts: List<Size>,
   pub readonly included: SequenceSet,
 }
@@ -25,12 +26,21 @@ pub type LoggerCounters {
 
 pub LoggerCounters is Bytes
 
-pub fn LoggerCounters.new(name: LoggerName, limits: Limits) -> LoggerCounters {
+pub fn LoggerCounters.new(
+  name: LoggerName,
+  limits: Limits,
+  generation: Generation = 0,
+) -> LoggerCounters {
   claim result.counts.all(count => count == 0)
   claim every number: Sequence { not result.includes(number) }
-  claim result.tally(limits) == Tally.empty(name, limits)
+  claim result.tally(limits) == Tally.empty(name, limits, generation)
 
-  LoggerCounters.of(name, List.filled(limits.size + 1, 0), SequenceSet.new())
+  LoggerCounters {
+    name,
+    generation,
+    counts: List.filled(limits.size + 1, 0),
+    included: SequenceSet.new(),
+  }
 }
 
 pub fn LoggerCounters.of(
@@ -48,7 +58,13 @@ pub spec fn LoggerCounters.includes(self, number: Int) -> Bool { @included.has(n
 pub spec fn LoggerCounters.tally(self, limits: Limits) -> Tally {
   claim result.counts.sum() == result.numbers.size()
 
-  Tally { name: @name, limits, numbers: @included.numbers(), counts: @counts }
+  Tally {
+    name: @name,
+    generation: @generation,
+    limits,
+    numbers: @included.numbers(),
+    counts: @counts,
+  }
 }
 
 // Counts the lifts that aren't included yet. Returns, for each lift, whether it was new.
@@ -128,11 +144,12 @@ pub fn LoggerCounters.remove(edit self) {
 }
 
 pub fn LoggerCounters.mark(self, id: LoggerId) -> Mark {
-  Mark { logger: id, highest: @included.highest() else 0, total: @total() }
+  Mark { logger: id, number: @included.highest() else @generation, total: @total() }
 }
 
 pub fn LoggerCounters.falls_short_of(self, mark: Mark) -> Bool {
-  @total() < mark.total or (mark.total > 0 and not @included.contains(mark.highest))
+  if mark.total == 0 { return @generation < mark.number }
+  @total() < mark.total or not @included.contains(mark.number)
 }
 
 pub fn LoggerCounters.total(self) -> Int { @counts.sum(count => Int(count)) }

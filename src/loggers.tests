@@ -4,7 +4,7 @@ import server/scenarios {
 }
 import ./scenes {
   add_logger, contents, counters, expect_loggers, expect_totals, failure, log, record, record_for,
-  remove_logger, with_machine, with_store,
+  remove_logger, use_up_ids, with_machine, with_store,
 }
 
 with scenarios
@@ -256,6 +256,7 @@ test "a logger that has a lift, logged or folded, can't be removed" {
 test "the other loggers keep their lifts and their order, and a name that's added again comes last" {
   with_store(() => {
     for name in ["b", "c", "d"] { add_logger(name) }
+    use_up_ids(each(0, 96))
     expect record_for("d", "2 1\n").exit_code == 0
     expect record_for("c", "1 9\n").exit_code == 0
     others: List<Text> = [
@@ -277,11 +278,13 @@ test "the other loggers keep their lifts and their order, and a name that's adde
 test "a removed logger's recorder is refused at its next lift, and the others go on" {
   with_store(() => {
     for name in ["b", "c"] { add_logger(name) }
+    use_up_ids(each(0, 97))
     removed = start_command("record crane --logger b")
     other = start_command("record crane --logger c")
     other.type_text("1 1\n")
     wait(1s)
     remove_logger("b")
+    add_logger("d")
 
     removed.type_text("2 9\n")
     expect removed.wait_for_exit(1s) == 3 and removed.stdout() == ""
@@ -291,7 +294,11 @@ test "a removed logger's recorder is refused at its next lift, and the others go
     other.close_input()
     expect other.wait_for_exit(1s) == 0
     expect other.stdout() == "recorded 1\nduplicate 1\nrecorded 2\n"
-    expect_loggers(["original: 0 counted", "c: 2 counted, from 1 to 2, missing none"])
+    expect_loggers([
+      "original: 0 counted",
+      "c: 2 counted, from 1 to 2, missing none",
+      "d: 0 counted",
+    ])
   })
 }
 
@@ -320,5 +327,20 @@ test "removing a logger keeps a suspect log" {
     expect removed.exit_code == 0 and removed.stdout == ""
     expect removed.stderr.contains("suspect-1.log") and contents(kept_log) == damaged
     expect run_command("loggers crane").stdout == "original: 1 counted, from 1 to 1, missing none\n"
+  })
+}
+
+test "a removed logger doesn't count toward the 100" {
+  with_store(() => {
+    var names = List.filled_by(99, number => "{number}")
+    for name in names { add_logger(name) }
+    for (removed, added) in [("50", "a"), ("3", "50"), ("a", "b"), ("98", "98")] {
+      remove_logger(removed)
+      add_logger(added)
+      names = names.filter(name => name != removed) + ["{added}"]
+      expect_loggers(["original: 0 counted"] + names.map(name => "{name}: 0 counted"))
+      expect run_command("add-logger crane extra")
+        == failure("a store can't have more than 100 loggers")
+    }
   })
 }

@@ -32,6 +32,14 @@ pub fn remove_logger(name: Str) {
   expect run_command("remove-logger crane {name}") == CommandResult {}
 }
 
+// Adds and removes this many loggers. After 99 in all, a new one has to take a removed one's id.
+pub fn use_up_ids(count: Int) {
+  for _ in 0..count {
+    add_logger("mistake")
+    remove_logger("mistake")
+  }
+}
+
 pub fn failure(message: Str) -> CommandResult {
   CommandResult { exit_code: 3, stderr: "lifts: {message}\n" }
 }

@@ -14,7 +14,7 @@ import ./kept_logs
 import ./lift { Lift, LoggedLift, logged_for }
 import ./lift_log { batch_bytes, is_suspect, is_whole, lifts_in, trimmed_bytes }
 import ./log_mark { Mark }
-import ./logger { LoggerId, LoggerName, max_loggers, original }
+import ./logger { LoggerId, LoggerName, original }
 import ./on_disk { Files }
 import ./tally { Tally, has_number }
 
@@ -110,7 +110,7 @@ pub fn Store.init(self, limits: Limits) {
 
   // It starts from zero, and only where there are no counters and the log is empty.
   claim before Store.save_counters(_, first) {
-    first.tally().loggers == [Tally.empty(original, limits)]
+    first.tally().loggers == [Tally.empty(original, limits, 0)]
       and last io.exists(path) returned false
       and path == @counters_path()
       and last io.File.size returned 0
@@ -310,7 +310,7 @@ pub fn Store.add_logger(edit self, name: LoggerName) {
       or io.sync failed _
       or has_failed_to_write()
       or (files_found() is some(found)
-        and found.saved.loggers.size == 100
+        and not found.saved.has_room()
         and not found.saved.has_logger(name)
         and not has_written())
   }
@@ -322,7 +322,7 @@ pub fn Store.add_logger(edit self, name: LoggerName) {
     return
   }
 
-  if contents.counters.loggers.size == max_loggers { fail Problem.too_many_loggers }
+  if not contents.counters.has_room() { fail Problem.too_many_loggers }
   contents.counters.add_logger(name)
   contents.marks = contents.counters.marks()
   proof on_disk.adding_a_logger_changes_no_count(
@@ -421,7 +421,9 @@ fn Store.load(self) -> Contents {
     fail Problem.lost_logger
   }
 
-  if logged.marks.any(mark => saved.falls_short_of(mark)) { fail Problem.older_counters }
+  if logged.marks.first_where(mark => saved.falls_short_of(mark)) is some(unmet) {
+    fail if unmet.total == 0 { Problem.lost_logger } else { Problem.older_counters }
+  }
 
   saved_marks = saved.marks()
   spec files = Files { saved: saved.tally(), log }

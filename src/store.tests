@@ -33,8 +33,7 @@ test "new lifts are appended to the log, and a checkpoint trims it" {
   expect_total(3)
 
   store.checkpoint()
-  expect Fs.files["crane/log"]
-    == lift_log.encode_trimmed([Mark { logger: 0, highest: 3, total: 3 }])
+  expect Fs.files["crane/log"] == lift_log.encode_trimmed([Mark { logger: 0, number: 3, total: 3 }])
   expect_total(3)
 }
 
@@ -168,14 +167,18 @@ test "the counters file's layout is fixed" {
   _ = store.record(original, lifts([1, 2, 7]), never_due)
   store.checkpoint()
   expect codec.hex(Fs.files["crane/counters"])
-    == "830000415fd87f02e9018813a103df3062ac7ae2486f726967696e616c"
-      + "8109f7a202c090f8bb01020707420300a3bef114"
+    == "830000415fd87f02e9018813a1043604df3062ac7ae200486f726967696e616c"
+      + "8109f7a202c090f8bb010207074203002ad5d609"
 }
 
-test "the counters file's layout from before there were loggers still reads" {
+test "the counters file's layouts from before loggers and before removals still read" {
   var store = new_store()
   Fs.files["crane/counters"] = codec.from_hex(
-    "83415f62ac7ae2e90188138109f7a202c090f8bb01020707420300d6fc12b6"
+    each(
+      "83415f62ac7ae2e90188138109f7a202c090f8bb01020707420300d6fc12b6",
+      "830000415fd87f02e9018813a103df3062ac7ae2486f726967696e616c"
+        + "8109f7a202c090f8bb01020707420300a3bef114",
+    )
   ) else panic("that's hex")
   expect_total(3)
   expect store.record(original, lifts([1, 2, 3, 7]), never_due) == [false, false, true, false]

@@ -9,14 +9,16 @@ import ./number_set { NumberSet, same_numbers_make_one_set }
 // The sequence numbers that have been counted for one logger, and its count in each class.
 pub spec data Tally {
   name: LoggerName?,  // A logger that has been removed has none.
+  generation: Int,
   limits: List<Weight>,
   numbers: NumberSet,
   counts: List<Int>,
 }
 
-pub spec fn Tally.empty(name: LoggerName, limits: [Weight]) -> Tally {
+pub spec fn Tally.empty(name: LoggerName, limits: [Weight], generation: Int) -> Tally {
   Tally {
     name,
+    generation,
     limits,
     numbers: NumberSet.empty(),
     counts: range_list(0, limits.size + 1).map(_ => 0),
@@ -35,7 +37,8 @@ pub spec fn Tally.plus(self, lift: Lift) -> Tally {
 }
 
 pub spec fn Tally.plus_all(self, lifts: [Lift]) -> Tally {
-  claim result.name == @name and result.limits == @limits and result.counts.size == @counts.size
+  claim result.name == @name and result.generation == @generation
+  claim result.limits == @limits and result.counts.size == @counts.size
   claim result.numbers.size() >= @numbers.size()
   claim every number: Int {
     result.numbers.has(number) == (@numbers.has(number) or has_number(lifts, number))
@@ -58,14 +61,16 @@ pub spec fn Tally.new_among(self, lifts: [Lift]) -> [Lift] {
   }
 }
 
-// It lacks some of the lifts that the mark was made from.
+// It's an earlier logger's, or lacks some of the lifts that the mark was made from.
 pub spec fn Tally.falls_short_of(self, mark: Mark) -> Bool {
-  @numbers.size() < mark.total or (mark.total > 0 and not @numbers.has(mark.highest))
+  if mark.total == 0 { return @generation < mark.number }
+  @numbers.size() < mark.total or not @numbers.has(mark.number)
 }
 
-// The mark has this tally's total, and one of its numbers if it has any.
+// The mark has this tally's total, and one of its numbers, or its generation if it has none.
 pub spec fn Tally.is_marked_by(self, mark: Mark) -> Bool {
-  mark.total == @numbers.size() and (mark.total == 0 or @numbers.has(mark.highest))
+  mark.total == @numbers.size()
+    and if mark.total == 0 { mark.number == @generation } else { @numbers.has(mark.number) }
 }
 
 pub spec fn has_number(lifts: [Lift], number: Int) -> Bool {
