@@ -7,7 +7,7 @@ import ./checksum
 import ./lift_log { entry_size }
 import ./scenes {
   add_logger, contents, counters, expect_loggers, expect_totals, killed_at_each_operation, log,
-  record, record_for, remove, with_store,
+  record, record_for, remove, remove_logger, use_up_ids, with_store,
 }
 
 with scenarios
@@ -228,5 +228,75 @@ test "a kill at any point of one logger's run, and of another's recovery, moves 
     expect counted_lifts(printed, "--logger b") == counted
     expect not is_suspect_or_kept()
     expect_exactly_once_for_b(printed)
+  })
+}
+
+// Leaves the logger b with no lifts, between two that have one each. The last one's is in the log.
+fn leave_empty_logger() {
+  expect record(lifts[0]).exit_code == 0
+  for name in ["b", "c"] { add_logger(name) }
+  expect record_for("c", lifts[2]).exit_code == 0
+}
+
+// Returns whether b is still there, after checking that nothing else has changed, with no warning.
+fn has_empty_logger() -> Bool {
+  listed = run_command("loggers crane")
+  has_b = listed.stdout.contains("\nb: ")
+  b_line = if has_b { "b: 0 counted\n" } else { "" }
+  stdout = "{original_line}\n{b_line}c: 1 counted, from 3 to 3, missing none\n"
+  expect listed == CommandResult { stdout }
+  expect_totals(1, 0, 1)
+  has_b
+}
+
+test "whatever fails, a logger is removed or not, and it's gone for good once that has succeeded" {
+  with_store(() => {
+    leave_empty_logger()
+    answer = simulate(() => run_command("remove-logger crane b"))
+    _ = has_empty_logger()
+    power_loss()
+    has_b = has_empty_logger()
+    if answer.exit_code == 0 { expect not has_b }
+
+    expect run_command("remove-logger crane b").exit_code == if has_b { 0 } else { 3 }
+    power_loss()
+    expect not has_empty_logger()
+  })
+}
+
+test "a kill at any point of a removal, and another in the recovery, moves no lift" {
+  set_time_limit(120s)
+  with_store(() => {
+    leave_empty_logger()
+    _ = killed_at_each_operation(40, () => run_command("remove-logger crane b").stdout)
+    has_b = has_empty_logger()
+    _ = killed_at_each_operation(40, () => record_for("c", "").stdout)
+    expect has_empty_logger() == has_b
+
+    expect record_for("c", lifts[2]) == CommandResult { stdout: "duplicate 3\n" }
+    power_loss()
+    expect has_empty_logger() == has_b
+  })
+}
+
+test "wherever taking a removed logger's id is killed, the new one's lifts can't be lost in silence" {
+  set_time_limit(120s)
+  with_store(() => {
+    _ = leave_torn_log()
+    use_up_ids(98)
+    add_logger("b")
+    older = contents(counters)
+    remove_logger("b")
+    _ = killed_at_each_operation(40, () => run_command("add-logger crane c").stdout)
+    expect_totals(1, 0, 0)
+
+    add_logger("c")
+    power_loss()
+    expect_loggers([original_line, "c: 0 counted"])
+    expect record_for("c", lifts[0]) == CommandResult { stdout: "recorded 1\n" }
+
+    write_file(counters, older)
+    totals = run_command("totals crane")
+    expect totals.exit_code == 3 and totals.stderr.contains("older")
   })
 }

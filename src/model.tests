@@ -1,10 +1,14 @@
 // These tests compare the real main with a plain model, and run several copies of it at once.
+import bytes
 import tasks
 import server/scenarios {
-  CommandResult, check_concurrent, kill, power_loss, run_command, start_command, wait,
+  CommandResult, check_concurrent, kill, power_loss, run_command, start_command, wait, write_file,
 }
+import ./checksum
+import ./counters { Counters }
 import ./scenes {
-  add_logger, expect_loggers, expect_totals, failure, record, record_for, with_machine, with_store,
+  add_logger, expect_loggers, expect_totals, failure, record, record_for, remove_logger,
+  with_machine, with_store,
 }
 
 with scenarios
@@ -55,7 +59,7 @@ test "the command agrees with a map from each number to its first weight" (steps
 }
 
 type Sender = original | second | third
-type CraneStep = add(Sender) | send(Sender, Sent) | checkpoint | cut_power
+type CraneStep = add(Sender) | remove(Sender) | send(Sender, Sent) | checkpoint | cut_power
 type CraneSteps = List<CraneStep> where it.size <= 12
 
 // The line that `loggers` should print, worked out a number at a time.
@@ -78,13 +82,29 @@ fn line_for(sender: Sender, loads: Map<Int, Load>) -> Text {
   "{sender.name}: {numbers.size} counted, from {from} to {to}, missing{missing}"
 }
 
+fn input_for(sent: Sent) -> Text {
+  sent.map(((number, load)) => "{number} {load.weight}\n").join("")
+}
+
 fn expect_totals_of(loads: [Load], logger: Str?) {
   counts = [0, 1, 2].map(class => loads.count(load => load.class == class))
   expect_totals(counts[0], counts[1], counts[2], logger)
 }
 
-test "several loggers agree with a map for each" (steps: CraneSteps) {
+// Leaves the counters as `use_up_ids(99)` would, which is too slow to repeat for each input.
+fn start_with_no_new_ids() {
+  var used = Counters.new([2.5, 5])
+  for _ in 0..99 {
+    used.add_logger("mistake")
+    used.remove_logger("mistake") catch _ { panic("it was just added") }
+  }
+
+  write_file(scenes.counters, checksum.append_to(bytes.encode(used)))
+}
+
+test "several loggers agree with a map for each" (steps: CraneSteps, reuses_ids: Bool) {
   with_store(() => {
+    if reuses_ids { start_with_no_new_ids() }
     var model = Map.of_pairs([(Sender.original, Map<Int, Load>())])
     for step in steps {
       match step {
@@ -92,11 +112,22 @@ test "several loggers agree with a map for each" (steps: CraneSteps) {
           add_logger(sender.name)
           _ = model.get_or_insert(sender, Map())
         }
+        :remove(sender) => {
+          expected = if sender is :original {
+            failure("the logger named original can't be removed")
+          } else if not model.has(sender) {
+            failure("no logger named {sender.name} has been added")
+          } else if not model[sender].is_empty() {
+            failure("the logger named {sender.name} has lifts, so it can't be removed")
+          } else {
+            CommandResult {}
+          }
+
+          expect run_command("remove-logger crane {sender.name}") == expected
+          if expected.exit_code == 0 { model.retain((other, _) => other != sender) }
+        }
         :send(sender, sent) => {
-          answer = record_for(
-            sender.name,
-            sent.map(((number, load)) => "{number} {load.weight}\n").join(""),
-          )
+          answer = record_for(sender.name, input_for(sent))
           if edit model.get(sender) is some(loads) {
             var stdout = ""
             for (number, load) in sent {
@@ -191,5 +222,50 @@ test "three loggers that send the same numbers at once each have them recorded" 
       "second: 2 counted, from 1 to 9, missing 2-8",
       "third: 2 counted, from 2 to 9, missing 3-8",
     ])
+  })
+}
+
+test "a logger that's removed during another command is removed before it or after it" {
+  set_time_limit(120s)
+  with_store(() => {
+    for name in ["a", "b"] { add_logger(name) }
+    expect record_for("original", "1 1\n").exit_code == 0
+    other = each(
+      "remove-logger crane a",
+      "remove-logger crane b",
+      "add-logger crane a",
+      "record crane --logger a",
+      "record crane --logger b",
+      "checkpoint crane",
+      "loggers crane",
+    )
+    (first, second) = each(("remove-logger crane a", other), (other, "remove-logger crane a"))
+    check_concurrent(
+      first,
+      second,
+      reads: ["loggers crane"],
+      first_input: "3 9\n",
+      second_input: "3 9\n",
+    )
+  })
+}
+
+type Backlogs = List<(Sender, Sent)> where it.size <= 3
+
+test "adding a logger and removing it at once changes no report" (
+  backlogs: Backlogs,
+  reuses_ids: Bool,
+) {
+  with_store(() => {
+    if reuses_ids { start_with_no_new_ids() }
+    for (sender, sent) in backlogs {
+      add_logger(sender.name)
+      expect record_for(sender.name, input_for(sent)).exit_code == 0
+    }
+
+    before = (run_command("totals crane"), run_command("loggers crane"))
+    add_logger("mistake")
+    remove_logger("mistake")
+    expect (run_command("totals crane"), run_command("loggers crane")) == before
   })
 }

@@ -1,5 +1,8 @@
 #!/usr/bin/env python3
-"""Fills a store with 100 loggers that all use the same numbers, several at once, by $PROGRAM."""
+"""Fills a store with 100 loggers that all use the same numbers, several at once, by $PROGRAM.
+
+Each is added after a mistake that's removed, so half of them take a removed logger's id.
+"""
 import os
 import subprocess
 from concurrent.futures import ThreadPoolExecutor
@@ -27,12 +30,18 @@ def totals(light, heavy):
 
 run("init", "crane", "5")
 for name in NAMES:
+    assert run("add-logger", "crane", "mistake") == ""
+    assert run("remove-logger", "crane", "mistake") == ""
     assert run("add-logger", "crane", name) == ""
 
 with ThreadPoolExecutor(4) as senders:
     for answer in ("recorded", "duplicate"):
         expected = "".join(f"{answer} {number}\n" for number in NUMBERS)
         assert all(printed == expected for printed in senders.map(send, NAMES)), answer
+
+for name in NAMES:
+    refused = subprocess.run([PROGRAM, "remove-logger", "crane", name], capture_output=True)
+    assert refused.returncode == 3 and name.encode() in refused.stderr, name
 
 count = len(NUMBERS)
 missing = " ".join(map(str, SKIPPED)) + f" {END}-{TOP - 1}"
