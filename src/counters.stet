@@ -48,6 +48,8 @@ pub fn Counters.new(limits: Limits) -> Counters {
 }
 
 pub spec fn Counters.tally(self) -> CraneTally {
+  claim result.hides_no_lift()
+
   CraneTally { loggers: @loggers.map(logger => logger.tally(@limits)) }
 }
 
@@ -179,7 +181,7 @@ pub fn Counters.marks(self) -> List<Mark> {
   claim @tally().is_marked_by(result)
 
   marks = List.filled_by(@loggers.size, id => @loggers[id].mark(id))
-  if marks is [only] and only.total == 0 { [] } else { marks }
+  if marks is [only] and only.total == 0 and only.number == 0 { [] } else { marks }
 }
 
 pub fn Counters.falls_short_of(self, mark: Mark) -> Bool {

@@ -35,11 +35,18 @@ pub spec fn CraneTally.plus_logger(self, name: LoggerName) -> CraneTally {
   }
 
   free = @loggers.find_where(logger => logger.name is none) else return self
-  latest = @loggers.map(logger => logger.generation).max() else return self
-  added = Tally.empty(name, first.limits, latest + 1)
+  added = Tally.empty(name, first.limits, latest_generation(@loggers) + 1)
   CraneTally {
     loggers: range_list(0, @loggers.size).map(id => if id == free { added } else { @loggers[id] }),
   }
+}
+
+spec fn latest_generation(loggers: [Tally]) -> Int {
+  claim result >= 0 and every logger in loggers { logger.generation <= result }
+  claim result == 0 or any logger in loggers { logger.generation == result }
+
+  logger = loggers.last() else return 0
+  max(latest_generation(loggers[..loggers.size - 1]), logger.generation)
 }
 
 // The logger loses its name, and nothing else changes.
@@ -56,6 +63,11 @@ pub spec fn CraneTally.minus_logger(self, name: LoggerName) -> CraneTally {
 pub spec fn CraneTally.may_remove(self, name: LoggerName) -> Bool {
   name != "original"
     and any logger in @loggers { logger.name == name and logger.numbers.size() == 0 }
+}
+
+// No logger that has been removed has a lift.
+pub spec fn CraneTally.hides_no_lift(self) -> Bool {
+  every id in 0..@loggers.size { @has_id(id) or @loggers[id].numbers.size() == 0 }
 }
 
 // A logger has this id, and hasn't been removed.
@@ -90,17 +102,13 @@ pub spec fn CraneTally.has(self, logger: Int, number: Int) -> Bool {
 
 // No logger has been added, and no lift counted.
 pub spec fn CraneTally.is_new(self) -> Bool {
-  @loggers.size == 1 and @loggers[0].numbers.size() == 0
+  @loggers.size == 1 and @loggers[0].numbers.size() == 0 and @loggers[0].generation == 0
 }
 
-// It has the original logger, as all counters do, but lacks a later one, or has fewer lifts for
-// any.
+// It has the original logger, as all counters do, but lacks a later id, or is behind for any.
 pub spec fn CraneTally.is_behind(self, later: CraneTally) -> Bool {
   @loggers.size > 0 and any id in 0..later.loggers.size {
-    id >= @loggers.size
-      or @loggers[id].numbers.size() < later.loggers[id].numbers.size()
-      or (later.loggers[id].numbers.size() == 0
-        and @loggers[id].generation < later.loggers[id].generation)
+    id >= @loggers.size or @loggers[id].is_behind(later.loggers[id])
   }
 }
 
@@ -114,6 +122,33 @@ pub spec fn CraneTally.is_marked_by(self, marks: [Mark]) -> Bool {
   if marks.is_empty() { return @is_new() }
   marks.size == @loggers.size
     and every id, mark in marks { mark.logger == id and @loggers[id].is_marked_by(mark) }
+}
+
+// ## Adding and removing loggers
+
+// Whichever id a new logger takes, it displaces nobody, and the earlier counters are behind.
+pub proof fn a_new_logger_only_adds(crane: CraneTally, name: LoggerName) {
+  require crane.loggers.size >= 1, crane.has_room(), crane.hides_no_lift()
+  require every logger in crane.loggers { logger.generation >= 0 }
+
+  spec added = crane.plus_logger(name)
+  claim crane.is_behind(added) and added.loggers.size >= crane.loggers.size
+  claim every id, logger in crane.loggers {
+    added.loggers[id] == logger
+      or (not crane.has_id(id) and added.loggers[id].generation > logger.generation)
+  }
+}
+
+// It can be removed at once, and that leaves just the earlier loggers, each as it was.
+pub proof fn a_mistake_can_be_undone(crane: CraneTally, name: LoggerName) {
+  require crane.has_room(), crane.has_logger("original"), not crane.has_logger(name)
+
+  spec undone = crane.plus_logger(name).minus_logger(name)
+  claim crane.plus_logger(name).may_remove(name)
+  claim every id: Int {
+    undone.has_id(id) == crane.has_id(id)
+      and if crane.has_id(id) { undone.loggers[id] == crane.loggers[id] }
+  }
 }
 
 // ## What tally.stet proves of one logger holds for the crane

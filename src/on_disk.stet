@@ -77,6 +77,29 @@ pub proof fn adding_a_logger_changes_no_count(
   require not files.have_older_counters(),
     saved == files.tally().plus_logger(name),
     saved.is_marked_by(marks)
+  require files.saved.loggers.size >= 1, files.tally().has_room(), files.tally().hides_no_lift()
+  require every logger in files.tally().loggers { logger.generation >= 0 }
+  claim files.with_saved(saved).open_as(saved)
+  claim files.with_saved(saved).trimmed(marks).open_as(saved)
+  claim files.saved.is_behind(saved)
+
+  crane_tally.a_new_logger_only_adds(files.tally(), name)
+  lift_log.marks_read_back(marks)
+  crane_tally.every_lift_is_counted(files.saved, lifts_in(files.log))
+  crane_tally.repeats_change_nothing(saved, lifts_in(files.log))
+}
+
+// Nor does one that removes a logger with no lifts.
+pub proof fn removing_a_logger_changes_no_count(
+  files: Files,
+  name: LoggerName,
+  saved: CraneTally,
+  marks: [Mark],
+) {
+  require not files.have_older_counters(),
+    saved == files.tally().minus_logger(name),
+    saved.is_marked_by(marks)
+  require saved.hides_no_lift()
   claim files.with_saved(saved).open_as(saved)
   claim files.with_saved(saved).trimmed(marks).open_as(saved)
 

@@ -300,6 +300,7 @@ pub fn Store.add_logger(edit self, name: LoggerName) {
       } else {
         files_now(found).open_as(found.tally().plus_logger(name))
           and files_now(found).would_show_lost_counters()
+          and files_now(found).with_saved(found.saved).have_older_counters()
       }
   }
 
@@ -346,10 +347,38 @@ pub fn Store.remove_logger(edit self, name: LoggerName) {
     Store.trim_log,
   ]
 
+  claim before Counters.remove_logger(_, removed) { removed == name }
+
+  // Nothing is written unless the logger is there, has no lifts and isn't the original.
+  claim if succeeds or has_written() {
+    files_found() is some(found) and found.tally().may_remove(name)
+  }
+
+  claim if succeeds {
+    files_found() is some(found)
+      and files_now(found).open_as(found.tally().minus_logger(name))
+      and files_now(found).would_show_lost_counters()
+  }
+
+  // A store that can be opened and written refuses no other removal.
+  claim if fails {
+    Store.lock failed _
+      or Store.load failed _
+      or has_failed_to_write()
+      or (files_found() is some(found) and not found.tally().may_remove(name))
+  }
+
   _lock = @lock()
   var contents = @load()
   contents.counters.remove_logger(name)
+  proof on_disk.removing_a_logger_changes_no_count(
+    contents.files,
+    name,
+    contents.counters.tally(),
+    contents.marks,
+  )
   @save_and_trim(contents)
+  proof on_disk.marks_show_lost_counters(files_now(contents.files), marks_now(), [])
 }
 
 // Changes no file, so it works on a full disk.

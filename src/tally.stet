@@ -61,6 +61,12 @@ pub spec fn Tally.new_among(self, lifts: [Lift]) -> [Lift] {
   }
 }
 
+// It has fewer lifts, or else the later one has none and is a newer logger's.
+pub spec fn Tally.is_behind(self, later: Tally) -> Bool {
+  if later.numbers.size() == 0 { return 0 <= @generation < later.generation }
+  @numbers.size() < later.numbers.size()
+}
+
 // It's an earlier logger's, or lacks some of the lifts that the mark was made from.
 pub spec fn Tally.falls_short_of(self, mark: Mark) -> Bool {
   if mark.total == 0 { return @generation < mark.number }
