@@ -143,12 +143,10 @@ pub fn Counters.folded(take self, logged: [LoggedLift]) -> Counters {
   claim if are_repeats { result == old self }
 
   for id, lifts in by_logger(logged, @loggers.size) {
-    invariant @limits == old @limits and @loggers.size == old @loggers.size
     invariant every at in 0..id {
       @loggers[at].tally(@limits) == (old @loggers)[at].tally(@limits).plus_all(sent_by(at, logged))
     }
 
-    invariant every at in id..@loggers.size { @loggers[at] == (old @loggers)[at] }
     invariant if are_repeats { self == old self }
 
     _ = @loggers[id].add_all(@limits, lifts)

@@ -104,7 +104,6 @@ pub proof fn removing_a_logger_changes_no_count(
   claim files.with_saved(saved).trimmed(marks).open_as(saved)
 
   lift_log.marks_read_back(marks)
-  crane_tally.every_lift_is_counted(files.saved, lifts_in(files.log))
   crane_tally.repeats_change_nothing(saved, lifts_in(files.log))
 }
 
