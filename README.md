@@ -48,16 +48,32 @@ the lifts from before there were loggers.
 - `record` and `totals` refuse a name that was never added.
 - `loggers` lists the gaps between each logger's lowest and highest numbers.
 
+## Removing a logger
+`lifts remove-logger crane spare` takes back a logger that was added by mistake, and prints nothing.
+
+- Only a logger with no lifts can be removed, since a confirmed lift is never lost. Any other is
+  refused, and so are `original` and a name that isn't there, even if it was just removed. A refusal
+  changes nothing.
+- Its name is then refused as if it had never been added, even by a `record` that's already running,
+  when that next has lifts. If only `original` is left, `record` needs no `--logger`.
+- It doesn't count toward the 100. Its name may be added again, and then comes last.
+
 ## How it works
 The folder has two files. `log` has a checksummed entry for each lift since the last checkpoint,
 which says whose it is. `counters` has the limits and, for each logger, its name, its counts and the
 sequence numbers that they include, as runs of consecutive numbers. Those numbers say which logged
-lifts are already counted, and which lifts are repeats. Files from before there were loggers still
-open, but the program from then can't read counters that this one has saved.
+lifts are already counted, and which lifts are repeats. Files from earlier versions still open, but
+those versions can't read counters that this one has saved, so stop their recorders before you
+upgrade.
 
 A checkpoint replaces `counters` and then trims `log`, each by a rename. It leaves one entry in the
 log for each logger, its *mark*, which has its total and highest number. A store with one logger and
 no lifts has none. `add-logger` is a checkpoint that saves one more logger.
+
+The log knows a logger by an id. `remove-logger` is a checkpoint that drops a logger's name, but
+leaves its id's place and mark, so no entry changes its meaning. Only once all 100 ids have been
+used does a new logger take a removed one's. It then gets a higher *generation* than any before it,
+which its mark has until it has lifts.
 
 `record` takes a checkpoint before a batch if the log has 10,000 lifts (`--checkpoint-after N`), or
 holds anything other than the counters' marks followed by this run's own lifts. That's all there is
@@ -74,9 +90,9 @@ A kill or a power cut loses no confirmed lift, but a failing disk or a careless 
 **A log is suspect** if it has a bad entry of full length (21 bytes), or that much junk. A kill
 never leaves one, but a power cut may raise a false alarm. The store still opens, and every intact
 entry counts.
-- Before `record`, `checkpoint` or `add-logger` trims a suspect log, it keeps it in the folder as
-  `suspect-1.log`, or the next free number, warns, and goes on. If it can't keep it, it trims
-  nothing and exits with 3. A kill may leave the same log kept twice.
+- Before `record`, `checkpoint`, `add-logger` or `remove-logger` trims a suspect log, it keeps it in
+  the folder as `suspect-1.log`, or the next free number, warns, and goes on. If it can't keep it,
+  it trims nothing and exits with 3. A kill may leave the same log kept twice.
 - While the log is suspect or a kept log is in the folder, `totals` and `loggers` print as usual,
   warn, and exit with 1. Send each logger's recent lifts again, and then delete the kept logs. A log
   may have held 10,000 lifts or more.
@@ -100,8 +116,10 @@ entry counts.
 - The counters are missing, and the log is empty or missing too. That's reported as no store, and
   `init` then starts from zero.
 - The counters are another store's, or from before the folder was rolled back, and have enough lifts
-  for each mark, and its highest number. The log knows a logger by its place in the order added, so
-  if such counters have another name in that place, its logged lifts count for that name.
+  for each mark, and its highest number.
+
+If older or foreign counters go unnoticed, and have another name for a logger's id, its logged lifts
+count for that name.
 
 So after any trouble with the disk, send the lifts again. Sending too many is harmless, so long as
 each goes under its own logger.
@@ -114,7 +132,10 @@ each goes under its own logger.
   that for each lift in it.
 - One logger's lifts change no other logger's counts or answers.
 - Each logger's total always equals how many numbers it includes.
-- There are at most 100 loggers, no two have the same name, and the first is `original`.
+- There are at most 100 loggers, no two have the same name, and the first is `original`. Removed
+  ones don't count, and have no lifts.
+- A new logger displaces no other. It can be removed at once, and that leaves just the earlier
+  loggers, each as it was. That the reports then print the same is only tested.
 
 **The log**
 - A log of whole batches, with marks or without, that's cut at any byte reads back as just its whole
@@ -129,9 +150,10 @@ each goes under its own logger.
 - Saved counters read back as they were.
 - Counters that can be read are refused just if they fall short of a mark in the log, or lack the
   logger of one of its entries.
-- After a batch, a checkpoint or adding a new logger, any counters with fewer loggers than the saved
-  ones, or fewer lifts for any of them, would be refused. The log isn't empty then if the store has
-  a lift or a second logger. Reporting missing counters is only tested.
+- After a batch, a checkpoint, or adding a new logger or removing one, any counters that have used
+  fewer ids than the saved ones, or have fewer lifts for any id, would be refused. So would those
+  that a new logger's counters replaced. The log isn't empty then if the store has a lift or a
+  second logger. Reporting missing counters is only tested.
 - Neither write of a checkpoint changes the totals that the files stand for. Neither of them, nor a
   crash in a batch, makes the counters look older.
 - When a batch has been recorded, the files stand for all that they did before, plus each new lift
@@ -140,12 +162,16 @@ each goes under its own logger.
 - After either write of `add-logger`, the files stand for all that they did before, plus that logger
   with no lifts. If it was already there, the folder is synced and nothing is written. A store that
   works refuses only a 101st logger, and writes nothing then.
+- After either write of `remove-logger`, the files stand for all that they did before, but for that
+  logger's name, and it succeeds only once the name is gone. A store that works refuses just
+  `original`, an unknown name and a logger that has lifts, logged or folded, and writes nothing
+  then.
 - Whatever a crash leaves of a batch, the files stand for all that they did before, plus only lifts
   from that batch. Sending the batch again then gives the same totals as if there had been no crash.
 - A batch is added only to a log that has just the counters' marks, if any, and batches that this
   run has synced.
-- A batch, a checkpoint or `add-logger` writes nothing unless both files have just loaded, and
-  nothing more once one of its writes has failed.
+- A batch, a checkpoint, `add-logger` or `remove-logger` writes nothing unless both files have just
+  loaded, and nothing more once one of its writes has failed.
 - A suspect log is never trimmed until those same bytes have been saved as a new file, and no other
   log is kept. That file's name and folder are only tested.
 - `init` saves counters only where it found none and an empty log, and they start at zero.
@@ -180,8 +206,8 @@ orders, 100 loggers, and lifts that arrive while others keep asking for the tota
 
 These are only tested too: reading lifts from the input and handing every batch to the store, the
 command line, the classes' names, warnings, error messages and the other exit codes, when a
-checkpoint is due, the rest of `init`, opening files from before there were loggers, and each case
-under Damage that isn't listed as proved.
+checkpoint is due, the rest of `init`, opening files from earlier versions, and each case under
+Damage that isn't listed as proved.
 
 ## What's checked at run time
 Each read checks the checksums, the loggers' names, and that each logger's counts add up to the

@@ -174,7 +174,7 @@ pub proof fn an_untrimmed_log_changes_nothing(counters: Counters, logged: [Logge
   crane_tally.every_lift_is_counted(counters.tally(), logged)
 }
 
-// A mark for each logger, unless the store is still as `init` made it.
+// A mark for each id that's been used, unless the store is still as `init` made it.
 pub fn Counters.marks(self) -> List<Mark> {
   claim @tally().is_marked_by(result)
 
@@ -223,7 +223,7 @@ pub fn Counters.report_for(self, name: LoggerName) -> Text {
   report_of(@limits, @loggers[@id_of(name)].counts)
 }
 
-// A line for each logger, in the order that they were added.
+// A line for each logger, in the order that they were added, which is by generation and then by id.
 pub fn Counters.summaries(self) -> Text {
   @loggers.sorted_by(logger => logger.generation).map(logger => logger.summary()).join("")
 }

@@ -5,7 +5,7 @@
 // A log that has been trimmed starts with a mark for each logger, which is an entry of the same
 // size:
 //
-//     highest number (8)  | total (8)                 | 2 * logger + 2 (1) | CRC-32C (4)
+//     mark's number (8)   | total (8)                 | 2 * logger + 2 (1) | CRC-32C (4)
 //
 // Each entry has its own logger's id, so no damage to another can change whose it is. Older logs
 // may have a tag of 0, which is a lift of logger 0.
