@@ -142,72 +142,86 @@ each goes under its own logger.
   entries, in order, each with its own logger, and isn't suspect.
 - However its last batch is torn, the log opens with all its earlier lifts, and none is made up.
 - It's found suspect just when it has a bad entry of full length.
-- Junk of any length costs no entry before or after it, so long as nothing that starts in the junk
+- Junk between entries, however long, costs none of them, so long as nothing that starts in the junk
   passes a checksum.
 
 **The files**
-- Loading gives the saved counters plus every lift in the log.
+- What a store *holds* is its saved counters plus every intact lift in its log, each counted once.
+  Loading it gives just that.
 - Saved counters read back as they were.
-- Counters that can be read are refused just if they fall short of a mark in the log, or lack the
-  logger of one of its entries.
-- After a batch, a checkpoint, or adding a new logger or removing one, any counters that have used
-  fewer ids than the saved ones, or have fewer lifts for any id, would be refused. So would those
-  that a new logger's counters replaced. The log isn't empty then if the store has a lift or a
-  second logger. Reporting missing counters is only tested.
-- Neither write of a checkpoint changes the totals that the files stand for. Neither of them, nor a
-  crash in a batch, makes the counters look older.
-- When a batch has been recorded, the files stand for all that they did before, plus each new lift
-  once, for the logger that was named. A batch is refused only if the store can't be locked, loaded
-  or written, or if it names an unknown logger, or none of several. Those two write nothing.
-- After either write of `add-logger`, the files stand for all that they did before, plus that logger
-  with no lifts. If it was already there, the folder is synced and nothing is written. A store that
-  works refuses only a 101st logger, and writes nothing then.
-- After either write of `remove-logger`, the files stand for all that they did before, but for that
-  logger's name, and it succeeds only once the name is gone. A store that works refuses just
-  `original`, an unknown name and a logger that has lifts, logged or folded, and writes nothing
-  then.
-- Whatever a crash leaves of a batch, the files stand for all that they did before, plus only lifts
-  from that batch. Sending the batch again then gives the same totals as if there had been no crash.
+- Neither write of a checkpoint changes what the store holds.
+- Once a batch is recorded, the store holds all that it did before, plus each new lift once, for the
+  logger that was named.
+- Whatever a crash leaves of a batch, the store holds all that it did before, plus only lifts from
+  that batch. Sending the batch again then gives the same totals as if there had been no crash.
+- After either write of `add-logger`, the only change is a new logger with no lifts. If it was
+  already there, the folder is synced and nothing is written.
+- After either write of `remove-logger`, the only change is that the logger's name is gone. It
+  doesn't succeed until then.
+- If the store can be locked, loaded and written, just these are refused, and they write nothing:
+  - a batch that names an unknown logger, or names none when there are several
+  - a 101st logger
+  - removing `original`, an unknown name, or a logger that the store holds a lift for. A lift that
+    damage has taken from the log doesn't stop a removal.
 - A batch is added only to a log that has just the counters' marks, if any, and batches that this
   run has synced.
 - A batch, a checkpoint, `add-logger` or `remove-logger` writes nothing unless both files have just
   loaded, and nothing more once one of its writes has failed.
-- A suspect log is never trimmed until those same bytes have been saved as a new file, and no other
-  log is kept. That file's name and folder are only tested.
 - `init` saves counters only where it found none and an empty log, and they start at zero.
+
+**Noticing damage**
+- Readable counters are refused as older just if they fall short of a mark in the log, or have no
+  logger with a logged lift's id.
+- No checkpoint, finished or not, and no crash in a batch makes the counters look older.
+- Once a batch, a checkpoint, a removal or the adding of a new logger has succeeded, its log would
+  show up older counters: any that lack an id or have fewer lifts for one than those saved, and
+  those from just before that new logger.
+- That log isn't empty if the store has a lift or a second logger. Reporting missing counters beside
+  it is only tested.
+- A suspect log is never trimmed until those same bytes have been saved as a new file, and only a
+  suspect log is saved that way. That file's name and folder are only tested.
 
 **What's printed**
 - Confirmations are printed only after their batch has been recorded and the log synced. Each lift
   in the batch gets one line, which says `recorded` just if its number was new for its logger.
-- `totals --logger` prints that logger's count in each class as the files stand for it, and their
+- `totals --logger` prints the count that the store holds for that logger in each class, and their
   total. Plain `totals` prints the sum of the loggers' counts in each class, and their total.
-- A logger's line in `loggers` has its total, its lowest and highest numbers, and its gaps, whole
-  and in order. A number between those two is in a gap just if a lift with it would be new. That
-  each logger gets one line, in the order added, is only tested.
-- Unless they fail, both exit with 1 just if the log is suspect or they found a kept log. Finding
-  those is only tested.
+- The line that's made for a logger has its total, its lowest and highest numbers, and its gaps,
+  whole and in order. A number between those two is in a gap just if a lift with it would be new.
+  That `loggers` prints those lines, one for each logger in the order added, is only tested.
+- Unless they fail, `totals` and `loggers` choose exit code 1 just if the log is suspect or they
+  found a kept log. Finding kept logs is only tested.
 
 ### Where the proofs stop
 The proofs about files cover one batch or other command at a time, starting from whatever it
 loaded. To follow a lift from one of those to the next, they take for granted that:
 - the next one reads what the last one left, and nothing else writes in between. Taking a lock is
-  proved, but that it's the folder's, and is held to the end, is only tested.
-- a save leaves the old file or the new one, and synced bytes stay on the disk.
+  proved, but that it's the folder's, and is held to the end, is only tested. On NFS or SMB, it may
+  not keep out other machines.
+- a save leaves the old file or the new one, and synced bytes stay on the disk. On FAT or exFAT, a
+  power cut during a save can lose both the old and the new.
 - a crash harms only the batch that's being written, and each entry that it spoils is cut short, or
-  has nothing starting in it that passes a checksum. Garbage passes about once in four billion
-  tries, and there's a try for each bad byte.
+  has nothing starting in it that passes a checksum. Random garbage passes about once in four
+  billion tries, and there's a try for each bad byte.
+
+The log knows a logger only by its id, and ids can be reused. So if either file is replaced by an
+older copy, it isn't proved that a lift stays with its logger. REVIEWS.md has two cases where it
+doesn't.
+
+It isn't proved that a command never panics, or that it can lock and write on a sound disk. Those
+are only tested.
 
 ## What's only tested
-Those assumptions are tested by running the real command on a simulated machine, with a kill at each
-file operation followed by a kill at each one of the recovery. The tests also try power cuts, holes
-in a long batch, failed syncs, a full disk, random damage to the log and several commands at once.
+The assumptions above are tested by running the real command on a simulated machine, with a kill at
+each file operation followed by a kill at each one of the recovery. The tests also try power cuts,
+holes in a long batch, failed syncs, a full disk, random damage to the log and commands at once.
 Scripts run the built program through 300 real kills, nine million lifts, backlogs in several
 orders, 100 loggers, and lifts that arrive while others keep asking for the totals.
 
-These are only tested too: reading lifts from the input and handing every batch to the store, the
-command line, the classes' names, warnings, error messages and the other exit codes, when a
-checkpoint is due, the rest of `init`, opening files from earlier versions, and each case under
-Damage that isn't listed as proved.
+These are only tested too: reading the command line, running the command that it names and exiting
+with the right code, reading lifts from the input and handing every batch to the store, the classes'
+names, warnings, error messages, when a checkpoint is due, the rest of `init`, opening files from
+earlier versions, and each case under Damage that isn't listed as proved.
 
 ## What's checked at run time
 Each read checks the checksums, the loggers' names, and that each logger's counts add up to the
