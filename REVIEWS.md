@@ -71,3 +71,73 @@ a million gaps.
 
 Power cuts weren't tried. Nor were FAT, exFAT or network folders, where Stet's documentation says
 that a save or a lock promises less. README.md now says so.
+
+## 2027-01-06, a second review, at 14361ce
+Two more bugs. The code hasn't changed since the review above, so its findings still stand.
+
+### Bug: one lost byte can cost the intact lift after it
+
+    lifts init crane 5
+    seq 200 | sed 's/$/ 4/' | lifts record crane
+    cp crane/log whole
+    { head -c 2288 whole; tail -c +2290 whole; } > crane/log    # lose lift 109's last byte
+    lifts loggers crane
+
+**The right answer** counts lift 110, since all 21 bytes of its entry are untouched. Rule 10 in
+NOTES.md says that every intact logged lift counts, "even if bytes before it were lost or added",
+and README.md says that every intact entry in a suspect log does.
+
+**The program** prints `original: 199 counted, from 1 to 200, missing 110`, and warns of a suspect
+log. With `seq 110`, the loss is silent: it prints `109 counted, from 1 to 109, missing none` and
+exits with 0, and the next checkpoint trims that confirmed lift without keeping the log.
+
+It's rare. Three or four entries in each log of 1,000 have such a last byte. Losing lift 110's first
+byte would leave the same file, so the owner could call this a limit and reword rule 10. But the
+tests in src/suspect.tests require a lift to count whenever its entry's bytes are still in the log.
+
+### Bug: a large `--checkpoint-after` makes a backlog take minutes
+
+    lifts init crane 5
+    seq 4000000 | sed 's/$/ 2.5/' | lifts record crane --checkpoint-after 5000000 > /dev/null
+
+**The right answer** takes seconds. These lifts are in order, with no gaps, and take 2.6 s without
+the option. A user might well raise it to speed up an import. Any value from 1 up is allowed, and
+neither README.md nor the help warns of a cost.
+
+**The program** takes 148 s, though its counts are right. Twice the lifts take over four times as
+long: one million take 8 s, and two million 32 s. With `--checkpoint-after 1000000`, the four
+million take 29 s.
+
+### For the owner to decide
+Each of these was seen, and README.md mentions none. In the first three, the exit code is 0, and
+sending the lifts again doesn't mend the count.
+
+1. **A sender that restarts partway through a line can make up a lift.** If it dies after `17`, and
+   then sends `17 2` again to the same running `record`, the answer is `recorded 1717`. Lift 17 is
+   unconfirmed, so it's sent once more and counts twice. The real 1717 is then a `duplicate`. The
+   program can't tell. Should README.md say to start a new `record` whenever the sender restarts?
+2. **Another crane's log is taken as this one's,** if the counters meet its marks. Its 50 light
+   lifts were counted, and this crane's 50 overloads with those numbers were then all `duplicate`.
+   README.md gives this limit only for another crane's counters.
+3. **A copy made with hard links shares the log.** After `cp -al` of a new store for two cranes, one
+   crane's lift 1 made the other's a `duplicate`. A snapshot made that way gains later lifts.
+4. **A backup of a store in use may not open.** Copy the counters, let a checkpoint happen, and then
+   copy the log. That backup is refused as older, and a backup is README.md's only cure for damaged
+   counters. It takes a slow copy: 300 quick ones during recording all opened.
+
+### What was tried, with no fault found
+- 170,000 power cuts on a model disk, fed by the built program's own system calls from 28,000 random
+  commands, of which 5,100 were killed. Unsynced renames were dropped in any combination, and
+  unsynced bytes cut or spoiled. The built program opened every result with all its confirmed lifts,
+  additions and removals, and in a sample, sending everything again gave exact totals. `init` wasn't
+  cut, and no real disk lost power.
+- Losing each byte of a log of 400 lifts in turn, and 8,000 stretches of it that were lost, zeroed,
+  erased, doubled or overwritten from elsewhere in it. That log has no byte like the first bug's.
+- SIGTERM, SIGINT and SIGHUP, a stalled reader, nonblocking pipes, a terminal or socket that hangs
+  up partway through a line, and a limit on file size that cuts a batch.
+- 40 recorders with the same 200,000 lifts at once, a million bad lines, and 40,000 lifts confirmed
+  one by one, with no growth in memory or open files.
+- Decimal commas, thousands separators, CR LF, NUL and UTF-16. Loggers named `none`, `7` and `007`,
+  an empty `--logger`, and folders and stray files whose names have a newline or aren't UTF-8.
+
+Stores that several users share, and files that the user may not write, weren't tried.
