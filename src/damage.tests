@@ -16,6 +16,9 @@ const missing_counters = "there's a log here, but the counters file is missing"
 const older_counters = "the counters file is older than the log, and lacks lifts that were trimmed"
 const lost_logger = "the counters file is older than the log, and lacks a logger that was added"
 
+const removed_logger =
+  "the log has a removed logger's lift, so it or the counters are an older copy"
+
 fn record_and_checkpoint(from: Int, to: Int) {
   expect record(lines(from, to)).exit_code == 0
   expect run_command("checkpoint crane") == CommandResult {}
@@ -312,6 +315,49 @@ test "the log from before a removal moves no lift, and brings no logger back" {
       "c: 1 counted, from 1 to 1, missing none",
       "d: 0 counted",
     ])
+  })
+}
+
+test "a log that's put back with a removed logger's lift is reported, whoever has its id now" {
+  with_store(() => {
+    add_logger("b")
+    use_up_ids(each(98, 0))
+    expect record_for("b", "1 2\n").exit_code == 0
+    mislaid = contents(log)
+    write_file(log, "")
+    remove_logger("b")
+    name = each("c", "b")
+    add_logger(name)
+    if each(false, true) {
+      expect record_for(name, "{each(1, 2)} 7\n").exit_code == 0
+      expect run_command("checkpoint crane") == CommandResult {}
+    }
+
+    write_file(log, mislaid)
+    expect record_for(name, "1 7\n") == failure(removed_logger)
+    expect_every_command_refused(removed_logger)
+  })
+}
+
+test "README.md's cure for such a log leaves each lift with its own logger" {
+  with_store(() => {
+    add_logger("b")
+    use_up_ids(each(98, 0))
+    expect record_for("b", "1 2\n").exit_code == 0
+    mislaid = contents(log)
+    write_file(log, "")
+    remove_logger("b")
+    add_logger("c")
+    expect record_for("c", "1 7\n").exit_code == 0
+    write_file(log, mislaid)
+    expect run_command("loggers crane") == failure(removed_logger)
+
+    write_file(log, "")
+    add_logger("b")
+    expect record_for("b", "1 2\n") == CommandResult { stdout: "recorded 1\n" }
+    expect record_for("c", "1 7\n") == CommandResult { stdout: "recorded 1\n" }
+    expect_totals(1, 0, 0, logger: "b")
+    expect_totals(0, 0, 1, logger: "c")
   })
 }
 
