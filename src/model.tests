@@ -7,8 +7,8 @@ import server/scenarios {
 import ./checksum
 import ./counters { Counters }
 import ./scenes {
-  add_logger, expect_loggers, expect_totals, failure, record, record_for, remove_logger,
-  with_machine, with_store,
+  add_logger, contents, expect_loggers, expect_totals, failure, log, record, record_for,
+  remove_logger, with_machine, with_store,
 }
 
 with scenarios
@@ -147,6 +147,60 @@ test "several loggers agree with a map for each" (steps: CraneSteps, reuses_ids:
       expect_loggers(model.map((sender, loads) => line_for(sender, loads)))
       for sender, loads in model { expect_totals_of(loads.values(), sender.name) }
       expect_totals_of(model.values().flat_map(loads => loads.values()), none)
+    }
+  })
+}
+
+// One logger may send a lift, then the log may be emptied, and then a new logger may replace it.
+data Turn { sender: Sender, load: Load?, mislays_log: Bool, is_replaced: Bool }
+type Turns = List<Turn> where 1 <= it.size <= 6
+
+data SentLift { logger: Text, number: Int, load: Load }
+
+test "with any earlier log put back, each lift counts for its sender, or the store stops for lack of it" (
+  turns: Turns,
+) {
+  with_store(() => {
+    if each(true, false) { start_with_no_new_ids() }
+    var names = Sender.all.map(sender => "{sender.name}")
+    for name in names { add_logger(name) }
+
+    var saved = List<SentLift>(), logged = List<SentLift>()
+    var copies = List<(List<u8>, List<SentLift>)>()
+    for number, turn in turns {
+      logger = names[Int(turn.sender)]
+      if turn.load is some(load) {
+        expect record_for(logger, "{number} {load.weight}\n").stdout == "recorded {number}\n"
+        saved.append(replace(edit logged, [SentLift { logger, number, load }]))
+      }
+
+      copies.push((contents(log), logged))
+      if turn.mislays_log {
+        write_file(log, "")
+        logged.clear()
+      }
+
+      has_lifts = (saved + logged).any(lift => lift.logger == logger)
+      if turn.is_replaced and turn.sender is not :original and not has_lifts {
+        remove_logger(logger)
+        add_logger("new-{number}")
+        names[Int(turn.sender)] = "new-{number}"
+        saved.append(replace(edit logged, []))
+      }
+    }
+
+    for (earlier_log, its_lifts) in copies {
+      write_file(log, earlier_log)
+      if its_lifts.any(lift => not names.has(lift.logger)) {
+        refused = run_command("loggers crane")
+        expect refused.exit_code == 3 and refused.stderr.contains("older")
+        continue
+      }
+
+      counted = saved + its_lifts.filter(lift => not saved.has(lift))
+      for name in names {
+        expect_totals_of(counted.filter(lift => lift.logger == name).map(lift => lift.load), name)
+      }
     }
   })
 }
