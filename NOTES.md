@@ -1,37 +1,38 @@
 # Notes
 
 ## Open questions about the spec
-- Should a logger that has lifts ever be removable? The ticket doesn't mention them, and removing it
-  would lose them, against rule 1. So it's refused.
-- Is this gap in rules 6 and 11 acceptable? After 99 loggers have been added in a store's life, a
-  new one takes a removed one's id in the log. If counters from before that removal are then put
-  back, and the log has also lost the new logger's mark, its logged lifts count for the removed one.
-  It's taken to fall under the settled limit on rollbacks, since closing it needs longer entries.
+None.
 
 ## Rules that must always hold
 1. A confirmed lift is never lost, wherever the process is killed, even during recovery.
 2. No lift counts twice, however often it's sent, and even after its log entry has been trimmed.
-   Two lifts are the same just if both their logger and their number are.
+   Two lifts are the same just if both their logger and their number are. A lift that has moved
+   under exception A or B counts again if it's sent again.
 3. A lift counts in the one class whose band holds its weight.
 4. A checkpoint, whether it finishes or not, never changes the totals.
 5. A half-written entry is never counted, and never stops the store from opening.
-6. This damage is reported, and never written over:
+6. This damage is reported, and never written over, apart from exceptions A and B:
    - counters that fail their checksum, can't be decoded, or don't add up to the numbers that they
      include
    - a missing log, or missing counters beside a log that isn't empty. Once the store has a lift or
      a second logger, no batch or checkpoint leaves the log empty.
    - older counters, which lack any logger's lifts that were trimmed from the log beside them, or
      lack a logger that the log has an entry for
+   - a log that has a lift of a removed logger, even if a newer one has its name or its id. Either
+     file may be the older copy, so the message blames neither alone.
 7. A log is suspect if it has a bad entry of full length anywhere, or is junk of at least that
    length. It's never trimmed unless it has been kept, byte for byte, wherever the process is
    killed. A kept log is never deleted or overwritten.
 8. `totals`, with `--logger` or without, and `loggers` warn and exit with 1 while the log is
    suspect, or a kept log is in the folder.
-9. Kills alone, even during recovery, never cause a warning or a report of damage.
+9. Kills alone, even during recovery or while loggers are added and removed, never cause a warning
+   or a report of damage.
 10. Every intact logged lift counts exactly once, even in a suspect log, and even if bytes before it
     were lost or added.
 11. A lift counts for the logger that sent it, and no damage to the log moves it to another. One
-    logger's numbers never make another's lift a duplicate.
+    logger's numbers never make another's lift a duplicate. Exceptions A and B apply to both.
+    Beside the latest counters, putting back an undamaged earlier log of the same store never makes
+    a lift count for a logger that didn't send it.
 12. In each class, the loggers' counts add up to the crane's.
 13. A number between a logger's lowest and highest is listed as missing just if sending it for that
     logger would be answered `recorded`.
@@ -45,10 +46,16 @@
 17. After a new logger is added and at once removed, `totals` and `loggers` print just what they did
     before.
 
+The owner has accepted two exceptions:
+- **A, a lost mark.** A lift may move to another logger where the counters or the log are an older
+  copy, and the log has also lost that logger's mark.
+- **B, rollbacks and another crane's files.** Counters or a log from another crane, or from before
+  the store was rolled back, may go unnoticed, and a lift may then count for the wrong logger.
+
 ## Other rules
 - If a logger's number comes again with another weight, the first weight stands, and the answer is
   `duplicate`. So a logger whose numbering starts over has to be added under a new name.
-- A logger can't be renamed.
+- A logger can't be renamed, and one that has lifts is never removable.
 - Any lift that `loggers` counts stops its logger's removal, even if it was never confirmed. One
   that damage to the log has taken doesn't.
 - A running `record` goes by its logger's name. If that's removed and added again before it next has

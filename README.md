@@ -73,7 +73,7 @@ no lifts has none. `add-logger` is a checkpoint that saves one more logger.
 The log knows a logger by an id. `remove-logger` is a checkpoint that drops a logger's name, but
 leaves its id's place and mark, so no entry changes its meaning. Only once all 100 ids have been
 used does a new logger take a removed one's. It then gets a higher *generation* than any before it,
-which its mark has until it has lifts.
+which its mark has until it has lifts. So a log's marks say which of them sent its lifts.
 
 `record` takes a checkpoint before a batch if the log has 10,000 lifts (`--checkpoint-after N`), or
 holds anything other than the counters' marks followed by this run's own lifts. That's all there is
@@ -105,12 +105,17 @@ entry counts.
   than a mark says, or lack its highest number. Put the latest ones back. If those are gone, move
   the log out of the folder, put an empty file in its place, add again any logger that's gone, and
   send again every lift since those counters were saved.
+- the log has a lift of a logger that was removed, even if a newer one has its name or its id.
+  Either file may be an older copy, so put back the latest of whichever was replaced. If that's
+  gone, move the log out of the folder, put an empty file in its place, and add the removed logger
+  again, under another name if a newer logger has its own. Then send all its lifts again, and each
+  other logger's recent ones.
 - the log is missing. Put an empty file in its place, and send each logger's recent lifts again.
 
 **No other damage is noticed.** In these cases the totals may be too low with no warning:
 - The log was cut short or emptied, or has lost whole entries. Bytes that are lost from its last
   entry look like a cut.
-- The log, or the whole folder, was replaced by an older copy.
+- The whole folder was replaced by an older copy, or the log by one with no removed logger's lift.
 - The counters are older, and the log has lost its mark or has yet to get one. After a killed
   `add-logger`, the new logger may have none until the next `record` or `checkpoint`.
 - The counters are missing, and the log is empty or missing too. That's reported as no store, and
@@ -118,8 +123,9 @@ entry counts.
 - The counters are another store's, or from before the folder was rolled back, and have enough lifts
   for each mark, and its highest number.
 
-If older or foreign counters go unnoticed, and have another name for a logger's id, its logged lifts
-count for that name.
+A logged lift may count for a logger that didn't send it in two cases:
+- The counters or the log are an older copy, and the log has also lost that logger's mark.
+- Either file is another crane's, or from before the folder was rolled back.
 
 So after any trouble with the disk, send the lifts again. Sending too many is harmless, so long as
 each goes under its own logger.

@@ -188,6 +188,16 @@ pub fn Counters.falls_short_of(self, mark: Mark) -> Bool {
   mark.logger >= @loggers.size or @loggers[mark.logger].falls_short_of(mark)
 }
 
+// Whether a log has a lift whose sender isn't here, even if another logger has its id. A removed
+// logger's mark alone is harmless, and a killed `add-logger` may leave one.
+pub fn Counters.lacks_a_sender(self, lifts: [LoggedLift], marks: [Mark]) -> Bool {
+  proved require every mark in marks { mark.logger < @loggers.size }
+  claim result == @tally().lacks_a_sender(lifts, marks)
+
+  outdated = marks.filter(mark => @loggers[mark.logger].is_newer_than(mark))
+  lifts.any(lift => not @has_id(lift.logger) or outdated.any(mark => mark.logger == lift.logger))
+}
+
 // The counts of all the loggers together.
 pub fn Counters.report(self) -> Text {
   // Each class has the sum of the loggers' counts, and the total is how many numbers they include.

@@ -117,6 +117,15 @@ pub spec fn CraneTally.falls_short_of(self, mark: Mark) -> Bool {
   mark.logger >= @loggers.size or @loggers[mark.logger].falls_short_of(mark)
 }
 
+// One of a log's lifts has an id that's now no logger's, or a newer logger's than the log's mark.
+pub spec fn CraneTally.lacks_a_sender(self, lifts: [LoggedLift], marks: [Mark]) -> Bool {
+  any lift in lifts {
+    not @has_id(lift.logger) or any mark in marks {
+      mark.logger == lift.logger and @loggers[lift.logger].is_newer_than(mark)
+    }
+  }
+}
+
 // Each logger has its mark. Only a new store goes without.
 pub spec fn CraneTally.is_marked_by(self, marks: [Mark]) -> Bool {
   if marks.is_empty() { return @is_new() }

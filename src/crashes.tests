@@ -7,7 +7,7 @@ import ./checksum
 import ./lift_log { entry_size }
 import ./scenes {
   add_logger, contents, counters, expect_loggers, expect_totals, killed_at_each_operation, log,
-  record, record_for, remove, remove_logger, use_up_ids, with_store,
+  record, record_for, remove, remove_logger, start_with_no_new_ids, use_up_ids, with_store,
 }
 
 with scenarios
@@ -298,5 +298,22 @@ test "wherever taking a removed logger's id is killed, the new one's lifts can't
     write_file(counters, older)
     totals = run_command("totals crane")
     expect totals.exit_code == 3 and totals.stderr.contains("older")
+  })
+}
+
+test "a kill at any point of a removal, and another as its id is reused, raises no alarm" {
+  set_time_limit(120s)
+  with_store(() => {
+    start_with_no_new_ids()
+    leave_empty_logger()
+    _ = killed_at_each_operation(40, () => run_command("remove-logger crane b").stdout)
+    if has_empty_logger() { return }
+    _ = killed_at_each_operation(40, () => run_command("add-logger crane d").stdout)
+    expect_totals(1, 0, 1)
+
+    add_logger("d")
+    expect record_for("d", lifts[1]) == CommandResult { stdout: "recorded 2\n" }
+    expect_totals(0, 1, 0, logger: "d")
+    expect_totals(1, 1, 1)
   })
 }

@@ -301,6 +301,19 @@ test "the counters from before a removal undo it, and that logger's lifts can't 
   })
 }
 
+test "a removed logger's lift is reported in the same words if it's the counters that are older" {
+  with_store(() => {
+    add_logger("b")
+    with_b = contents(counters)
+    remove_logger("b")
+    without_b = contents(counters)
+    write_file(counters, with_b)
+    expect record_for("b", "1 1\n").exit_code == 0
+    write_file(counters, without_b)
+    expect_every_command_refused(removed_logger)
+  })
+}
+
 test "the log from before a removal moves no lift, and brings no logger back" {
   with_store(() => {
     for name in ["b", "c"] { add_logger(name) }

@@ -7,6 +7,6 @@ import ./lift { Sequence }
 import ./logger { LoggerId }
 
 // `number` is the logger's highest. If it has no lifts, that's its generation instead, which shows
-// up counters that still have an earlier logger with its id.
+// up counters that have an earlier or a later logger with its id.
 pub data Mark { logger: LoggerId, number: Sequence, total: Total }
 pub type Total = Int where it >= 0

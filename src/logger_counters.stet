@@ -152,6 +152,11 @@ pub fn LoggerCounters.falls_short_of(self, mark: Mark) -> Bool {
   @total() < mark.total or not @included.contains(mark.number)
 }
 
+// Whether it has taken the id of the mark's logger. One that had lifts can't have been removed.
+pub fn LoggerCounters.is_newer_than(self, mark: Mark) -> Bool {
+  mark.total == 0 and @generation > mark.number
+}
+
 pub fn LoggerCounters.total(self) -> Int { @counts.sum(count => Int(count)) }
 
 // A line such as "original: 6 counted, from 1 to 9, missing 5 7-8". A removed logger has none.

@@ -1,14 +1,11 @@
 // These tests compare the real main with a plain model, and run several copies of it at once.
-import bytes
 import tasks
 import server/scenarios {
   CommandResult, check_concurrent, kill, power_loss, run_command, start_command, wait, write_file,
 }
-import ./checksum
-import ./counters { Counters }
 import ./scenes {
   add_logger, contents, expect_loggers, expect_totals, failure, log, record, record_for,
-  remove_logger, with_machine, with_store,
+  remove_logger, start_with_no_new_ids, with_machine, with_store,
 }
 
 with scenarios
@@ -89,17 +86,6 @@ fn input_for(sent: Sent) -> Text {
 fn expect_totals_of(loads: [Load], logger: Str?) {
   counts = [0, 1, 2].map(class => loads.count(load => load.class == class))
   expect_totals(counts[0], counts[1], counts[2], logger)
-}
-
-// Leaves the counters as `use_up_ids(99)` would, which is too slow to repeat for each input.
-fn start_with_no_new_ids() {
-  var used = Counters.new([2.5, 5])
-  for _ in 0..99 {
-    used.add_logger("mistake")
-    used.remove_logger("mistake") catch _ { panic("it was just added") }
-  }
-
-  write_file(scenes.counters, checksum.append_to(bytes.encode(used)))
 }
 
 test "several loggers agree with a map for each" (steps: CraneSteps, reuses_ids: Bool) {

@@ -15,20 +15,21 @@ pub spec fn Files.has(self, logger: Int, number: Int) -> Bool {
   @saved.has(logger, number) or has_number(sent_by(logger, lifts_in(@log)), number)
 }
 
-pub spec fn Files.have_older_counters(self) -> Bool {
+// One of the files is an older copy, and they can't be used together.
+pub spec fn Files.are_mismatched(self) -> Bool {
   (any mark in marks_in(@log) { @saved.falls_short_of(mark) })
-    or (any lift in lifts_in(@log) { not @saved.has_id(lift.logger) })
+    or @saved.lacks_a_sender(lifts_in(@log), marks_in(@log))
 }
 
 // The files stand for just this tally, and aren't refused.
 pub spec fn Files.open_as(self, expected: CraneTally) -> Bool {
-  @tally() == expected and not @have_older_counters()
+  @tally() == expected and not @are_mismatched()
 }
 
 // If the counters were deleted, or replaced by any that are behind them, the log would show it.
 pub spec fn Files.would_show_lost_counters(self) -> Bool {
   (@tally().is_new() or not @log.is_empty()) and every other: CraneTally {
-    if other.is_behind(@saved) { @with_saved(other).have_older_counters() }
+    if other.is_behind(@saved) { @with_saved(other).are_mismatched() }
   }
 }
 
@@ -74,7 +75,7 @@ pub proof fn adding_a_logger_changes_no_count(
   saved: CraneTally,
   marks: [Mark],
 ) {
-  require not files.have_older_counters(),
+  require not files.are_mismatched(),
     saved == files.tally().plus_logger(name),
     saved.is_marked_by(marks)
   require files.saved.loggers.size >= 1, files.tally().has_room(), files.tally().hides_no_lift()
@@ -96,7 +97,7 @@ pub proof fn removing_a_logger_changes_no_count(
   saved: CraneTally,
   marks: [Mark],
 ) {
-  require not files.have_older_counters(),
+  require not files.are_mismatched(),
     saved == files.tally().minus_logger(name),
     saved.is_marked_by(marks)
   require saved.hides_no_lift()

@@ -1,8 +1,11 @@
 // Helpers for the tests that run the real main on a simulated machine.
+import bytes
 import sim
 import server/scenarios {
   CommandResult, kill, main_host, read_file_bytes, run_command, start_command, wait, write_file,
 }
+import ./checksum
+import ./counters as counting
 import ./main
 
 pub const log = "crane/log"
@@ -38,6 +41,17 @@ pub fn use_up_ids(count: Int) {
     add_logger("mistake")
     remove_logger("mistake")
   }
+}
+
+// Leaves the counters as `use_up_ids(99)` would, which is too slow to repeat for each input.
+pub fn start_with_no_new_ids() {
+  var used = counting.Counters.new([2.5, 5])
+  for _ in 0..99 {
+    used.add_logger("mistake")
+    used.remove_logger("mistake") catch _ { panic("it was just added") }
+  }
+
+  write_file(counters, checksum.append_to(bytes.encode(used)))
 }
 
 pub fn failure(message: Str) -> CommandResult {

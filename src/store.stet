@@ -25,6 +25,7 @@ pub table Problem  | message: LogLine {
   missing_counters | "there's a log here, but the counters file is missing"
   older_counters   | "the counters file is older than the log, and lacks lifts that were trimmed"
   lost_logger      | "the counters file is older than the log, and lacks a logger that was added"
+  removed_logger   | "the log has a removed logger's lift, so it or the counters are an older copy"
   missing_log      | "the log is missing"
   too_many_loggers | "a store can't have more than 100 loggers"
 }
@@ -300,7 +301,7 @@ pub fn Store.add_logger(edit self, name: LoggerName) {
       } else {
         files_now(found).open_as(found.tally().plus_logger(name))
           and files_now(found).would_show_lost_counters()
-          and files_now(found).with_saved(found.saved).have_older_counters()
+          and files_now(found).with_saved(found.saved).are_mismatched()
       }
   }
 
@@ -432,27 +433,30 @@ fn Store.load(self) -> Contents {
       and result.files.open_as(result.counters.tally())
   }
 
-  // Nothing in the log stops the store from opening, but an entry that shows the counters to be
-  // older.
+  // Nothing in the log stops the store from opening, but an entry that shows either file to be
+  // an older copy.
   claim if fails {
     Store.load_counters failed _
       or io.read failed _
       or (last Store.load_counters returned saved
         and last io.read(_, _) returned log
-        and Files { saved: saved.tally(), log }.have_older_counters())
+        and Files { saved: saved.tally(), log }.are_mismatched())
   }
 
   saved = @load_counters()
   log = io.read(@log_path()) catch io.Error { reason: :missing, .. } { fail Problem.missing_log }
   logged = lift_log.decode(log)
-  if logged.lifts.any(lift => not saved.has_id(lift.logger))
-      or logged.marks.any(mark => mark.logger >= saved.loggers.size) {
-    fail Problem.lost_logger
+  if logged.marks.first_where(mark => saved.falls_short_of(mark)) is some(unmet) {
+    lacks_logger = unmet.total == 0
+      or logged.lifts.any(lift => not saved.has_id(lift.logger))
+      or logged.marks.any(mark => mark.logger >= saved.loggers.size)
+    fail if lacks_logger { Problem.lost_logger } else { Problem.older_counters }
   }
 
-  if logged.marks.first_where(mark => saved.falls_short_of(mark)) is some(unmet) {
-    fail if unmet.total == 0 { Problem.lost_logger } else { Problem.older_counters }
-  }
+  if logged.lifts.any(lift => lift.logger >= saved.loggers.size) { fail Problem.lost_logger }
+
+  // These counters meet every mark and have every id, so they may well be the latest.
+  if saved.lacks_a_sender(logged.lifts, logged.marks) { fail Problem.removed_logger }
 
   saved_marks = saved.marks()
   spec files = Files { saved: saved.tally(), log }

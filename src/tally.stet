@@ -73,6 +73,11 @@ pub spec fn Tally.falls_short_of(self, mark: Mark) -> Bool {
   @numbers.size() < mark.total or not @numbers.has(mark.number)
 }
 
+// It's a later logger's than the one that the mark was made for.
+pub spec fn Tally.is_newer_than(self, mark: Mark) -> Bool {
+  mark.total == 0 and @generation > mark.number
+}
+
 // The mark has this tally's total, and one of its numbers, or its generation if it has none.
 pub spec fn Tally.is_marked_by(self, mark: Mark) -> Bool {
   mark.total == @numbers.size()
