@@ -4,7 +4,7 @@ import server/scenarios {
 }
 import ./scenes {
   add_logger, contents, counters, expect_loggers, expect_totals, failure, log, record, record_for,
-  remove_logger, use_up_ids, with_machine, with_store,
+  remove, remove_logger, use_up_ids, with_machine, with_store,
 }
 
 with scenarios
@@ -317,16 +317,48 @@ test "a recorder goes on if its name is added again before its next lift" {
   })
 }
 
-test "removing a logger keeps a suspect log" {
+fn expect_removal_refused_as_suspect() {
+  files = [log, counters, kept_log]
+  before = files.map(file => read_file_bytes(file))
+  expect run_command("remove-logger crane b") == failure(
+    "no logger can be removed while the log is suspect or a kept log is in the folder. "
+      + "First run checkpoint, send recent lifts again, and then delete each suspect-N.log."
+  )
+  expect files.map(file => read_file_bytes(file)) == before
+}
+
+test "a logger can't be removed while damage hides its lift" {
   with_store(() => {
     add_logger("b")
-    expect record_for("original", "1 1\n").exit_code == 0
-    damaged = "x".repeat(30).bytes + contents(log)
-    write_file(log, damaged)
-    removed = run_command("remove-logger crane b")
-    expect removed.exit_code == 0 and removed.stdout == ""
-    expect removed.stderr.contains("suspect-1.log") and contents(kept_log) == damaged
-    expect run_command("loggers crane").stdout == "original: 1 counted, from 1 to 1, missing none\n"
+    expect record_for("b", "1 7\n").exit_code == 0
+    var damaged = contents(log)
+    damaged[damaged.size - 10] ^= 1
+    write_file(log, each(damaged, copy "a failing disk has left only this junk in the log\n".bytes))
+    expect_removal_refused_as_suspect()
+
+    expect run_command("checkpoint crane").stderr.contains("suspect-1.log")
+    expect_removal_refused_as_suspect()
+
+    expect record_for("b", "1 7\n") == CommandResult { stdout: "recorded 1\n" }
+    expect run_command("remove-logger crane b")
+      == failure("the logger named b has lifts, so it can't be removed")
+    remove(kept_log)
+    expect_totals(0, 0, 1, logger: "b")
+  })
+}
+
+test "a logger that's added beside a suspect log can be removed once the kept log is deleted" {
+  with_store(() => {
+    expect record("1 1\n").exit_code == 0
+    write_file(log, "x".repeat(30).bytes + contents(log))
+    expect run_command("add-logger crane b").exit_code == 0
+    expect_removal_refused_as_suspect()
+
+    remove(kept_log)
+    write_file("crane/suspect-notes.log", "not a kept log")
+    write_file(log, contents(log) + "x".repeat(each(0, 20)).bytes)  // A kill may leave this much.
+    remove_logger("b")
+    expect_loggers(["original: 1 counted, from 1 to 1, missing none"])
   })
 }
 
