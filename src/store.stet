@@ -77,6 +77,15 @@ pub type Store { folder: Path, synced_batches: List<u8> = [] }
     }
   }
 
+  // No counters are saved without one of the store's loggers while `totals` would warn.
+  claim every pub method {
+    before Store.save_counters(_, folded) {
+      files_found() is some(found) and every id: LoggerId {
+        if found.saved.has_id(id) and not folded.tally().has_id(id) { is_all_clear(found) }
+      }
+    }
+  }
+
 // Each warning of a suspect log ends with this.
 pub const advice: LogLine = "Lifts may have been lost, so send recent lifts again."
 
@@ -390,6 +399,7 @@ pub fn Store.totals(self) -> Totals {
     files_found() is some(found)
       and found.open_as(result.counters.tally())
       and result.has_suspect_log == is_suspect(found.log)
+      and is_all_clear(found) == (not result.has_suspect_log and result.kept_logs.is_empty())
   }
 
   _lock = @lock()
@@ -397,7 +407,7 @@ pub fn Store.totals(self) -> Totals {
   Totals {
     counters: contents.counters,
     has_suspect_log: contents.has_suspect_log,
-    kept_logs: kept_logs.among(io.list_names(@folder)),
+    kept_logs: @find_kept_logs(),
   }
 }
 
@@ -416,6 +426,8 @@ fn Store.counters_path(self) -> Path { "{@folder}/counters" }
 fn Store.log_path(self) -> Path { "{@folder}/log" }
 
 fn Store.kept_log_path(self, number: Int) -> Path { "{@folder}/{kept_logs.name(number)}" }
+
+fn Store.find_kept_logs(self) -> List<Text> { kept_logs.among(io.list_names(@folder)) }
 
 fn Store.load(self) -> Contents {
   claim never uses files except [files.read]
@@ -603,6 +615,11 @@ spec fn files_now(found: Files) -> Files {
   kept = if last Store.trim_log(_, marks) returned _ { trimmed_bytes(marks) } else { found.log }
   added = if last Store.append(_, batch) returned _ { batch } else { [] }
   Files { saved, log: kept + added }
+}
+
+// The log isn't suspect, and this call has looked for kept logs and found none.
+spec fn is_all_clear(found: Files) -> Bool {
+  not is_suspect(found.log) and last Store.find_kept_logs returned kept and kept.is_empty()
 }
 
 // The logger that this call is recording for.
