@@ -40,11 +40,13 @@ None.
     changes no count.
 15. A command that's refused over its logger changes nothing. That's a name that was never added, a
     `record` that starts with no `--logger` once there are several, a 101st logger, or the removal
-    of `original` or of a logger that has lifts. A removed name counts as one that was never added.
+    of `original`, of a logger that has lifts, or against rule 18. A removed name counts as one that
+    was never added.
 16. Once `remove-logger` exits with 0, the removal is on the disk. A kill leaves the logger removed
     or not, and changes no count.
 17. After a new logger is added and at once removed, `totals` and `loggers` print just what they did
     before.
+18. No logger is removed while `totals` would warn, even one that was just added.
 
 The owner has accepted two exceptions:
 - **A, a lost mark.** A lift may move to another logger where the counters or the log are an older
@@ -57,14 +59,13 @@ The owner has accepted two exceptions:
   `duplicate`. So a logger whose numbering starts over has to be added under a new name.
 - A logger can't be renamed, and one that has lifts is never removable.
 - Any lift that `loggers` counts stops its logger's removal, even if it was never confirmed. One
-  that damage to the log has taken doesn't.
+  that damage to the log has taken doesn't, once `totals` has nothing to warn of.
 - A running `record` goes by its logger's name. If that's removed and added again before it next has
   lifts, it records them for the new logger.
-- Adding a new logger or removing one takes a checkpoint, so it keeps a suspect log and warns as
-  `checkpoint` does. Adding one that's already there leaves even a suspect log as it is, with no
-  warning.
+- Adding a new logger takes a checkpoint, so it keeps a suspect log and warns as `checkpoint` does.
+  Adding one that's already there leaves even a suspect log as it is, with no warning.
 - Damage that stops every command is reported ahead of a refusal over a logger. Such a refusal exits
-  with 3 even if the log is suspect, and doesn't warn of that.
+  with 3 even if the log is suspect, and doesn't warn of that. Rule 18's refusal comes last of all.
 - A weight that's exactly on a limit is in the lighter class, and those above the last limit have a
   class of their own. The limits can't be changed.
 - A log is kept under the lowest free number. Only names like `suspect-1.log`, with a plain number

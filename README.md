@@ -54,8 +54,11 @@ the lifts from before there were loggers.
 - Only a logger with no lifts can be removed, since a confirmed lift is never lost. Any other is
   refused, and so are `original` and a name that isn't there, even if it was just removed. A refusal
   changes nothing.
-- Its name is then refused as if it had never been added, even by a `record` that's already running,
-  when that next has lifts. If only `original` is left, `record` needs no `--logger`.
+- No logger can be removed while the log is suspect or a kept log is in the folder, since the damage
+  may hide its lifts. First run `checkpoint`, send each logger's recent lifts again, and then delete
+  the kept logs.
+- A removed name is refused as if it had never been added, even by a `record` that's already
+  running, when that next has lifts. If only `original` is left, `record` needs no `--logger`.
 - It doesn't count toward the 100. Its name may be added again, and then comes last.
 
 ## How it works
@@ -90,12 +93,12 @@ A kill or a power cut loses no confirmed lift, but a failing disk or a careless 
 **A log is suspect** if it has a bad entry of full length (21 bytes), or that much junk. A kill
 never leaves one, but a power cut may raise a false alarm. The store still opens, and every intact
 entry counts.
-- Before `record`, `checkpoint`, `add-logger` or `remove-logger` trims a suspect log, it keeps it in
-  the folder as `suspect-1.log`, or the next free number, warns, and goes on. If it can't keep it,
-  it trims nothing and exits with 3. A kill may leave the same log kept twice.
+- Before `record`, `checkpoint` or `add-logger` trims a suspect log, it keeps it in the folder as
+  `suspect-1.log`, or the next free number, warns, and goes on. If it can't keep it, it trims
+  nothing and exits with 3. A kill may leave the same log kept twice.
 - While the log is suspect or a kept log is in the folder, `totals` and `loggers` print as usual,
-  warn, and exit with 1. Send each logger's recent lifts again, and then delete the kept logs. A log
-  may have held 10,000 lifts or more.
+  warn, and exit with 1, and `remove-logger` is refused. Send each logger's recent lifts again, and
+  then delete the kept logs. A log may have held 10,000 lifts or more.
 
 **Every command stops** with exit code 3, and changes nothing, if:
 - the counters fail their checksum, can't be decoded, or don't add up to the numbers that they

@@ -39,7 +39,7 @@ type CountersV1 { limits: Limits, counts: List<Size>, included: SequenceSet }
 pub CountersV1 is Bytes
 
 pub type NoSuchLogger = unknown(LoggerName) | unnamed
-pub type Unremovable = is_original | has_lifts(LoggerName)
+pub type Unremovable = is_original | has_lifts(LoggerName) | may_have_lost_lifts
 
 pub fn Counters.new(limits: Limits) -> Counters {
   claim result.limits == limits and result.tally().loggers == [Tally.empty(original, limits, 0)]

@@ -64,6 +64,12 @@ const exit_rejected: u8 = 1
 const exit_suspect: u8 = 1
 const exit_failed: u8 = 3
 
+const removal_has_to_wait: LogLine =
+  "no logger can be removed while the log is suspect or a kept log is in the folder."
+
+const steps_before_removal: LogLine =
+  "First run checkpoint, send recent lifts again, and then delete each suspect-N.log."
+
 // Records whatever has arrived as one batch, so a long backlog shares its syncs, and a sender that
 // waits for each confirmation gets it at once. Returns false if a line was rejected.
 fn record_input(edit store: Store, options: Recording) -> Bool {
@@ -260,6 +266,8 @@ fn main() -> u8 {
         io.report(exit_failed, "lifts: the logger named original can't be removed")
       Unremovable(:has_lifts(name)) =>
         io.report(exit_failed, "lifts: the logger named {name} has lifts, so it can't be removed")
+      Unremovable(:may_have_lost_lifts) =>
+        io.report(exit_failed, "lifts: {removal_has_to_wait} {steps_before_removal}")
       io.Error(reason) => io.report(exit_failed, "lifts: {reason}")
     }
   }

@@ -8,7 +8,7 @@ import bytes
 import io
 import ./checksum
 import ./classes { Limits }
-import ./counters { Counters }
+import ./counters { Counters, Unremovable }
 import ./crane_tally { CraneTally }
 import ./kept_logs
 import ./lift { Lift, LoggedLift, logged_for }
@@ -355,6 +355,7 @@ pub fn Store.remove_logger(edit self, name: LoggerName) {
     Store.keep_log,
     Store.save_counters,
     Store.trim_log,
+    io.list_names,
   ]
 
   claim before Counters.remove_logger(_, removed) { removed == name }
@@ -370,17 +371,23 @@ pub fn Store.remove_logger(edit self, name: LoggerName) {
       and files_now(found).would_show_lost_counters()
   }
 
-  // A store that can be opened and written refuses no other removal.
+  // A store that can be read and written refuses no other removal, unless `totals` would warn.
   claim if fails {
     Store.lock failed _
       or Store.load failed _
+      or Store.find_kept_logs failed _
       or has_failed_to_write()
       or (files_found() is some(found) and not found.tally().may_remove(name))
+      or (has_found_cause_to_warn() and not has_written())
   }
 
   _lock = @lock()
   var contents = @load()
   contents.counters.remove_logger(name)
+  if contents.has_suspect_log or not @find_kept_logs().is_empty() {
+    fail Unremovable.may_have_lost_lifts
+  }
+
   proof on_disk.removing_a_logger_changes_no_count(
     contents.files,
     name,
@@ -620,6 +627,11 @@ spec fn files_now(found: Files) -> Files {
 // The log isn't suspect, and this call has looked for kept logs and found none.
 spec fn is_all_clear(found: Files) -> Bool {
   not is_suspect(found.log) and last Store.find_kept_logs returned kept and kept.is_empty()
+}
+
+spec fn has_found_cause_to_warn() -> Bool {
+  (files_found() is some(found) and is_suspect(found.log))
+    or (last Store.find_kept_logs returned kept and not kept.is_empty())
 }
 
 // The logger that this call is recording for.

@@ -286,6 +286,22 @@ test "whatever the damage, each intact entry counts for its own logger" (harms: 
   })
 }
 
+test "whatever the damage, an empty logger is removed just if `totals` doesn't warn" (
+  harms: Harms,
+  is_trimmed: Bool,
+) {
+  with_store(() => {
+    add_logger("b")
+    expect record_for("original", lines(0, 3)).exit_code == 0
+    write_file(log, harmed(contents(log), harms))
+    if is_trimmed { expect run_command("checkpoint crane").exit_code == 0 }
+
+    warns = is_warning(run_command("totals crane").stderr)
+    expect run_command("remove-logger crane b").exit_code == if warns { 3 } else { 0 }
+    expect run_command("loggers crane").stdout.contains("\nb: ") == warns
+  })
+}
+
 test "any damage is warned of and kept, unless it leaves only whole entries and a short end" (
   sizes: BatchSizes,
   harms: Harms,
