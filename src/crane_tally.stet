@@ -160,6 +160,18 @@ pub proof fn a_mistake_can_be_undone(crane: CraneTally, name: LoggerName) {
   }
 }
 
+// Beside the marks that they made, counters lack no sender but one whose id is no logger's.
+pub proof fn a_marked_logger_may_send(
+  crane: CraneTally,
+  marks: [Mark],
+  earlier: [LoggedLift],
+  added: [LoggedLift],
+) {
+  require crane.is_marked_by(marks), not crane.lacks_a_sender(earlier, marks)
+  require every lift in added { crane.has_id(lift.logger) }
+  claim not crane.lacks_a_sender(earlier + added, marks)
+}
+
 // ## What tally.stet proves of one logger holds for the crane
 
 pub proof fn every_lift_is_counted(crane: CraneTally, lifts: [LoggedLift]) {

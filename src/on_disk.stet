@@ -26,6 +26,10 @@ pub spec fn Files.open_as(self, expected: CraneTally) -> Bool {
   @tally() == expected and not @are_mismatched()
 }
 
+// The log is whole and has just the counters' marks. After a removed logger's mark, a newer one's
+// lift would look like the removed one's.
+pub spec fn Files.are_ready(self) -> Bool { is_whole(@log) and @saved.is_marked_by(marks_in(@log)) }
+
 // If the counters were deleted, or replaced by any that are behind them, the log would show it.
 pub spec fn Files.would_show_lost_counters(self) -> Bool {
   (@tally().is_new() or not @log.is_empty()) and every other: CraneTally {
@@ -108,8 +112,8 @@ pub proof fn removing_a_logger_changes_no_count(
   crane_tally.repeats_change_nothing(saved, lifts_in(files.log))
 }
 
-// Logging just the new lifts adds all that were sent, whether that follows a checkpoint or a whole
-// log.
+// Logging just the new lifts adds all that were sent, whether that follows a checkpoint or a log
+// that needs no recovery.
 pub proof fn recording_is_safe(
   files: Files,
   loaded: CraneTally,
@@ -124,12 +128,25 @@ pub proof fn recording_is_safe(
   spec recovered = files.with_saved(loaded).trimmed(marks)
   claim files.with_saved(loaded).open_as(files.tally()) and recovered.open_as(files.tally())
   claim recovered.accept(batch, sent, files.tally().plus_all(sent))
-  claim if is_whole(files.log) { files.accept(batch, sent, files.tally().plus_all(sent)) }
+  claim if files.are_ready() { files.accept(batch, sent, files.tally().plus_all(sent)) }
 
   a_checkpoint_changes_nothing(files, loaded, marks)
   lift_log.marks_read_back(marks)
   a_batch_adds_its_lifts(recovered, loaded, logger, lifts)
-  if is_whole(files.log) { a_batch_adds_its_lifts(files, loaded, logger, lifts) }
+  if files.are_ready() { a_batch_adds_its_lifts(files, loaded, logger, lifts) }
+}
+
+// Files that stand for a batch more have each of its numbers, and all that they had before.
+pub proof fn no_number_is_missing(found: Files, now: Files, logger: LoggerId, lifts: [Lift]) {
+  require not found.are_mismatched(), found.saved.has_id(logger)
+  require now.tally() == found.tally().plus_all(logged_for(logger, lifts))
+  claim every number: Int {
+    every id: LoggerId {
+      if (id == logger and has_number(lifts, number)) or found.has(id, number) {
+        now.has(id, number)
+      }
+    }
+  }
 }
 
 // A log that starts with its counters' marks shows their loss, whatever has been added since.
@@ -146,7 +163,7 @@ pub spec fn Files.accept(self, batch: [u8], sent: [LoggedLift], expected: CraneT
 }
 
 proof fn a_batch_adds_its_lifts(files: Files, loaded: CraneTally, logger: LoggerId, lifts: [Lift]) {
-  require is_whole(files.log), files.open_as(loaded), loaded.has_id(logger)
+  require files.are_ready(), files.open_as(loaded), loaded.has_id(logger)
 
   spec sent = logged_for(logger, lifts)
   spec batch = batch_bytes(loaded.new_among(logger, lifts))
@@ -154,6 +171,7 @@ proof fn a_batch_adds_its_lifts(files: Files, loaded: CraneTally, logger: Logger
   claim files.survive_a_crash_in(batch, sent)
 
   new = loaded.new_among(logger, lifts)
+  crane_tally.a_marked_logger_may_send(files.saved, marks_in(files.log), lifts_in(files.log), new)
   lift_log.a_batch_reads_back(files.log, new)
   crane_tally.batches_add_up(files.saved, lifts_in(files.log), new)
   crane_tally.only_new_lifts_matter(loaded, logger, lifts)
@@ -165,6 +183,12 @@ proof fn a_batch_adds_its_lifts(files: Files, loaded: CraneTally, logger: Logger
     }
   } by {
     lift_log.a_torn_batch_does_no_harm(files.log, new, torn)
+    crane_tally.a_marked_logger_may_send(
+      files.saved,
+      marks_in(files.log),
+      lifts_in(files.log),
+      lifts_in(torn),
+    )
     crane_tally.batches_add_up(files.saved, lifts_in(files.log), lifts_in(torn))
     crane_tally.sending_again_counts_once(files.tally(), logger, lifts, lifts_in(torn))
   }

@@ -12,7 +12,7 @@ import ./counters { Counters, Unremovable }
 import ./crane_tally { CraneTally }
 import ./kept_logs
 import ./lift { Lift, LoggedLift, logged_for }
-import ./lift_log { batch_bytes, is_suspect, is_whole, lifts_in, trimmed_bytes }
+import ./lift_log { batch_bytes, is_suspect, is_whole, lifts_in, marks_in, trimmed_bytes }
 import ./log_mark { Mark }
 import ./logger { LoggerId, LoggerName, original }
 import ./on_disk { Files }
@@ -32,7 +32,7 @@ pub table Problem  | message: LogLine {
 
 // `synced_batches` is what this Store has itself appended and synced since its last checkpoint.
 pub type Store { folder: Path, synced_batches: List<u8> = [] }
-  claim is_whole(@synced_batches)
+  claim is_whole(@synced_batches) and marks_in(@synced_batches).is_empty()
 
   // A method that edits the Store takes the lock, and loads the files once, before anything else.
   claim every pub method {
@@ -220,6 +220,7 @@ pub fn Store.record(
   var contents = @load()
   logger = contents.counters.id_of(name)
   spec loaded = contents.counters.tally()
+  prove contents.files.saved.means(name, logger)
   proof on_disk.recording_is_safe(contents.files, loaded, contents.marks, logger, lifts)
   proof lift_log.marks_stay(contents.saved_marks, @synced_batches)
 
@@ -260,6 +261,7 @@ pub fn Store.record(
   @append(lift_log.encode_batch(new_lifts))
   prove identical(files_now(contents.files), ready.appended(due))  // That's all that was added.
   proof on_disk.marks_show_lost_counters(files_now(contents.files), marks_now(), @synced_batches)
+  proof on_disk.no_number_is_missing(contents.files, files_now(contents.files), logger, lifts)
   are_new
 }
 
@@ -568,7 +570,7 @@ fn Store.trim_log(edit self, marks: [Mark]) {
 }
 
 fn Store.append(edit self, batch: [u8]) {
-  proved require is_whole(@synced_batches + batch)
+  proved require is_whole(@synced_batches + batch), marks_in(@synced_batches + batch).is_empty()
   claim never uses files except [io.open_to_write, io.File.add, io.File.sync]
   claim before io.open_to_write(path, create, durable) {
     path == (old self).log_path() and create and durable
