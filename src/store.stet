@@ -43,6 +43,11 @@ pub type Store { folder: Path, synced_batches: List<u8> = [] }
     before Store.append(_, _) { may_write() }
   }
 
+  // Each batch reads the whole log again, so none is added to a log that has 10,000 lifts.
+  claim every pub method {
+    before Store.append(store, _) { store.synced_batches.size < 10_000 * lift_log.entry_size }
+  }
+
   // Neither step of a checkpoint changes what the files stand for, except by a logger that's being
   // added or removed. So a kill may come at any point.
   claim every pub method {
