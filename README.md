@@ -78,10 +78,12 @@ leaves its id's place and mark, so no entry changes its meaning. Only once all 1
 used does a new logger take a removed one's. It then gets a higher *generation* than any before it,
 which its mark has until it has lifts. So a log's marks say which of them sent its lifts.
 
-`record` takes a checkpoint before a batch if the log has 10,000 lifts (`--checkpoint-after N`), or
-holds anything other than the counters' marks followed by this run's own lifts. That's all there is
-to recovery, so recovery is as safe to kill as a checkpoint is. It's also how a log from before
-there were marks, or an empty file, gets them.
+`record` takes a checkpoint before a batch if the log has 10,000 lifts, or N with a lower
+`--checkpoint-after N`. A higher N acts as 10,000, since every batch reads the whole log.
+
+It also takes one if the log holds anything other than the counters' marks followed by this run's
+own lifts. That's all there is to recovery, so recovery is as safe to kill as a checkpoint is. It's
+also how a log from before there were marks, or an empty file, gets them.
 
 Ten million lifts in order take about 3 seconds, and a million in any order about as long. Each gap
 in any logger's numbers adds 8 to 14 bytes to `counters`, which every batch reads. So if they skip
@@ -173,7 +175,7 @@ each goes under its own logger.
   - removing `original`, an unknown name, or a logger that the store holds a lift for. A lift that
     damage has taken from the log doesn't stop a removal.
 - A batch is added only to a log that has just the counters' marks, if any, and batches that this
-  run has synced.
+  run has synced. Those hold fewer than 10,000 lifts.
 - A batch, a checkpoint, `add-logger` or `remove-logger` writes nothing unless both files have just
   loaded, and nothing more once one of its writes has failed.
 - `init` saves counters only where it found none and an empty log, and they start at zero.

@@ -26,8 +26,10 @@ type Command =
   | loggers(folder: cli.File)
 
 data Recording {
-  logger: LoggerName?,                   // whose lifts they are, needed once there are several
-  checkpoint_after: LiftCount = 10_000,  // take a checkpoint once the log has this many lifts
+  // whose lifts they are, needed once there are several
+  logger: LoggerName?,
+  // take a checkpoint once the log has this many lifts, or 10000 if that comes sooner
+  checkpoint_after: LiftCount = 10_000,
 }
 
 data Selection {

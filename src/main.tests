@@ -5,7 +5,7 @@ import server/scenarios {
 }
 import ./lift_log { entry_size }
 import ./log_mark { Mark }
-import ./scenes { contents, expect_totals, failure, log, record, with_machine, with_store }
+import ./scenes { contents, expect_totals, failure, lines, log, record, with_machine, with_store }
 
 with scenarios
 
@@ -101,6 +101,20 @@ test "a recorder takes a checkpoint once the log has as many lifts as it was tol
     }
 
     expect_totals(5, 0, 0)
+  })
+}
+
+test "a checkpoint comes at 10,000 lifts, however many more were asked for, as the help says" {
+  with_store(() => {
+    expect run_command("record --help").stdout.contains("or 10000 if that comes sooner")
+    recorder = start_command("record crane --checkpoint-after {each(10_001, Int.max_value())}")
+    for (from, to, entries) in [(0, 9999, 9999), (9999, 10_000, 10_000), (10_000, 10_001, 2)] {
+      recorder.type_text(lines(from, to))
+      expect becomes_true(1s, () => recorder.stdout().ends_with("recorded {to - 1}\n"))
+      expect contents(log).size == entries * entry_size
+    }
+
+    expect_totals(10_001, 0, 0)
   })
 }
 

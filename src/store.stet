@@ -91,6 +91,9 @@ pub type Store { folder: Path, synced_batches: List<u8> = [] }
     }
   }
 
+// A log with this many lifts gets a checkpoint, however rarely one was asked for.
+const full_log_lifts = 10_000
+
 // Each warning of a suspect log ends with this.
 pub const advice: LogLine = "Lifts may have been lost, so send recent lifts again."
 
@@ -146,7 +149,7 @@ pub fn Store.init(self, limits: Limits) {
 
 // Logs the lifts that are new for the named logger, and returns for each lift whether it was. Once
 // this returns, all of them are on the disk and may be confirmed. It first takes a checkpoint if
-// the log has `checkpoint_after` lifts, or needs recovery.
+// the log has `checkpoint_after` lifts, is full, or needs recovery.
 pub fn Store.record(
   edit self,
   name: LoggerName?,
@@ -234,9 +237,8 @@ pub fn Store.record(
   // is on the disk whoever wrote it, since it came by a save. A log that lacks one gets it here.
   logged = contents.log.strip_prefix(lift_log.encode_trimmed(contents.saved_marks))
   needs_recovery = logged != @synced_batches
-  if needs_recovery or @synced_batches.size / lift_log.entry_size >= checkpoint_after {
-    @save_and_trim(contents)
-  }
+  is_due = @synced_batches.size / lift_log.entry_size >= min(checkpoint_after, full_log_lifts)
+  if needs_recovery or is_due { @save_and_trim(contents) }
 
   // With a checkpoint or without, the files are now ready for the batch.
   spec ready = files_now(contents.files)
