@@ -1,11 +1,13 @@
 // These tests run the real main on a simulated machine.
 import server/scenarios {
-  CommandResult, becomes_true, check_all_or_nothing, read_file, run_command, start_command,
+  CommandResult, becomes_true, check_all_or_nothing, read_file, run_command, start_command, wait,
   write_file,
 }
 import ./lift_log { entry_size }
 import ./log_mark { Mark }
-import ./scenes { contents, expect_totals, failure, lines, log, record, with_machine, with_store }
+import ./scenes {
+  add_logger, contents, expect_totals, failure, lines, log, record, with_machine, with_store,
+}
 
 with scenarios
 
@@ -151,6 +153,45 @@ test "a line that was cut short doesn't count with the wrong weight" {
 
     expect record("17 25\n") == CommandResult { stdout: "recorded 17\n" }
     expect_totals(0, 0, 1)
+  })
+}
+
+const too_long = "the line has more than 1,024 bytes"
+
+test "a line may have 1,024 bytes before its newline, and no more" {
+  with_store(() => {
+    add_logger("b")
+    input = "{"1 7".pad_end(1024)}\n{"2 7".pad_end(1025)}\n3 2\n"
+    expect run_command("record crane --logger b --checkpoint-after 5000000", input: input)
+      == CommandResult {
+        exit_code: 1,
+        stdout: "recorded 1\nrecorded 3\n",
+        stderr: "lifts: line 2: {too_long}\n",
+      }
+
+    expect_totals(1, 0, 1)
+  })
+}
+
+test "a long line is reported once, before it ends, and no part of it counts" {
+  with_store(() => {
+    recorder = start_command("record crane")
+    recorder.type_text("1 1\n" + "2 9".pad_end(1024))
+    wait(1s)
+    expect recorder.stderr() == ""
+
+    report = "lifts: line 2: {too_long}\n"
+    recorder.type_text(" ")
+    expect becomes_true(1s, () => recorder.stderr() == report)
+
+    does_end = each(true, false)
+    recorder.type_text(" ".repeat(5000))
+    wait(1s)
+    recorder.type_text(if does_end { "3 9\n4 1\n" } else { "3 9" })
+    recorder.close_input()
+    expect recorder.wait_for_exit(1s) == 1 and recorder.stderr() == report
+    expect recorder.stdout() == if does_end { "recorded 1\nrecorded 4\n" } else { "recorded 1\n" }
+    expect_totals(1 + Int(does_end), 0, 0)
   })
 }
 
