@@ -7,6 +7,8 @@ pub data Rejection { line_number: Size, problem: Problem }
 pub data Batch { lifts: List<Lift> = [], rejections: List<Rejection> = [] }
 
 pub type Feed { unfinished_line: List<u8> = [], line_number: Size = 1 }
+  // However much input there has been, it keeps no more than one line's worth.
+  claim @unfinished_line.size <= 1024
 
 pub fn Feed.new() -> Feed { Feed {} }
 
