@@ -75,7 +75,9 @@ The owner has accepted two exceptions:
 - Older counters are reported even beside a suspect log, which is then neither kept nor trimmed.
 - Only `totals` and `loggers` warn of a log that was kept earlier, and `init` warns of nothing.
 - A bad input line is reported by its number and skipped, and the lines after it are still recorded.
-  Blank lines are ignored.
+  Blank lines are ignored, unless they're too long.
+- A line's 1,024 bytes include blanks, a carriage return and a byte-order mark. A longer one is
+  reported just once, even if it's the last and has no newline.
 - A last line with no newline is rejected, since its weight may have been cut short.
 - Sequence numbers go from 0 to 2^63 - 1. A weight may be 0, and is never rounded.
 - A number may have a plus sign or leading zeros, and a weight an exponent, as in `+007 1e3`. The

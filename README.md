@@ -23,6 +23,8 @@ called `lifts` here.
 - `record` reads lines of `SEQUENCE WEIGHT`, in any order, and can be left running. A whole line of
   `recorded N` or `duplicate N` confirms that lift N is on the disk. Send again any lift that got
   neither.
+- A line with more than 1,024 bytes before its newline is rejected without waiting for its end. No
+  part of it counts or is kept, and the lines after it are recorded as usual.
 - The exit code is 1 if a line was rejected or `totals` or `loggers` warned, 2 for a wrong command
   line, and 3 if a logger was refused or the store or a stream failed.
 
@@ -191,6 +193,10 @@ each goes under its own logger.
   it is only tested.
 - A suspect log is never trimmed until those same bytes have been saved as a new file, and only a
   suspect log is saved that way. That file's name and folder are only tested.
+
+**The input**
+- The reader keeps at most 1,024 bytes from one piece of input to the next. That a longer line is
+  reported and skipped is only tested.
 
 **What's printed**
 - Confirmations are printed only after their batch has been recorded and the log synced. Each lift

@@ -38,6 +38,7 @@ pub table Problem | message: LogLine {
   bad_sequence    | "the sequence number must be a whole number from 0 to 2^63 - 1"
   bad_weight      | "the weight must be a number from 0 up, with at most 3 decimal places"
   unfinished      | "the line has no newline, so it may have been cut short"
+  too_long        | "the line has more than 1,024 bytes"
 }
 
 // Reads a line such as "17 2.5".
