@@ -104,6 +104,11 @@ entry counts.
   warn, and exit with 1, and `remove-logger` is refused. Send each logger's recent lifts again, and
   then delete the kept logs. A log may have held 10,000 lifts or more.
 
+**A byte belongs to one entry only,** and the earlier entry keeps it. So if an entry loses its last
+byte, and the next starts with the same one, the earlier lift counts and the next is lost. That's so
+for about one entry in 256. Losing the next one's own first byte would leave the same log. That
+log is suspect, unless the lost entry was its last.
+
 **Every command stops** with exit code 3, and changes nothing, if:
 - the counters fail their checksum, can't be decoded, or don't add up to the numbers that they
   include. They need a backup of the folder.
@@ -121,7 +126,7 @@ entry counts.
 
 **No other damage is noticed.** In these cases the totals may be too low with no warning:
 - The log was cut short or emptied, or has lost whole entries. Bytes that are lost from its last
-  entry look like a cut.
+  entry look like a cut, and so does a byte that the entry before takes from it.
 - The whole folder was replaced by an older copy, or the log by one with no removed logger's lift.
 - The counters are older, and the log has lost its mark or has yet to get one. After a killed
   `add-logger`, the new logger may have none until the next `record` or `checkpoint`.

@@ -91,7 +91,7 @@ spec fn slot(log: [u8], at: Int) -> [u8] {
 }
 
 // The log's intact entries. After a bad one, the next may start at any byte, since bytes may have
-// been lost or added.
+// been lost or added. A byte belongs to one entry only, and the earlier entry keeps it.
 spec fn entries_in(log: [u8]) -> [Entry] {
   if log.size < entry_size { return [] }
   entry = entry_in(log[..entry_size]) else return entries_in(log[1..])

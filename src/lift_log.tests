@@ -44,6 +44,24 @@ test "a byte that's lost or added costs only its own entry" {
   expect decode(log[..at] + rest) == Decoded { lifts, is_suspect: true }
 }
 
+type SharedSize = Int where 1 <= it <= 7
+
+test "of two entries that share bytes, just the earlier is read" (
+  earlier: LoggedLift,
+  shared_size: SharedSize,
+  following: List<LoggedLift>,
+) {
+  first = encode_batch([earlier])
+  shared = first.last_items(shared_size)
+  number = (shared + List.filled(8, u8(0))).le64(0) else panic("it has 8 bytes")
+  later = encode_batch([lift_of(0, Int(number), 1)])
+  log = first + later[shared_size..] + encode_batch(following)
+
+  expect log.contains(later)
+  expect decode(log)
+    == Decoded { lifts: [earlier] + following, is_suspect: not following.is_empty() }
+}
+
 // Tries every way to split five lifts into batches, with every choice of entries to damage.
 test "a log is suspect just when it has a bad entry, wherever its batches start" {
   lifts = List.filled_by(5, sequence => lift_of(0, sequence, 1))

@@ -8,8 +8,8 @@ import server/scenarios {
 import ./lift { Lift, LoggedLift }
 import ./lift_log { entry_size }
 import ./scenes {
-  add_logger, contents, counters, expect_totals, killed_at_each_operation, lines, log, record,
-  record_batches, record_for, remove, with_machine, with_store, zero,
+  add_logger, contents, counters, expect_loggers, expect_totals, killed_at_each_operation, lines,
+  log, record, record_batches, record_for, remove, with_machine, with_store, zero,
 }
 
 with scenarios
@@ -244,19 +244,58 @@ fn harmed(stored: [u8], harms: [Harm]) -> List<u8> {
   left
 }
 
-test "whatever the damage, just the lifts whose entries are still in the log count" (
+// Whether each entry is still in the log, in bytes that no earlier one has kept.
+fn are_intact(entries: [List<u8>], damaged: [u8]) -> List<Bool> {
+  var found = List<Bool>(), rest = damaged
+  for entry in entries {
+    (_, after) = rest.cut_bytes(entry)
+    found.push(after is not none)
+    rest = after else rest
+  }
+
+  found
+}
+
+fn entries_of(stored: [u8]) -> List<List<u8>> { stored.chunks(entry_size).map(entry => copy entry) }
+
+// Lift 109's entry ends with the byte that lift 110's starts with.
+test "a byte that could end one entry or start the next is the earlier one's" {
+  with_store(() => {
+    last = each(200, 110)
+    expect record(List.filled_by(last, at => "{at + 1} 4\n").join("")).exit_code == 0
+    stored = contents(log)
+    lost = each(2288, 2289)
+    damaged = stored[..lost] + stored[lost + 1..]
+    write_file(log, damaged)
+
+    entries = entries_of(stored)
+    expect entries.all(entry => damaged.contains(entry))
+    expect are_intact(entries, damaged) == List.filled_by(last, at => at + 1 != 110)
+    if last == 110 {
+      expect_loggers(["original: 109 counted, from 1 to 109, missing none"])
+    } else {
+      _ = expect_warning(199)
+      expect run_command("loggers crane").stdout
+        == "original: 199 counted, from 1 to 200, missing 110\n"
+    }
+
+    expect record("109 4\n110 4\n").stdout == "duplicate 109\nrecorded 110\n"
+  })
+}
+
+test "whatever the damage, just the lifts whose entries are intact count" (
   sizes: BatchSizes,
   harms: Harms,
 ) {
   with_store(() => {
     record_batches(sizes)
-    entries = contents(log).chunks(entry_size).map(entry => copy entry)
+    entries = entries_of(contents(log))
     damaged = harmed(contents(log), harms)
     write_file(log, damaged)
 
     var answers = ""
-    for number, entry in entries {
-      answers.add("{if damaged.contains(entry) { "duplicate" } else { "recorded" }} {number}\n")
+    for number, is_intact in are_intact(entries, damaged) {
+      answers.add("{if is_intact { "duplicate" } else { "recorded" }} {number}\n")
     }
 
     expect run_command("totals crane").stdout.ends_with("total: {answers.count("duplicate")}\n")
@@ -271,13 +310,15 @@ test "whatever the damage, each intact entry counts for its own logger" (harms: 
     entries = List.filled_by(6, number => lift_log.encode_batch([
       LoggedLift { logger: number % 3, lift: Lift { sequence: number, weight: 1 } },
     ]))
-    damaged = harmed(contents(log) + entries.flat_map(entry => entry), harms)
+    stored = contents(log) + entries.flat_map(entry => entry)
+    damaged = harmed(stored, harms)
+    intact = are_intact(entries_of(stored), damaged)
     write_file(log, damaged)
 
     for id, name in names {
       var answers = ""
-      for number, entry in entries {
-        is_counted = number % 3 == id and damaged.contains(entry)
+      for number, is_intact in intact.last_items(entries.size) {
+        is_counted = number % 3 == id and is_intact
         answers.add("{if is_counted { "duplicate" } else { "recorded" }} {number}\n")
       }
 
@@ -308,7 +349,7 @@ test "any damage is warned of and kept, unless it leaves only whole entries and 
 ) {
   with_store(() => {
     record_batches(sizes)
-    entries = contents(log).chunks(entry_size).map(entry => copy entry)
+    entries = entries_of(contents(log))
     damaged = harmed(contents(log), harms)
     write_file(log, damaged)
     is_suspect = damaged.chunks(entry_size)
