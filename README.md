@@ -188,8 +188,11 @@ each goes under its own logger.
 - `init` saves counters only where it found none and an empty log, and they start at zero.
 
 **Noticing damage**
-- Readable counters are refused as older just if they fall short of a mark in the log, or have no
-  logger with a logged lift's id.
+- Readable files are refused as older just if the counters fall short of a mark in the log, have no
+  logger with a logged lift's id, or have a newer one than the log's mark for that id.
+- If an undamaged earlier log is put back beside the latest counters and the store opens, each of
+  its lifts counts for the logger that it did before. That's proved for a log that starts with its
+  counters' marks, as every batch leaves it, and not for one from before there were marks.
 - No checkpoint, finished or not, and no crash in a batch makes the counters look older.
 - Once a batch, a checkpoint, a removal or the adding of a new logger has succeeded, its log would
   show up older counters: any that lack an id or have fewer lifts for one than those saved, and
@@ -226,9 +229,9 @@ loaded. To follow a lift from one of those to the next, they take for granted th
   has nothing starting in it that passes a checksum. Random garbage passes about once in four
   billion tries, and there's a try for each bad byte.
 
-The log knows a logger only by its id, and ids can be reused. So if either file is replaced by an
-older copy, it isn't proved that a lift stays with its logger. REVIEWS.md has two cases where it
-doesn't.
+A lift's entry knows its logger only by an id, and ids can be reused. So if the counters are an older
+copy, or an older log is also damaged, it isn't proved that a lift stays with its logger. Damage,
+above, has the two cases where it may not.
 
 It isn't proved that a command never panics, or that it can lock and write on a sound disk. Those
 are only tested.

@@ -112,6 +112,13 @@ pub spec fn CraneTally.is_behind(self, later: CraneTally) -> Bool {
   }
 }
 
+// It could be a later copy of the same store's counters. The original logger is never replaced.
+pub spec fn CraneTally.follows(self, earlier: CraneTally) -> Bool {
+  @loggers.size >= earlier.loggers.size and every id, logger in earlier.loggers {
+    @loggers[id].follows(logger) and (id > 0 or @loggers[id].generation == logger.generation)
+  }
+}
+
 // It lacks the mark's logger, or some of the lifts that the mark was made from.
 pub spec fn CraneTally.falls_short_of(self, mark: Mark) -> Bool {
   mark.logger >= @loggers.size or @loggers[mark.logger].falls_short_of(mark)
@@ -158,6 +165,12 @@ pub proof fn a_mistake_can_be_undone(crane: CraneTally, name: LoggerName) {
     undone.has_id(id) == crane.has_id(id)
       and if crane.has_id(id) { undone.loggers[id] == crane.loggers[id] }
   }
+}
+
+// So it's enough that each save follows the one before.
+pub proof fn following_carries_on(first: CraneTally, second: CraneTally, third: CraneTally) {
+  require second.follows(first), third.follows(second)
+  claim third.follows(first)
 }
 
 // Beside the marks that they made, counters lack no sender but one whose id is no logger's.

@@ -157,6 +157,25 @@ pub proof fn marks_show_lost_counters(files: Files, marks: [Mark], batches: [u8]
   lift_log.marks_stay(marks, batches)
 }
 
+// If a log is put back beside any later counters and the store opens, each of its lifts counts for
+// the very logger that it did before.
+pub proof fn an_earlier_log_moves_no_lift(
+  earlier: Files,
+  marks: [Mark],
+  batches: [u8],
+  latest: CraneTally,
+) {
+  require earlier.saved.is_marked_by(marks), earlier.log == trimmed_bytes(marks) + batches
+  require not earlier.are_mismatched(), latest.follows(earlier.saved)
+  require not earlier.with_saved(latest).are_mismatched()
+  claim every lift in lifts_in(earlier.log) {
+    latest.loggers[lift.logger].name == earlier.saved.loggers[lift.logger].name
+      and latest.loggers[lift.logger].generation == earlier.saved.loggers[lift.logger].generation
+  }
+
+  lift_log.marks_stay(marks, batches)
+}
+
 // Appending `batch` is safe, and leaves a whole log and the expected tally.
 pub spec fn Files.accept(self, batch: [u8], sent: [LoggedLift], expected: CraneTally) -> Bool {
   @appended(batch).open_as(expected) and is_whole(@log + batch) and @survive_a_crash_in(batch, sent)

@@ -66,6 +66,14 @@ pub type Store { folder: Path, synced_batches: List<u8> = [] }
     }
   }
 
+  // Each save of the counters follows the last, so an earlier log's marks still say whose its lifts
+  // are.
+  claim every pub method {
+    before Store.save_counters(_, folded) {
+      files_found() is some(found) and folded.tally().follows(found.saved)
+    }
+  }
+
   // A suspect log is never trimmed until all of its bytes have been kept, and no other is kept.
   claim every pub method {
     before Store.trim_log(_, _) {

@@ -78,6 +78,15 @@ pub spec fn Tally.is_newer_than(self, mark: Mark) -> Bool {
   mark.total == 0 and @generation > mark.number
 }
 
+// It's the same logger, which may have gained lifts or been removed, or else a newer one in the
+// place of a logger that had none.
+pub spec fn Tally.follows(self, earlier: Tally) -> Bool {
+  if @generation > earlier.generation { return earlier.numbers.size() == 0 }
+  @generation == earlier.generation
+    and @numbers.size() >= earlier.numbers.size()
+    and (@name == earlier.name or @name is none)
+}
+
 // The mark has this tally's total, and one of its numbers, or its generation if it has none.
 pub spec fn Tally.is_marked_by(self, mark: Mark) -> Bool {
   mark.total == @numbers.size()
