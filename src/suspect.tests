@@ -93,6 +93,26 @@ test "a log that's all junk is warned of and kept, and its lifts can be sent aga
   })
 }
 
+test "a logger whose lifts a junk log has taken stays, so they can be sent again" {
+  with_machine(() => {
+    expect run_command("init crane 5") == CommandResult {}
+    add_logger("b")
+    expect record_for("b", "1 7\n3 2\n") == CommandResult { stdout: "recorded 1\nrecorded 3\n" }
+    write_file(log, "a failing disk has left only this junk in the log\n")
+
+    refused = run_command("remove-logger crane b")
+    expect refused.exit_code == 3 and refused.stdout == "" and refused.stderr.contains("suspect")
+    kept = run_command("checkpoint crane")
+    expect kept.exit_code == 0 and kept.stdout == "" and kept.stderr.contains("suspect-1.log")
+    expect run_command("remove-logger crane b") == refused
+
+    expect record_for("b", "1 7\n3 2\n") == CommandResult { stdout: "recorded 1\nrecorded 3\n" }
+    loggers = run_command("loggers crane")
+    expect loggers.exit_code == 1 and is_warning(loggers.stderr)
+    expect loggers.stdout == "original: 0 counted\nb: 2 counted, from 1 to 3, missing 2\n"
+  })
+}
+
 test "a bad byte in the mark makes the log suspect, and costs no lift" {
   with_store(() => {
     record_batches([2])
