@@ -29,7 +29,8 @@ None.
    or a report of damage.
 10. Every intact logged lift counts exactly once, even in a suspect log, and even if bytes before it
     were lost or added. A byte belongs to one entry only, and the earlier entry keeps it, so an
-    entry that needs one of those bytes isn't intact.
+    entry that needs one of those bytes isn't intact. Exceptions A and B apply, since a lift that
+    moves may meet one with its number.
 11. A lift counts for the logger that sent it, and no damage to the log moves it to another. One
     logger's numbers never make another's lift a duplicate. Exceptions A and B apply to both.
     Beside the latest counters, putting back an undamaged earlier log of the same store never makes

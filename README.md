@@ -152,8 +152,8 @@ each goes under its own logger.
 - Each logger's total always equals how many numbers it includes.
 - There are at most 100 loggers, no two have the same name, and the first is `original`. Removed
   ones don't count, and have no lifts.
-- A new logger displaces no other. It can be removed at once, and that leaves just the earlier
-  loggers, each as it was. That the reports then print the same is only tested.
+- A new logger displaces no other. It has no lifts to stop its removal, which leaves just the
+  earlier loggers, each as it was. That the reports then print the same is only tested.
 
 **The log**
 - A log of whole batches, with marks or without, that's cut at any byte reads back as just its whole
@@ -176,11 +176,14 @@ each goes under its own logger.
   already there, the folder is synced and nothing is written.
 - After either write of `remove-logger`, the only change is that the logger's name is gone. It
   doesn't succeed until then.
-- If the store can be locked, loaded and written, just these are refused, and they write nothing:
+- No logger is removed unless the log isn't suspect and a search for kept logs has just found none,
+  which is when `totals` wouldn't warn. The search itself is only tested.
+- If the store can be locked, read and written, just these are refused, and they write nothing:
   - a batch that names an unknown logger, or names none when there are several
   - a 101st logger
   - removing `original`, an unknown name, or a logger that the store holds a lift for. A lift that
-    damage has taken from the log doesn't stop a removal.
+    damage has taken from the log doesn't count here.
+  - any removal while `totals` would warn
 - A batch is added only to a log that has just the counters' marks, if any, and batches that this
   run has synced. Those hold fewer than 10,000 lifts.
 - A batch, a checkpoint, `add-logger` or `remove-logger` writes nothing unless both files have just
@@ -241,7 +244,8 @@ The assumptions above are tested by running the real command on a simulated mach
 each file operation followed by a kill at each one of the recovery. The tests also try power cuts,
 holes in a long batch, failed syncs, a full disk, random damage to the log and commands at once.
 Scripts run the built program through 300 real kills, nine million lifts, backlogs in several
-orders, 100 loggers, and lifts that arrive while others keep asking for the totals.
+orders, rare checkpoints, a line of 500 MB, 100 loggers, and lifts that arrive while others keep
+asking for the totals.
 
 These are only tested too: reading the command line, running the command that it names and exiting
 with the right code, reading lifts from the input and handing every batch to the store, the classes'
