@@ -1,16 +1,17 @@
 # Notes
 
-## Open questions about the spec
-None.
-
 ## Rules that must always hold
 1. A confirmed lift is never lost, wherever the process is killed, even during recovery.
 2. No lift counts twice, however often it's sent, and even after its log entry has been trimmed.
-   Two lifts are the same just if both their logger and their number are. A lift that has moved
-   under exception A or B counts again if it's sent again.
-3. A lift counts in the one class whose band holds its weight.
+   Two lifts are the same just if both their logger and their number are, so one logger's numbers
+   never make another's lift a duplicate. Exceptions A and B apply, since a lift that has moved
+   counts again if it's sent again, and makes a duplicate of the one whose number it has taken.
+3. A lift counts in the one class whose band holds its weight. In each class, the loggers' counts
+   add up to the crane's.
 4. A checkpoint, whether it finishes or not, never changes the totals.
-5. A half-written entry is never counted, and never stops the store from opening.
+5. A half-written entry is never counted, and never stops the store from opening. Kills alone, even
+   during recovery or while loggers are added and removed, never cause a warning or a report of
+   damage.
 6. This damage is reported, and never written over, apart from exceptions A and B:
    - counters that fail their checksum, can't be decoded, or don't add up to the numbers that they
      include
@@ -25,30 +26,24 @@ None.
    killed. A kept log is never deleted or overwritten.
 8. `totals`, with `--logger` or without, and `loggers` warn and exit with 1 while the log is
    suspect, or a kept log is in the folder.
-9. Kills alone, even during recovery or while loggers are added and removed, never cause a warning
-   or a report of damage.
-10. Every intact logged lift counts exactly once, even in a suspect log, and even if bytes before it
-    were lost or added. A byte belongs to one entry only, and the earlier entry keeps it, so an
-    entry that needs one of those bytes isn't intact. Exceptions A and B apply, since a lift that
-    moves may meet one with its number.
-11. A lift counts for the logger that sent it, and no damage to the log moves it to another. One
-    logger's numbers never make another's lift a duplicate. Exceptions A and B apply to both.
-    Beside the latest counters, putting back an undamaged earlier log of the same store never makes
-    a lift count for a logger that didn't send it.
-12. In each class, the loggers' counts add up to the crane's.
-13. A number between a logger's lowest and highest is listed as missing just if sending it for that
+9. Every intact logged lift counts exactly once, even in a suspect log, and even if bytes before it
+   were lost or added. A byte belongs to one entry only, and the earlier entry keeps it, so an entry
+   that needs one of those bytes isn't intact. Exceptions A and B apply, since a lift that moves may
+   meet one with its number.
+10. A lift counts for the logger that sent it, and no damage to the log moves it to another, apart
+    from exceptions A and B. Beside the latest counters, putting back an undamaged earlier log of
+    the same store never moves a lift.
+11. A number between a logger's lowest and highest is listed as missing just if sending it for that
     logger would be answered `recorded`.
-14. Once `add-logger` exits with 0, its logger is on the disk. A kill leaves it added or not, and
-    changes no count.
-15. A command that's refused over its logger changes nothing. That's a name that was never added, a
-    `record` that starts with no `--logger` once there are several, a 101st logger, or the removal
-    of `original`, of a logger that has lifts, or against rule 18. A removed name counts as one that
-    was never added.
-16. Once `remove-logger` exits with 0, the removal is on the disk. A kill leaves the logger removed
-    or not, and changes no count.
-17. After a new logger is added and at once removed, `totals` and `loggers` print just what they did
-    before.
-18. No logger is removed while `totals` would warn, even one that was just added.
+12. Once `add-logger` or `remove-logger` exits with 0, its change is on the disk. A kill leaves the
+    change made or not, and changes no count. After a new logger is added and at once removed,
+    `totals` and `loggers` print just what they did before.
+13. These are refused, and the refusal changes nothing:
+    - a name that was never added, or has been removed, in any command but `add-logger`
+    - a `record` that starts with no `--logger` once there are several
+    - a 101st logger
+    - the removal of `original`, or of a logger that has lifts
+    - any removal while `totals` would warn, even of a logger that was just added
 
 The owner has accepted two exceptions:
 - **A, a lost mark.** A lift may move to another logger where the counters or the log are an older
@@ -58,23 +53,21 @@ The owner has accepted two exceptions:
 
 ## Other rules
 - If a logger's number comes again with another weight, the first weight stands, and the answer is
-  `duplicate`. So a logger whose numbering starts over has to be added under a new name.
-- A logger can't be renamed, and one that has lifts is never removable.
+  `duplicate`.
 - Any lift that `loggers` counts stops its logger's removal, even if it was never confirmed. One
   that damage to the log has taken doesn't, once `totals` has nothing to warn of.
 - A running `record` goes by its logger's name. If that's removed and added again before it next has
   lifts, it records them for the new logger.
-- Adding a new logger takes a checkpoint, so it keeps a suspect log and warns as `checkpoint` does.
-  Adding one that's already there leaves even a suspect log as it is, with no warning.
-- Damage that stops every command is reported ahead of a refusal over a logger. Such a refusal exits
-  with 3 even if the log is suspect, and doesn't warn of that. Rule 18's refusal comes last of all.
+- Adding a logger that's already there leaves even a suspect log as it is, with no warning.
+- Damage that stops every command is reported ahead of anything else, and a suspect log beside it is
+  neither kept nor trimmed. A refusal over a logger comes next, and doesn't warn of a suspect log.
+  The refusal of a removal while `totals` would warn comes last of all.
 - A weight that's exactly on a limit is in the lighter class, and those above the last limit have a
   class of their own. The limits can't be changed.
 - A log is kept under the lowest free number. Only names like `suspect-1.log`, with a plain number
-  from 1 up, are taken for kept logs. They're never read, so their lifts count just as they did.
+  from 1 up, are taken for kept logs. They're never read, so a lift that's only in one doesn't count.
 - Counters from an earlier checkpoint still open if no lift has been trimmed since, and no logger
   added, even one that was then removed. Any logger that they have is back, if it was removed since.
-- Older counters are reported even beside a suspect log, which is then neither kept nor trimmed.
 - Only `totals` and `loggers` warn of a log that was kept earlier, and `init` warns of nothing.
 - A bad input line is reported by its number and skipped, and the lines after it are still recorded.
   Blank lines are ignored, unless they're too long.
@@ -89,7 +82,7 @@ The owner has accepted two exceptions:
 - The folder may be reached through a link, but a file in it that links to somewhere outside is
   refused.
 - `init` may be repeated with the same limits, and changes nothing then.
-- Several commands may use a store at once. They all take turns, a batch at a time and in no fixed
-  order. One that's suspended during its turn holds up the rest.
+- Commands that use a store at once take turns, a batch at a time and in no fixed order. One that's
+  suspended during its turn holds up the rest.
 - `totals` and `loggers` write nothing. They include a lift that was logged but not confirmed, which
   a power cut may still take back until the next `record` or `checkpoint`.
