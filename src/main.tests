@@ -6,7 +6,8 @@ import server/scenarios {
 import ./lift_log { entry_size }
 import ./log_mark { Mark }
 import ./scenes {
-  add_logger, contents, expect_totals, failure, lines, log, record, with_machine, with_store,
+  add_logger, contents, counters, expect_loggers, expect_totals, failure, lines, log, record,
+  record_for, with_machine, with_store,
 }
 
 with scenarios
@@ -153,6 +154,32 @@ test "a line that was cut short doesn't count with the wrong weight" {
 
     expect record("17 25\n") == CommandResult { stdout: "recorded 17\n" }
     expect_totals(0, 0, 1)
+  })
+}
+
+test "odd spellings and the widest numbers count, and no refusal afterwards changes that" {
+  with_store(() => {
+    add_logger("b")
+    top = Int.max_value()
+    expect record_for("b", "+007 1e3\r\n\n{top} 5\n0 2.501\n8 2.0001\n9 2") == CommandResult {
+      exit_code: 1,
+      stdout: "recorded 7\nrecorded {top}\nrecorded 0\n",
+      stderr: "lifts: line 5: the weight must be a number from 0 up, with at most 3 decimal places\n"
+        + "lifts: line 6: the line has no newline, so it may have been cut short\n",
+    }
+
+    expect run_command("remove-logger crane b")
+      == failure("the logger named b has lifts, so it can't be removed")
+    expect run_command("init crane 2.5 6")
+      == failure("there's already a store here, with other limits")
+    expect_totals(0, 2, 1, logger: "b")
+    expect_loggers([
+      "original: 0 counted",
+      "b: 3 counted, from 0 to {top}, missing 1-6 8-{top - 1}",
+    ])
+
+    write_file(counters, "a failing disk has left only this junk\n")
+    expect run_command("remove-logger crane original") == failure("the counters file is damaged")
   })
 }
 

@@ -162,6 +162,21 @@ test "a log is kept under the first free number, and `totals` warns until all ar
   })
 }
 
+test "`totals` warns of the log first, and then of each kept one" {
+  with_store(() => {
+    write_file("crane/suspect-10.log", "")
+    write_file("crane/suspect-2.log", "")
+    _ = leave_suspect_log()
+    advice = "Lifts may have been lost, so send recent lifts again."
+    expect expect_warning(2) == """
+      lifts: the log is suspect. {advice}
+      lifts: a suspect log was kept as suspect-2.log. {advice} Then delete that file.
+      lifts: a suspect log was kept as suspect-10.log. {advice} Then delete that file.
+
+      """
+  })
+}
+
 test "a log that can't be kept isn't trimmed" {
   with_store(() => {
     damaged = leave_suspect_log()
@@ -169,6 +184,7 @@ test "a log that can't be kept isn't trimmed" {
     set_disk_fault(:full)
     refused = run_command("{each("record", "checkpoint")} crane", input: "1 1\n")
     expect refused.exit_code == 3 and refused.stdout == "" and is_warning(refused.stderr)
+    expect refused.stderr.starts_with("lifts: the log is suspect, and couldn't be kept. Lifts may")
     expect (contents(log), contents(counters)) == (damaged, saved)
     expect not expect_warning(2).contains("suspect-1.log")
   })
