@@ -178,14 +178,15 @@ pub proof fn an_untrimmed_log_changes_nothing(counters: Counters, logged: [Logge
 pub fn Counters.marks(self) -> List<Mark> {
   claim @tally().is_marked_by(result)
 
-  marks = List.filled_by(@loggers.size, id => @loggers[id].mark(id))
-  if marks is [only] and only.total == 0 and only.number == 0 { [] } else { marks }
+  marks =
+    List.filled_by(@loggers.size, id => Mark { logger: id, progress: @loggers[id].progress() })
+  if marks is [only] and only.progress is :no_lifts(0) { [] } else { marks }
 }
 
 pub fn Counters.falls_short_of(self, mark: Mark) -> Bool {
   claim result == @tally().falls_short_of(mark)
 
-  mark.logger >= @loggers.size or @loggers[mark.logger].falls_short_of(mark)
+  mark.logger >= @loggers.size or @loggers[mark.logger].falls_short_of(mark.progress)
 }
 
 // Whether a log has a lift whose sender isn't here, even if another logger has its id. A removed
@@ -194,7 +195,7 @@ pub fn Counters.lacks_a_sender(self, lifts: [LoggedLift], marks: [Mark]) -> Bool
   proved require every mark in marks { mark.logger < @loggers.size }
   claim result == @tally().lacks_a_sender(lifts, marks)
 
-  outdated = marks.filter(mark => @loggers[mark.logger].is_newer_than(mark))
+  outdated = marks.filter(mark => @loggers[mark.logger].is_newer_than(mark.progress))
   lifts.any(lift => not @has_id(lift.logger) or outdated.any(mark => mark.logger == lift.logger))
 }
 

@@ -121,14 +121,14 @@ pub spec fn CraneTally.follows(self, earlier: CraneTally) -> Bool {
 
 // It lacks the mark's logger, or some of the lifts that the mark was made from.
 pub spec fn CraneTally.falls_short_of(self, mark: Mark) -> Bool {
-  mark.logger >= @loggers.size or @loggers[mark.logger].falls_short_of(mark)
+  mark.logger >= @loggers.size or @loggers[mark.logger].falls_short_of(mark.progress)
 }
 
 // One of a log's lifts has an id that's now no logger's, or a newer logger's than the log's mark.
 pub spec fn CraneTally.lacks_a_sender(self, lifts: [LoggedLift], marks: [Mark]) -> Bool {
   any lift in lifts {
     not @has_id(lift.logger) or any mark in marks {
-      mark.logger == lift.logger and @loggers[lift.logger].is_newer_than(mark)
+      mark.logger == lift.logger and @loggers[lift.logger].is_newer_than(mark.progress)
     }
   }
 }
@@ -136,8 +136,9 @@ pub spec fn CraneTally.lacks_a_sender(self, lifts: [LoggedLift], marks: [Mark]) 
 // Each logger has its mark. Only a new store goes without.
 pub spec fn CraneTally.is_marked_by(self, marks: [Mark]) -> Bool {
   if marks.is_empty() { return @is_new() }
-  marks.size == @loggers.size
-    and every id, mark in marks { mark.logger == id and @loggers[id].is_marked_by(mark) }
+  marks.size == @loggers.size and every id, mark in marks {
+    mark.logger == id and @loggers[id].is_marked_by(mark.progress)
+  }
 }
 
 // ## Adding and removing loggers

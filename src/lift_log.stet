@@ -3,9 +3,10 @@
 //     sequence number (8) | weight in thousandths (8) | 2 * logger + 1 (1) | CRC-32C (4)
 //
 // A log that has been trimmed starts with a mark for each logger, which is an entry of the same
-// size:
+// size. The first form is for a logger that has lifts, and the second for one that has none:
 //
-//     mark's number (8)   | total (8)                 | 2 * logger + 2 (1) | CRC-32C (4)
+//     highest number (8)  | total (8)                 | 2 * logger + 2 (1) | CRC-32C (4)
+//     generation (8)      | 0 (8)                     | 2 * logger + 2 (1) | CRC-32C (4)
 //
 // Each entry has its own logger's id, so no damage to another can change whose it is. Older logs
 // may have a tag of 0, which is a lift of logger 0.
@@ -16,7 +17,7 @@ part proofs/lift_log
 
 import ./checksum
 import ./lift { Lift, LoggedLift, Sequence, Thousandths, Weight }
-import ./log_mark { Mark, Total }
+import ./log_mark { Mark, Progress, Total }
 import ./logger { LoggerId }
 
 const body_size = 17
@@ -49,8 +50,10 @@ spec fn body_bytes(entry: Entry) -> [u8] {
   match entry {
     :lift(LoggedLift { logger, lift }) =>
       word_bytes(u64(lift.sequence)) + word_bytes(u64(lift.weight.units)) + [lift_tag(logger)]
-    :mark(mark) =>
-      word_bytes(u64(mark.number)) + word_bytes(u64(mark.total)) + [mark_tag(mark.logger)]
+    :mark(Mark { logger, progress: :lifts(total, highest) }) =>
+      word_bytes(u64(highest)) + word_bytes(u64(total)) + [mark_tag(logger)]
+    :mark(Mark { logger, progress: :no_lifts(generation) }) =>
+      word_bytes(u64(generation)) + word_bytes(0) + [mark_tag(logger)]
   }
 }
 
@@ -194,7 +197,10 @@ fn Entry.encode(self) -> List<u8> {
   (number, amount, tag) = match self {
     :lift(LoggedLift { logger, lift }) =>
       (u64(lift.sequence), u64(lift.weight.units), lift_tag(logger))
-    :mark(mark) => (u64(mark.number), u64(mark.total), mark_tag(mark.logger))
+    :mark(Mark { logger, progress: :lifts(total, highest) }) =>
+      (u64(highest), u64(total), mark_tag(logger))
+    :mark(Mark { logger, progress: :no_lifts(generation) }) =>
+      (u64(generation), u64(0), mark_tag(logger))
   }
 
   var body = List<u8>()
@@ -211,7 +217,13 @@ fn Entry.decode(body: [u8]) -> Entry? {
   tag = Int(body[16])
   if tag > 0 and tag % 2 == 0 {
     logger = try LoggerId.of(tag / 2 - 1)
-    return :mark(Mark { logger, number: number, total: try Total.of(amount) })
+    progress: Progress = if amount == 0 {
+      :no_lifts(number)
+    } else {
+      :lifts(try Total.of(amount), number)
+    }
+
+    return :mark(Mark { logger, progress })
   }
 
   lift = Lift { sequence: number, weight: try Weight.of(Thousandths.units(amount)) }

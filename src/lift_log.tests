@@ -89,8 +89,10 @@ test "a log is suspect just when it has a bad entry, wherever its batches start"
 test "an entry's layout is fixed" {
   expect codec.hex(encode_batch([lift_of(0, 258, 2.5)]))
     == "0201000000000000" + "c409000000000000" + "01" + "021221c7"
-  expect codec.hex(encode_trimmed([Mark { logger: 0, number: 3, total: 2 }]))
+  expect codec.hex(encode_trimmed([Mark { logger: 0, progress: :lifts(total: 2, highest: 3) }]))
     == "0300000000000000" + "0200000000000000" + "02" + "9e6d6a36"
+  expect codec.hex(encode_trimmed([Mark { logger: 1, progress: :no_lifts(3) }]))
+    .starts_with("0300000000000000" + "0000000000000000" + "04")
 }
 
 test "an older log's entry, with 0 for its tag, still reads" {
@@ -101,7 +103,7 @@ test "an older log's entry, with 0 for its tag, still reads" {
 
 test "each logger has its own two tags" {
   logger = each(0..100)
-  mark = Mark { logger, number: 3, total: 2 }
+  mark = Mark { logger, progress: :lifts(total: 2, highest: 3) }
   lift = lift_of(logger, 4, 1)
   log = encode_trimmed([mark]) + encode_batch([lift])
   expect log[16] == 2 * logger + 2 and log[entry_size + 16] == 2 * logger + 1

@@ -4,8 +4,8 @@
 import bytes { Bytes }
 import ./classes { Limits, class_of, is_in_class }
 import ./lift { Lift, Sequence }
-import ./log_mark { Mark }
-import ./logger { Generation, LoggerId, LoggerName }
+import ./log_mark { Progress }
+import ./logger { Generation, LoggerName }
 import ./number_set { same_numbers_make_one_set }
 import ./sequences { Gap, SequenceSet, is_in_gap }
 import ./tally { Tally, has_number }
@@ -143,18 +143,21 @@ pub fn LoggerCounters.remove(edit self) {
   @name = none
 }
 
-pub fn LoggerCounters.mark(self, id: LoggerId) -> Mark {
-  Mark { logger: id, number: @included.highest() else @generation, total: @total() }
+pub fn LoggerCounters.progress(self) -> Progress {
+  highest = @included.highest() else return :no_lifts(@generation)
+  :lifts(@total(), highest)
 }
 
-pub fn LoggerCounters.falls_short_of(self, mark: Mark) -> Bool {
-  if mark.total == 0 { return @generation < mark.number }
-  @total() < mark.total or not @included.contains(mark.number)
+pub fn LoggerCounters.falls_short_of(self, marked: Progress) -> Bool {
+  match marked {
+    :no_lifts(generation) => @generation < generation
+    :lifts(total, highest) => @total() < total or not @included.contains(highest)
+  }
 }
 
 // Whether it has taken the id of the mark's logger. One that had lifts can't have been removed.
-pub fn LoggerCounters.is_newer_than(self, mark: Mark) -> Bool {
-  mark.total == 0 and @generation > mark.number
+pub fn LoggerCounters.is_newer_than(self, marked: Progress) -> Bool {
+  marked is :no_lifts(generation) and @generation > generation
 }
 
 pub fn LoggerCounters.total(self) -> Int { @counts.sum(count => Int(count)) }

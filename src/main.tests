@@ -84,7 +84,8 @@ test "lifts are confirmed, and count once before and after a checkpoint" {
     expect_totals(1, 0, 1)
 
     expect run_command("checkpoint crane") == CommandResult {}
-    expect contents(log) == lift_log.encode_trimmed([Mark { logger: 0, number: 3, total: 2 }])
+    expect contents(log)
+      == lift_log.encode_trimmed([Mark { logger: 0, progress: :lifts(total: 2, highest: 3) }])
     expect_totals(1, 0, 1)
 
     expect record("3 9\n2 4\n") == CommandResult { stdout: "duplicate 3\nrecorded 2\n" }

@@ -483,7 +483,7 @@ fn Store.load(self) -> Contents {
   log = io.read(@log_path()) catch io.Error { reason: :missing, .. } { fail Problem.missing_log }
   logged = lift_log.decode(log)
   if logged.marks.first_where(mark => saved.falls_short_of(mark)) is some(unmet) {
-    lacks_logger = unmet.total == 0
+    lacks_logger = unmet.progress is :no_lifts(_)
       or logged.lifts.any(lift => not saved.has_id(lift.logger))
       or logged.marks.any(mark => mark.logger >= saved.loggers.size)
     fail if lacks_logger { Problem.lost_logger } else { Problem.older_counters }

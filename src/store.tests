@@ -33,7 +33,8 @@ test "new lifts are appended to the log, and a checkpoint trims it" {
   expect_total(3)
 
   store.checkpoint()
-  expect Fs.files["crane/log"] == lift_log.encode_trimmed([Mark { logger: 0, number: 3, total: 3 }])
+  expect Fs.files["crane/log"]
+    == lift_log.encode_trimmed([Mark { logger: 0, progress: :lifts(total: 3, highest: 3) }])
   expect_total(3)
 }
 

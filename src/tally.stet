@@ -2,7 +2,7 @@
 // these terms, and none of this is built into the program.
 import ./classes { is_in_class }
 import ./lift { Lift, Weight }
-import ./log_mark { Mark }
+import ./log_mark { Progress }
 import ./logger { LoggerName }
 import ./number_set { NumberSet, same_numbers_make_one_set }
 
@@ -68,14 +68,16 @@ pub spec fn Tally.is_behind(self, later: Tally) -> Bool {
 }
 
 // It's an earlier logger's, or lacks some of the lifts that the mark was made from.
-pub spec fn Tally.falls_short_of(self, mark: Mark) -> Bool {
-  if mark.total == 0 { return @generation < mark.number }
-  @numbers.size() < mark.total or not @numbers.has(mark.number)
+pub spec fn Tally.falls_short_of(self, marked: Progress) -> Bool {
+  match marked {
+    :no_lifts(generation) => @generation < generation
+    :lifts(total, highest) => @numbers.size() < total or not @numbers.has(highest)
+  }
 }
 
 // It's a later logger's than the one that the mark was made for.
-pub spec fn Tally.is_newer_than(self, mark: Mark) -> Bool {
-  mark.total == 0 and @generation > mark.number
+pub spec fn Tally.is_newer_than(self, marked: Progress) -> Bool {
+  marked is :no_lifts(generation) and @generation > generation
 }
 
 // It's the same logger, which may have gained lifts or been removed, or else a newer one in the
@@ -88,9 +90,11 @@ pub spec fn Tally.follows(self, earlier: Tally) -> Bool {
 }
 
 // The mark has this tally's total, and one of its numbers, or its generation if it has none.
-pub spec fn Tally.is_marked_by(self, mark: Mark) -> Bool {
-  mark.total == @numbers.size()
-    and if mark.total == 0 { mark.number == @generation } else { @numbers.has(mark.number) }
+pub spec fn Tally.is_marked_by(self, marked: Progress) -> Bool {
+  match marked {
+    :no_lifts(generation) => @numbers.size() == 0 and @generation == generation
+    :lifts(total, highest) => @numbers.size() == total and @numbers.has(highest)
+  }
 }
 
 pub spec fn has_number(lifts: [Lift], number: Int) -> Bool {
