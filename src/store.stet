@@ -114,8 +114,7 @@ type Contents {
   log: List<u8>,
   has_suspect_log: Bool,
   counters: Counters,
-  marks: List<Mark>,        // The counters' marks, which a checkpoint would leave.
-  saved_marks: List<Mark>,  // Their marks before the logged lifts were folded in.
+  saved_marks: List<Mark>,  // The counters' marks before the logged lifts were folded in.
   files: ProofOnly<Files>,
 }
 
@@ -237,7 +236,7 @@ pub fn Store.record(
   logger = contents.counters.id_of(name)
   spec loaded = contents.counters.tally()
   prove contents.files.saved.means(name, logger)
-  proof on_disk.recording_is_safe(contents.files, loaded, contents.marks, logger, lifts)
+  proof on_disk.recording_is_safe(contents.files, loaded, contents.counters.marks(), logger, lifts)
   proof lift_log.marks_stay(contents.saved_marks, @synced_batches)
 
   // Bytes that another run left may be torn, or may read back without being on the disk. So nothing
@@ -301,7 +300,7 @@ pub fn Store.checkpoint(edit self) {
   proof on_disk.a_checkpoint_changes_nothing(
     contents.files,
     contents.counters.tally(),
-    contents.marks,
+    contents.counters.marks(),
   )
   @save_and_trim(contents)
   proof on_disk.marks_show_lost_counters(files_now(contents.files), marks_now(), [])
@@ -352,12 +351,11 @@ pub fn Store.add_logger(edit self, name: LoggerName) {
 
   if not contents.counters.has_room() { fail Problem.too_many_loggers }
   contents.counters.add_logger(name)
-  contents.marks = contents.counters.marks()
   proof on_disk.adding_a_logger_changes_no_count(
     contents.files,
     name,
     contents.counters.tally(),
-    contents.marks,
+    contents.counters.marks(),
   )
   @save_and_trim(contents)
   proof on_disk.marks_show_lost_counters(files_now(contents.files), marks_now(), [])
@@ -409,7 +407,7 @@ pub fn Store.remove_logger(edit self, name: LoggerName) {
     contents.files,
     name,
     contents.counters.tally(),
-    contents.marks,
+    contents.counters.marks(),
   )
   @save_and_trim(contents)
   proof on_disk.marks_show_lost_counters(files_now(contents.files), marks_now(), [])
@@ -463,7 +461,6 @@ fn Store.load(self) -> Contents {
       and path == @log_path()
       and identical(result.files, Files { saved: saved.tally(), log })
       and result.log == log
-      and result.counters.tally().is_marked_by(result.marks)
       and saved.tally().is_marked_by(result.saved_marks)
       and result.has_suspect_log == is_suspect(log)
       and result.files.open_as(result.counters.tally())
@@ -496,12 +493,10 @@ fn Store.load(self) -> Contents {
 
   saved_marks = saved.marks()
   spec files = Files { saved: saved.tally(), log }
-  folded = saved.folded(logged.lifts)
   Contents {
     log,
     has_suspect_log: logged.is_suspect,
-    counters: folded,
-    marks: folded.marks(),
+    counters: saved.folded(logged.lifts),
     saved_marks,
     files: proof_only(files),
   }
@@ -552,7 +547,7 @@ fn Store.save_counters(self, counters: Counters) {
 fn Store.save_and_trim(edit self, contents: Contents) {
   if contents.has_suspect_log { @keep_log(contents.log) }
   @save_counters(contents.counters)
-  @trim_log(contents.marks)
+  @trim_log(contents.counters.marks())
 }
 
 // Saves a suspect log under the first name that's free. It warns at once, since the rest of the
