@@ -3,11 +3,14 @@ import codec
 import server/scenarios {
   CommandResult, kill, read_file_bytes, run_command, start_command, wait, write_file,
 }
+import ./lift { Lift, LoggedLift }
 import ./lift_log { entry_size }
+import ./log_mark { Mark, Progress }
+import ./logger { LoggerId }
 import ./scenes {
   add_logger, contents, counters, expect_loggers, expect_totals, failure, killed_at_each_operation,
-  lines, log, record, record_batches, record_for, remove, remove_logger, use_up_ids, with_store,
-  zero,
+  lines, log, record, record_batches, record_for, remove, remove_logger, start_with_no_new_ids,
+  use_up_ids, with_store, zero,
 }
 
 with scenarios
@@ -371,6 +374,45 @@ test "README.md's cure for such a log leaves each lift with its own logger" {
     expect record_for("c", "1 7\n") == CommandResult { stdout: "recorded 1\n" }
     expect_totals(1, 0, 0, logger: "b")
     expect_totals(0, 0, 1, logger: "c")
+  })
+}
+
+fn mark_of(logger: LoggerId, progress: Progress) -> List<u8> {
+  lift_log.encode_trimmed([Mark { logger, progress }])
+}
+
+fn lift_of(logger: LoggerId) -> List<u8> {
+  lift_log.encode_batch([LoggedLift { logger, lift: Lift { sequence: 1, weight: 1 } }])
+}
+
+test "of several signs that a file is an older copy, the same one is always reported" {
+  with_store(() => {
+    use_up_ids(1)
+    (more_lifts, later_logger) = (mark_of(0, :lifts(5, 9)), mark_of(1, :no_lifts(1)))
+    (removed_lift, unknown_lift, unknown_mark) = (lift_of(1), lift_of(2), mark_of(2, :lifts(5, 9)))
+    for (stored, message) in [
+      (more_lifts + unknown_mark, lost_logger),
+      (more_lifts + unknown_lift, lost_logger),
+      (removed_lift + unknown_lift, lost_logger),
+      (later_logger + more_lifts, lost_logger),
+      (more_lifts + later_logger, older_counters),
+      (more_lifts + removed_lift, lost_logger),
+    ] {
+      write_file(log, stored)
+      expect_every_command_refused(message)
+    }
+  })
+}
+
+test "older counters are reported ahead of a lift whose logger has been replaced" {
+  with_store(() => {
+    start_with_no_new_ids()
+    add_logger("newer")
+    replaced_lift = mark_of(1, :no_lifts(0)) + lift_of(1)
+    write_file(log, replaced_lift)
+    expect_every_command_refused(removed_logger)
+    write_file(log, mark_of(0, :lifts(5, 9)) + replaced_lift)
+    expect_every_command_refused(older_counters)
   })
 }
 
