@@ -6,6 +6,7 @@ import ./lift { Lift, LoggedLift, Sequence, logged_for, sent_by }
 import ./log_mark { Mark }
 import ./logger { LoggerId, LoggerName, max_loggers, original }
 import ./logger_counters { LoggerCounters }
+import ./refusal { Refusal }
 import ./sequences { SequenceSet }
 import ./tally { Tally, has_number }
 
@@ -38,9 +39,6 @@ type CountersV1 { limits: Limits, counts: List<Size>, included: SequenceSet }
 
 pub CountersV1 is Bytes
 
-pub type NoSuchLogger = unknown(LoggerName) | unnamed
-pub type Unremovable = is_original | has_lifts(LoggerName) | may_have_lost_lifts
-
 pub fn Counters.new(limits: Limits) -> Counters {
   claim result.limits == limits and result.tally().loggers == [Tally.empty(original, limits, 0)]
 
@@ -70,8 +68,8 @@ pub fn Counters.has_id(self, id: LoggerId) -> Bool {
 pub fn Counters.id_of(self, name: LoggerName?) -> LoggerId {
   claim every id: Int { @tally().means(name, id) == (succeeds and result == id) }
 
-  if name is some(given) { return @find(given) else fail NoSuchLogger.unknown(given) }
-  if @loggers[1..].any(logger => logger.name is not none) { fail NoSuchLogger.unnamed }
+  if name is some(given) { return @find(given) else fail Refusal.unknown_logger(given) }
+  if @loggers[1..].any(logger => logger.name is not none) { fail Refusal.unnamed_logger }
   0
 }
 
@@ -101,9 +99,9 @@ pub fn Counters.remove_logger(edit self, name: LoggerName) {
   claim succeeds == (old self).tally().may_remove(name)
   claim if succeeds { @tally() == (old self).tally().minus_logger(name) }
 
-  if name == original { fail Unremovable.is_original }
+  if name == original { fail Refusal.is_original }
   id = @id_of(name)
-  if @loggers[id].total() > 0 { fail Unremovable.has_lifts(name) }
+  if @loggers[id].total() > 0 { fail Refusal.has_lifts(name) }
   @loggers[id].remove()
 }
 

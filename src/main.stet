@@ -2,10 +2,10 @@
 import cli
 import io
 import ./classes { Limits }
-import ./counters { NoSuchLogger, Unremovable }
 import ./feed { Feed, Rejection }
 import ./lift { Lift }
 import ./logger { LoggerName, original }
+import ./refusal { Refusal }
 import ./store { Store, Totals, advice }
 
 // Keeps a crane's lifetime lift counts by load class.
@@ -65,12 +65,6 @@ claim never uses Stdout except [
 const exit_rejected: u8 = 1
 const exit_suspect: u8 = 1
 const exit_failed: u8 = 3
-
-const removal_has_to_wait: LogLine =
-  "no logger can be removed while the log is suspect or a kept log is in the folder."
-
-const steps_before_removal: LogLine =
-  "First run checkpoint, send recent lifts again, and then delete each suspect-N.log."
 
 // Records whatever has arrived as one batch, so a long backlog shares its syncs, and a sender that
 // waits for each confirmation gets it at once. Returns false if a line was rejected.
@@ -259,17 +253,7 @@ fn main() -> u8 {
   command = cli.read<Command>("lifts") catch e { return cli.report(e) }
   run(command) catch e {
     match e {
-      store.Problem(problem) => io.report(exit_failed, "lifts: {problem.message}")
-      NoSuchLogger(:unknown(name)) =>
-        io.report(exit_failed, "lifts: no logger named {name} has been added")
-      NoSuchLogger(:unnamed) =>
-        io.report(exit_failed, "lifts: there are several loggers, so give --logger NAME")
-      Unremovable(:is_original) =>
-        io.report(exit_failed, "lifts: the logger named original can't be removed")
-      Unremovable(:has_lifts(name)) =>
-        io.report(exit_failed, "lifts: the logger named {name} has lifts, so it can't be removed")
-      Unremovable(:may_have_lost_lifts) =>
-        io.report(exit_failed, "lifts: {removal_has_to_wait} {steps_before_removal}")
+      Refusal(refusal) => io.report(exit_failed, "lifts: {refusal.message()}")
       io.Error(reason) => io.report(exit_failed, "lifts: {reason}")
     }
   }

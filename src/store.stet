@@ -8,7 +8,7 @@ import bytes
 import io
 import ./checksum
 import ./classes { Limits }
-import ./counters { Counters, Unremovable }
+import ./counters { Counters }
 import ./crane_tally { CraneTally }
 import ./kept_logs
 import ./lift { Lift, LoggedLift, logged_for }
@@ -16,19 +16,8 @@ import ./lift_log { batch_bytes, is_suspect, is_whole, lifts_in, marks_in, trimm
 import ./log_mark { Mark }
 import ./logger { LoggerId, LoggerName, original }
 import ./on_disk { Files }
+import ./refusal { Refusal }
 import ./tally { Tally, has_number }
-
-pub table Problem  | message: LogLine {
-  no_store         | "there's no store here, so run init first"
-  other_limits     | "there's already a store here, with other limits"
-  damaged_counters | "the counters file is damaged"
-  missing_counters | "there's a log here, but the counters file is missing"
-  older_counters   | "the counters file is older than the log, and lacks lifts that were trimmed"
-  lost_logger      | "the counters file is older than the log, and lacks a logger that was added"
-  removed_logger   | "the log has a removed logger's lift, so it or the counters are an older copy"
-  missing_log      | "the log is missing"
-  too_many_loggers | "a store can't have more than 100 loggers"
-}
 
 // `synced_batches` is what this Store has itself appended and synced since its last checkpoint.
 pub type Store { folder: Path, synced_batches: List<u8> = [] }
@@ -144,13 +133,13 @@ pub fn Store.init(self, limits: Limits) {
   io.make_folders(@folder)
   _lock = @lock()
   if io.exists(@counters_path()) {
-    if @load().counters.limits != limits { fail Problem.other_limits }
+    if @load().counters.limits != limits { fail Refusal.other_limits }
     io.sync(@folder)  // The run that made it may have been killed before it did this.
     return
   }
 
   // The log comes first, so that no crash leaves counters without one.
-  if io.open_to_write(@log_path()).size() > 0 { fail Problem.missing_counters }
+  if io.open_to_write(@log_path()).size() > 0 { fail Refusal.missing_counters }
   @save_counters(Counters.new(limits))
 }
 
@@ -349,7 +338,7 @@ pub fn Store.add_logger(edit self, name: LoggerName) {
     return
   }
 
-  if not contents.counters.has_room() { fail Problem.too_many_loggers }
+  if not contents.counters.has_room() { fail Refusal.too_many_loggers }
   contents.counters.add_logger(name)
   proof on_disk.adding_a_logger_changes_no_count(
     contents.files,
@@ -400,7 +389,7 @@ pub fn Store.remove_logger(edit self, name: LoggerName) {
   var contents = @load()
   contents.counters.remove_logger(name)
   if contents.has_suspect_log or not @find_kept_logs().is_empty() {
-    fail Unremovable.may_have_lost_lifts
+    fail Refusal.may_have_lost_lifts
   }
 
   proof on_disk.removing_a_logger_changes_no_count(
@@ -440,7 +429,7 @@ fn Store.lock(self) -> io.Lock {
   // It's never shared, since readers that kept overlapping would never give a recorder its turn.
   claim before io.lock(_, _, shared) { not shared }
 
-  io.lock("{@folder}/") catch io.Error { reason: :missing, .. } { fail Problem.no_store }
+  io.lock("{@folder}/") catch io.Error { reason: :missing, .. } { fail Refusal.no_store }
 }
 
 fn Store.counters_path(self) -> Path { "{@folder}/counters" }
@@ -477,19 +466,19 @@ fn Store.load(self) -> Contents {
   }
 
   saved = @load_counters()
-  log = io.read(@log_path()) catch io.Error { reason: :missing, .. } { fail Problem.missing_log }
+  log = io.read(@log_path()) catch io.Error { reason: :missing, .. } { fail Refusal.missing_log }
   logged = lift_log.decode(log)
   if logged.marks.first_where(mark => saved.falls_short_of(mark)) is some(unmet) {
     lacks_logger = unmet.progress is :no_lifts(_)
       or logged.lifts.any(lift => not saved.has_id(lift.logger))
       or logged.marks.any(mark => mark.logger >= saved.loggers.size)
-    fail if lacks_logger { Problem.lost_logger } else { Problem.older_counters }
+    fail if lacks_logger { Refusal.lost_logger } else { Refusal.older_counters }
   }
 
-  if logged.lifts.any(lift => lift.logger >= saved.loggers.size) { fail Problem.lost_logger }
+  if logged.lifts.any(lift => lift.logger >= saved.loggers.size) { fail Refusal.lost_logger }
 
   // These counters meet every mark and have every id, so they may well be the latest.
-  if saved.lacks_a_sender(logged.lifts, logged.marks) { fail Problem.removed_logger }
+  if saved.lacks_a_sender(logged.lifts, logged.marks) { fail Refusal.removed_logger }
 
   saved_marks = saved.marks()
   spec files = Files { saved: saved.tally(), log }
@@ -523,14 +512,14 @@ fn Store.load_counters(self) -> Counters {
   stored = io.read(@counters_path()) catch io.Error { reason: :missing, .. } {
     // An init that was killed leaves an empty log at most.
     if io.stat(@log_path()) is some(log) and log.kind is :file and log.size > 0 {
-      fail Problem.missing_counters
+      fail Refusal.missing_counters
     }
 
-    fail Problem.no_store
+    fail Refusal.no_store
   }
 
-  body = checksum.verified(stored) else fail Problem.damaged_counters
-  bytes.try_decode<Counters>(body) else fail Problem.damaged_counters
+  body = checksum.verified(stored) else fail Refusal.damaged_counters
+  bytes.try_decode<Counters>(body) else fail Refusal.damaged_counters
 }
 
 fn Store.save_counters(self, counters: Counters) {

@@ -123,31 +123,31 @@ test "damaged counters are reported and left as they are" {
   Fs.files["crane/counters"][at] ^= 1
   damaged = copy Fs.files
 
-  expect store.totals() fails Problem(:damaged_counters)
-  expect store.record(original, lifts([3]), never_due) fails Problem(:damaged_counters)
-  expect store.checkpoint() fails Problem(:damaged_counters)
-  expect store.init([5]) fails Problem(:damaged_counters)
+  expect store.totals() fails Refusal(:damaged_counters)
+  expect store.record(original, lifts([3]), never_due) fails Refusal(:damaged_counters)
+  expect store.checkpoint() fails Refusal(:damaged_counters)
+  expect store.init([5]) fails Refusal(:damaged_counters)
   expect Fs.files == damaged
 }
 
 test "a missing log isn't taken for an empty one" {
   var store = new_store()
   io.remove("crane/log")
-  expect store.record(original, lifts([1]), never_due) fails Problem(:missing_log)
-  expect store.init([5]) fails Problem(:missing_log)
+  expect store.record(original, lifts([1]), never_due) fails Refusal(:missing_log)
+  expect store.init([5]) fails Refusal(:missing_log)
 }
 
 test "init doesn't start again from zero beside a log that has lifts" {
   var store = new_store()
   _ = store.record(original, lifts([1]), never_due)
   io.remove("crane/counters")
-  expect store.init([5]) fails Problem(:missing_counters)
+  expect store.init([5]) fails Refusal(:missing_counters)
 }
 
 test "counters that pass their checksum but can't be decoded are reported" {
   store = new_store()
   Fs.files["crane/counters"] = checksum.append_to([1, 2, 3])
-  expect store.totals() fails Problem(:damaged_counters)
+  expect store.totals() fails Refusal(:damaged_counters)
 }
 
 test "counters whose total isn't how many numbers they include are reported" {
@@ -159,7 +159,7 @@ test "counters whose total isn't how many numbers they include are reported" {
   expect body.ends_with([3, 0])  // These are the two counts.
   body[body.size - 2] = each(2, 4)
   Fs.files["crane/counters"] = checksum.append_to(body)
-  expect store.totals() fails Problem(:damaged_counters)
+  expect store.totals() fails Refusal(:damaged_counters)
 }
 
 // Stores that are in use hold these bytes, so they have to stay readable.
