@@ -58,7 +58,7 @@ pub fn Counters.find(self, name: LoggerName) -> LoggerId? {
   try @loggers.find_where(logger => logger.name == name)
 }
 
-pub fn Counters.has_id(self, id: LoggerId) -> Bool {
+fn Counters.has_id(self, id: LoggerId) -> Bool {
   claim result == @tally().has_id(id)
 
   id < @loggers.size and @loggers[id].name is not none
@@ -187,14 +187,25 @@ pub fn Counters.falls_short_of(self, mark: Mark) -> Bool {
   mark.logger >= @loggers.size or @loggers[mark.logger].falls_short_of(mark.progress)
 }
 
-// Whether a log has a lift whose sender isn't here, even if another logger has its id. A removed
-// logger's mark alone is harmless, and a killed `add-logger` may leave one.
-pub fn Counters.lacks_a_sender(self, lifts: [LoggedLift], marks: [Mark]) -> Bool {
-  proved require every mark in marks { mark.logger < @loggers.size }
-  claim result == @tally().lacks_a_sender(lifts, marks)
+// How counters can lack a logger that a log needs. If several apply, the first does.
+pub type MissingLogger =
+  | never_added  // A mark or a lift has an id that they've never given out.
+  | removed      // A lift's id is no logger's now.
+  | replaced     // A lift's id is a newer logger's than the log's mark for it says.
 
+// A removed logger's mark alone is harmless, and a killed `add-logger` may leave one.
+pub fn Counters.missing_logger(self, lifts: [LoggedLift], marks: [Mark]) -> MissingLogger? {
+  claim (result is not none)
+    == (@tally().lacks_a_sender(lifts, marks) or any mark in marks { mark.logger >= @loggers.size })
+
+  used_ids = @loggers.size
+  if marks.any(mark => mark.logger >= used_ids) or lifts.any(lift => lift.logger >= used_ids) {
+    return :never_added
+  }
+
+  if lifts.any(lift => not @has_id(lift.logger)) { return :removed }
   outdated = marks.filter(mark => @loggers[mark.logger].is_newer_than(mark.progress))
-  lifts.any(lift => not @has_id(lift.logger) or outdated.any(mark => mark.logger == lift.logger))
+  if outdated.any(mark => lifts.any(lift => lift.logger == mark.logger)) { :replaced } else { none }
 }
 
 // The counts of all the loggers together.

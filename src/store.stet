@@ -15,6 +15,7 @@ import ./lift { Lift, LoggedLift, logged_for }
 import ./lift_log { batch_bytes, is_suspect, is_whole, lifts_in, marks_in, trimmed_bytes }
 import ./log_mark { Mark }
 import ./logger { LoggerId, LoggerName, original }
+import ./mismatch
 import ./on_disk { Files }
 import ./refusal { Refusal }
 import ./tally { Tally, has_number }
@@ -468,17 +469,7 @@ fn Store.load(self) -> Contents {
   saved = @load_counters()
   log = io.read(@log_path()) catch io.Error { reason: :missing, .. } { fail Refusal.missing_log }
   logged = lift_log.decode(log)
-  if logged.marks.first_where(mark => saved.falls_short_of(mark)) is some(unmet) {
-    lacks_logger = unmet.progress is :no_lifts(_)
-      or logged.lifts.any(lift => not saved.has_id(lift.logger))
-      or logged.marks.any(mark => mark.logger >= saved.loggers.size)
-    fail if lacks_logger { Refusal.lost_logger } else { Refusal.older_counters }
-  }
-
-  if logged.lifts.any(lift => lift.logger >= saved.loggers.size) { fail Refusal.lost_logger }
-
-  // These counters meet every mark and have every id, so they may well be the latest.
-  if saved.lacks_a_sender(logged.lifts, logged.marks) { fail Refusal.removed_logger }
+  if mismatch.between(saved, logged.lifts, logged.marks) is some(refusal) { fail refusal }
 
   saved_marks = saved.marks()
   spec files = Files { saved: saved.tally(), log }
