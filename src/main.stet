@@ -6,7 +6,8 @@ import ./feed { Feed, Rejection }
 import ./lift { Lift }
 import ./logger { LoggerName, original }
 import ./refusal { Refusal }
-import ./store { Store, Totals, advice }
+import ./store { Store, Totals }
+import ./warning { Warning, warn }
 
 // Keeps a crane's lifetime lift counts by load class.
 type Command =
@@ -63,7 +64,7 @@ claim never uses Stdout except [
 ]
 
 const exit_rejected: u8 = 1
-const exit_suspect: u8 = 1
+const exit_warned: u8 = 1
 const exit_failed: u8 = 3
 
 // Records whatever has arrived as one batch, so a long backlog shares its syncs, and a sender that
@@ -183,7 +184,7 @@ fn print_totals(store: Store, logger: LoggerName?) -> u8 {
   }
 
   io.write_stdout(report)
-  warn_of_suspect_logs(totals)
+  give_warnings(totals.warnings)
 }
 
 // Returns the exit code.
@@ -199,21 +200,17 @@ fn print_loggers(store: Store) -> u8 {
 
   totals = store.totals()
   io.write_stdout(totals.counters.summaries())
-  warn_of_suspect_logs(totals)
+  give_warnings(totals.warnings)
 }
 
 spec fn exit_code_for(totals: Totals) -> Int {
-  if totals.has_suspect_log or totals.kept_logs.size > 0 { 1 } else { 0 }
+  if totals.warnings.size > 0 { 1 } else { 0 }
 }
 
 // Returns the exit code.
-fn warn_of_suspect_logs(totals: Totals) -> u8 {
-  if totals.has_suspect_log { Log.line("lifts: the log is suspect. {advice}") }
-  for name in totals.kept_logs {
-    Log.line("lifts: a suspect log was kept as {name}. {advice} Then delete that file.")
-  }
-
-  if totals.has_suspect_log or not totals.kept_logs.is_empty() { exit_suspect } else { 0 }
+fn give_warnings(warnings: [Warning]) -> u8 {
+  for warning in warnings { warn(warning) }
+  if warnings.is_empty() { 0 } else { exit_warned }
 }
 
 // A Path that ends in "/." turns invalid when the store adds a slash to it. With the slash added

@@ -19,6 +19,7 @@ import ./mismatch
 import ./on_disk { Files }
 import ./refusal { Refusal }
 import ./tally { Tally, has_number }
+import ./warning { Warning, warn }
 
 // `synced_batches` is what this Store has itself appended and synced since its last checkpoint.
 pub type Store { folder: Path, synced_batches: List<u8> = [] }
@@ -92,11 +93,8 @@ pub type Store { folder: Path, synced_batches: List<u8> = [] }
 // A log with this many lifts gets a checkpoint, however rarely one was asked for.
 const full_log_lifts = 10_000
 
-// Each warning of a suspect log ends with this.
-pub const advice: LogLine = "Lifts may have been lost, so send recent lifts again."
-
 // The counts, with any reason to fear that they're too low.
-pub data Totals { counters: Counters, has_suspect_log: Bool, kept_logs: List<Text> }
+pub data Totals { counters: Counters, warnings: List<Warning> }
 
 // What the files hold: the log's bytes, and the saved counters with the logged lifts folded in.
 // `files` is the same thing as the proofs see it.
@@ -389,9 +387,7 @@ pub fn Store.remove_logger(edit self, name: LoggerName) {
   _lock = @lock()
   var contents = @load()
   contents.counters.remove_logger(name)
-  if contents.has_suspect_log or not @find_kept_logs().is_empty() {
-    fail Refusal.may_have_lost_lifts
-  }
+  @each_cause_to_warn(contents, _ => fail Refusal.may_have_lost_lifts)
 
   proof on_disk.removing_a_logger_changes_no_count(
     contents.files,
@@ -410,17 +406,21 @@ pub fn Store.totals(self) -> Totals {
   claim if succeeds {
     files_found() is some(found)
       and found.open_as(result.counters.tally())
-      and result.has_suspect_log == is_suspect(found.log)
-      and is_all_clear(found) == (not result.has_suspect_log and result.kept_logs.is_empty())
+      and result.warnings.has(:suspect_log) == is_suspect(found.log)
+      and result.warnings.is_empty() == is_all_clear(found)
   }
 
   _lock = @lock()
   contents = @load()
-  Totals {
-    counters: contents.counters,
-    has_suspect_log: contents.has_suspect_log,
-    kept_logs: @find_kept_logs(),
-  }
+  var warnings = List<Warning>()
+  @each_cause_to_warn(contents, warning => warnings.push(warning))
+  Totals { counters: contents.counters, warnings }
+}
+
+// Hands over each as it's found, so a caller that stops at a suspect log doesn't search the folder.
+inline fn Store.each_cause_to_warn<E>(self, contents: Contents, handle: fn(Warning) fails E) {
+  if contents.has_suspect_log { handle(:suspect_log) }
+  for name in @find_kept_logs() { handle(:kept_earlier(name)) }
 }
 
 // The lock is on the folder, since its files get replaced.
@@ -540,11 +540,11 @@ fn Store.keep_log(self, log: [u8]) {
   var number = 1
   while io.exists(@kept_log_path(number)) { number += 1 }
   io.save_new(@kept_log_path(number), log) catch e {
-    Log.line("lifts: the log is suspect, and couldn't be kept. {advice}")
+    warn(:not_kept)
     fail e
   }
 
-  Log.line("lifts: the log is suspect, and has been kept as {kept_logs.name(number)}. {advice}")
+  warn(:just_kept(kept_logs.name(number)))
 }
 
 fn Store.trim_log(edit self, marks: [Mark]) {
