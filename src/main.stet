@@ -6,7 +6,7 @@ import ./feed { Feed, Rejection }
 import ./lift { Lift }
 import ./logger { LoggerName, original }
 import ./refusal { Refusal }
-import ./store { Store, Totals }
+import ./store { Store, Totals, full_log_lifts }
 import ./warning { Warning, warn }
 
 // Keeps a crane's lifetime lift counts by load class.
@@ -30,7 +30,7 @@ data Recording {
   // whose lifts they are, needed once there are several
   logger: LoggerName?,
   // take a checkpoint once the log has this many lifts, or 10000 if that comes sooner
-  checkpoint_after: LiftCount = 10_000,
+  checkpoint_after: LiftCount = full_log_lifts,
 }
 
 data Selection {

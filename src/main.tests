@@ -110,7 +110,8 @@ test "a recorder takes a checkpoint once the log has as many lifts as it was tol
 
 test "a checkpoint comes at 10,000 lifts, however many more were asked for, as the help says" {
   with_store(() => {
-    expect run_command("record --help").stdout.contains("or 10000 if that comes sooner")
+    help = run_command("record --help").stdout
+    expect help.contains("or 10000 if that comes sooner") and help.contains("(10000 by default)")
     recorder = start_command("record crane --checkpoint-after {each(10_001, Int.max_value())}")
     for (from, to, entries) in [(0, 9999, 9999), (9999, 10_000, 10_000), (10_000, 10_001, 2)] {
       recorder.type_text(lines(from, to))

@@ -91,7 +91,7 @@ pub type Store { folder: Path, synced_batches: List<u8> = [] }
   }
 
 // A log with this many lifts gets a checkpoint, however rarely one was asked for.
-const full_log_lifts = 10_000
+pub const full_log_lifts = 10_000
 
 // The counts, with any reason to fear that they're too low.
 pub data Totals { counters: Counters, warnings: List<Warning> }
