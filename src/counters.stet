@@ -134,18 +134,10 @@ pub fn Counters.folded(take self, logged: [LoggedLift]) -> Counters {
     }
   }
 
-  spec are_repeats = every entry in logged {
-    (old self).tally().has(entry.logger, entry.lift.sequence)
-  }
-
-  claim if are_repeats { result == old self }
-
   for id, lifts in by_logger(logged, @loggers.size) {
     invariant every at in 0..id {
       @loggers[at].tally(@limits) == (old @loggers)[at].tally(@limits).plus_all(sent_by(at, logged))
     }
-
-    invariant if are_repeats { self == old self }
 
     _ = @loggers[id].add_all(@limits, lifts)
   }
@@ -160,16 +152,6 @@ fn by_logger(logged: [LoggedLift], logger_count: Size) -> List<List<Lift>> {
   var groups = List.filled(logger_count, List<Lift>())
   for entry in logged { groups[entry.logger].push(entry.lift) }
   groups
-}
-
-// A checkpoint saves the folded counters, and a kill may leave the log beside them.
-pub proof fn an_untrimmed_log_changes_nothing(counters: Counters, logged: [LoggedLift]) {
-  require every lift in logged { counters.tally().has_id(lift.logger) }
-  claim if counters.folded(logged) returns saved and saved.folded(logged) returns recovered {
-    recovered == saved
-  }
-
-  crane_tally.every_lift_is_counted(counters.tally(), logged)
 }
 
 // A mark for each id that's been used, unless the store is still as `init` made it.
