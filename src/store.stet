@@ -55,9 +55,9 @@ spec fn tally_to_save(found: Files) -> CraneTally {
 // What they hold after the writes that this call has made since.
 spec fn files_now(found: Files) -> Files {
   saved = if last Store.save_counters(_, folded) returned _ { folded.tally() } else { found.saved }
-  kept = if last Store.trim_log(_, marks) returned _ { trimmed_bytes(marks) } else { found.log }
+  start = if last Store.trim_log(_, marks) returned _ { trimmed_bytes(marks) } else { found.log }
   added = if last Store.append(_, batch) returned _ { batch } else { [] }
-  Files { saved, log: kept + added }
+  Files { saved, log: start + added }
 }
 
 // The log isn't suspect, and this call has looked for kept logs and found none.
@@ -223,11 +223,12 @@ pub fn Store.checkpoint(edit self) {
     contents.counters.tally(),
     contents.counters.marks(),
   )
-  @save_and_trim(contents)
+  @take_checkpoint(contents)
   proof on_disk.marks_show_lost_counters(files_now(contents.files), marks_now(), [])
 }
 
-fn Store.save_and_trim(edit self, contents: Contents) {
+// Once the store has been made, these steps are the only way that its counters change.
+fn Store.take_checkpoint(edit self, contents: Contents) {
   if contents.has_suspect_log { @keep_log(contents.log) }
   @save_counters(contents.counters)
   @trim_log(contents.counters.marks())

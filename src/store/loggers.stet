@@ -52,7 +52,7 @@ pub fn Store.add_logger(edit self, name: LoggerName) {
     contents.counters.tally(),
     contents.counters.marks(),
   )
-  @save_and_trim(contents)
+  @take_checkpoint(contents)
   proof on_disk.marks_show_lost_counters(files_now(contents.files), marks_now(), [])
 }
 
@@ -107,6 +107,6 @@ pub fn Store.remove_logger(edit self, name: LoggerName) {
     contents.counters.tally(),
     contents.counters.marks(),
   )
-  @save_and_trim(contents)
+  @take_checkpoint(contents)
   proof on_disk.marks_show_lost_counters(files_now(contents.files), marks_now(), [])
 }

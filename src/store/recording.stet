@@ -100,7 +100,7 @@ pub fn Store.record(
   logged = contents.log.strip_prefix(lift_log.encode_trimmed(contents.saved_marks))
   needs_recovery = logged != @synced_batches
   is_due = @synced_batches.size / lift_log.entry_size >= min(checkpoint_after, full_log_lifts)
-  if needs_recovery or is_due { @save_and_trim(contents) }
+  if needs_recovery or is_due { @take_checkpoint(contents) }
 
   // With a checkpoint or without, the files are now ready for the batch.
   spec ready = files_now(contents.files)
