@@ -47,6 +47,13 @@ pub spec fn Files.appended(self, bytes: [u8]) -> Files {
   Files { saved: @saved, log: @log + bytes }
 }
 
+// After either step of a checkpoint that saves these counters, the files stand for just them.
+pub spec fn Files.survive_a_checkpoint(self, saved: CraneTally) -> Bool {
+  @with_saved(saved).open_as(saved) and every marks: List<Mark> {
+    if saved.is_marked_by(marks) { @with_saved(saved).trimmed(marks).open_as(saved) }
+  }
+}
+
 // Whatever a crash leaves of `batch`, the store opens with all that it had, and with nothing else
 // but some of the lifts that were sent. Sending those again then counts each exactly once.
 pub spec fn Files.survive_a_crash_in(self, batch: [u8], sent: [LoggedLift]) -> Bool {
@@ -62,78 +69,76 @@ pub spec fn Files.survive_a_crash_in(self, batch: [u8], sent: [LoggedLift]) -> B
 }
 
 // A checkpoint changes nothing, whether or not it gets as far as trimming the log.
-pub proof fn a_checkpoint_changes_nothing(files: Files, saved: CraneTally, marks: [Mark]) {
-  require files.open_as(saved), saved.is_marked_by(marks)
-  claim files.with_saved(saved).open_as(files.tally())
-  claim files.with_saved(saved).trimmed(marks).open_as(files.tally())
+pub proof fn a_checkpoint_changes_nothing(files: Files, saved: CraneTally) {
+  require files.open_as(saved)
+  claim files.survive_a_checkpoint(saved)
 
-  lift_log.marks_read_back(marks)
   crane_tally.every_lift_is_counted(files.saved, lifts_in(files.log))
-  crane_tally.repeats_change_nothing(saved, lifts_in(files.log))
+  saving_every_lift_is_safe(files, saved)
 }
 
 // Nor does one that adds a logger change anything else.
-pub proof fn adding_a_logger_changes_no_count(
-  files: Files,
-  name: LoggerName,
-  saved: CraneTally,
-  marks: [Mark],
-) {
-  require not files.are_mismatched(),
-    saved == files.tally().plus_logger(name),
-    saved.is_marked_by(marks)
+pub proof fn adding_a_logger_changes_no_count(files: Files, name: LoggerName, saved: CraneTally) {
+  require not files.are_mismatched(), saved == files.tally().plus_logger(name)
   require files.saved.loggers.size >= 1, files.tally().has_room(), files.tally().hides_no_lift()
   require every logger in files.tally().loggers { logger.generation >= 0 }
-  claim files.with_saved(saved).open_as(saved)
-  claim files.with_saved(saved).trimmed(marks).open_as(saved)
+  claim files.survive_a_checkpoint(saved)
   claim files.saved.is_behind(saved)
 
   crane_tally.a_new_logger_only_adds(files.tally(), name)
-  lift_log.marks_read_back(marks)
   crane_tally.every_lift_is_counted(files.saved, lifts_in(files.log))
-  crane_tally.repeats_change_nothing(saved, lifts_in(files.log))
+  saving_every_lift_is_safe(files, saved)
 }
 
 // Nor does one that removes a logger with no lifts.
-pub proof fn removing_a_logger_changes_no_count(
-  files: Files,
-  name: LoggerName,
-  saved: CraneTally,
-  marks: [Mark],
-) {
-  require not files.are_mismatched(),
-    saved == files.tally().minus_logger(name),
-    saved.is_marked_by(marks)
+pub proof fn removing_a_logger_changes_no_count(files: Files, name: LoggerName, saved: CraneTally) {
+  require not files.are_mismatched(), saved == files.tally().minus_logger(name)
   require saved.hides_no_lift()
-  claim files.with_saved(saved).open_as(saved)
-  claim files.with_saved(saved).trimmed(marks).open_as(saved)
+  claim files.survive_a_checkpoint(saved)
 
-  lift_log.marks_read_back(marks)
-  crane_tally.repeats_change_nothing(saved, lifts_in(files.log))
+  crane_tally.every_lift_is_counted(files.saved, lifts_in(files.log))
+  prove every logged in lifts_in(files.log) { saved.has_id(logged.logger) }
+  saving_every_lift_is_safe(files, saved)
 }
 
-// Logging just the new lifts adds all that were sent, whether that follows a checkpoint or a log
-// that needs no recovery.
+proof fn saving_every_lift_is_safe(files: Files, saved: CraneTally) {
+  require every logged in lifts_in(files.log) { saved.has(logged.logger, logged.lift.sequence) }
+  require not files.with_saved(saved).are_mismatched()
+  claim files.survive_a_checkpoint(saved)
+
+  crane_tally.repeats_change_nothing(saved, lifts_in(files.log))
+  prove every marks: List<Mark> {
+    if saved.is_marked_by(marks) { files.with_saved(saved).trimmed(marks).open_as(saved) }
+  } by {
+    lift_log.marks_read_back(marks)
+    crane_tally.repeats_change_nothing(saved, lifts_in(trimmed_bytes(marks)))
+  }
+}
+
+// Logging just the new lifts adds all that were sent, if the log has only the counters' marks and
+// whole batches.
 pub proof fn recording_is_safe(
   files: Files,
-  loaded: CraneTally,
   marks: [Mark],
+  batches: [u8],
+  loaded: CraneTally,
   logger: LoggerId,
   lifts: [Lift],
 ) {
-  require files.open_as(loaded), loaded.is_marked_by(marks), loaded.has_id(logger)
+  require files.saved.is_marked_by(marks), files.log == trimmed_bytes(marks) + batches
+  require is_whole(batches), marks_in(batches).is_empty()
+  require files.open_as(loaded), loaded.has_id(logger)
 
   spec sent = logged_for(logger, lifts)
   spec batch = batch_bytes(loaded.new_among(logger, lifts))
-  spec recovered = files.with_saved(loaded).trimmed(marks)
-  claim files.with_saved(loaded).open_as(files.tally()) and recovered.open_as(files.tally())
-  claim recovered.accept(batch, sent, files.tally().plus_all(sent))
-  claim if files.are_ready() { files.accept(batch, sent, files.tally().plus_all(sent)) }
+  claim files.appended(batch).open_as(loaded.plus_all(sent))
+    and files.survive_a_crash_in(batch, sent)
+  claim files.appended(batch).would_show_lost_counters()
+  claim is_whole(files.log + batch)
 
-  a_checkpoint_changes_nothing(files, loaded, marks)
-  lift_log.marks_read_back(marks)
-  a_batch_adds_its_lifts(recovered, loaded, logger, lifts)
-  if files.are_ready() { a_batch_adds_its_lifts(files, loaded, logger, lifts) }
+  lift_log.marks_stay(marks, batches)
+  a_batch_adds_its_lifts(files, loaded, logger, lifts)
+  marks_show_lost_counters(files.appended(batch), marks, batches + batch)
 }
 
 // Files that stand for a batch more have each of its numbers, and all that they had before.
@@ -174,11 +179,6 @@ pub proof fn an_earlier_log_moves_no_lift(
   }
 
   lift_log.marks_stay(marks, batches)
-}
-
-// Appending `batch` is safe, and leaves a whole log and the expected tally.
-pub spec fn Files.accept(self, batch: [u8], sent: [LoggedLift], expected: CraneTally) -> Bool {
-  @appended(batch).open_as(expected) and is_whole(@log + batch) and @survive_a_crash_in(batch, sent)
 }
 
 proof fn a_batch_adds_its_lifts(files: Files, loaded: CraneTally, logger: LoggerId, lifts: [Lift]) {

@@ -218,11 +218,7 @@ pub fn Store.checkpoint(edit self) {
 
   _lock = @lock()
   contents = @load()
-  proof on_disk.a_checkpoint_changes_nothing(
-    contents.files,
-    contents.counters.tally(),
-    contents.counters.marks(),
-  )
+  proof on_disk.a_checkpoint_changes_nothing(contents.files, contents.counters.tally())
   @take_checkpoint(contents)
   proof on_disk.marks_show_lost_counters(files_now(contents.files), marks_now(), [])
 }

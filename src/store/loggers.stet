@@ -46,12 +46,7 @@ pub fn Store.add_logger(edit self, name: LoggerName) {
 
   if not contents.counters.has_room() { fail Refusal.too_many_loggers }
   contents.counters.add_logger(name)
-  proof on_disk.adding_a_logger_changes_no_count(
-    contents.files,
-    name,
-    contents.counters.tally(),
-    contents.counters.marks(),
-  )
+  proof on_disk.adding_a_logger_changes_no_count(contents.files, name, contents.counters.tally())
   @take_checkpoint(contents)
   proof on_disk.marks_show_lost_counters(files_now(contents.files), marks_now(), [])
 }
@@ -101,12 +96,7 @@ pub fn Store.remove_logger(edit self, name: LoggerName) {
   contents.counters.remove_logger(name)
   @each_cause_to_warn(contents, _ => fail Refusal.may_have_lost_lifts)
 
-  proof on_disk.removing_a_logger_changes_no_count(
-    contents.files,
-    name,
-    contents.counters.tally(),
-    contents.counters.marks(),
-  )
+  proof on_disk.removing_a_logger_changes_no_count(contents.files, name, contents.counters.tally())
   @take_checkpoint(contents)
   proof on_disk.marks_show_lost_counters(files_now(contents.files), marks_now(), [])
 }
