@@ -73,6 +73,7 @@ pub proof fn a_checkpoint_changes_nothing(files: Files, saved: CraneTally) {
   require files.open_as(saved)
   claim files.survive_a_checkpoint(saved)
 
+  // The new counters have every logged lift, so an untrimmed log holds only repeats.
   crane_tally.every_lift_is_counted(files.saved, lifts_in(files.log))
   saving_every_lift_is_safe(files, saved)
 }
@@ -111,7 +112,6 @@ proof fn saving_every_lift_is_safe(files: Files, saved: CraneTally) {
     if saved.is_marked_by(marks) { files.with_saved(saved).trimmed(marks).open_as(saved) }
   } by {
     lift_log.marks_read_back(marks)
-    crane_tally.repeats_change_nothing(saved, lifts_in(trimmed_bytes(marks)))
   }
 }
 

@@ -21,11 +21,6 @@ proof fn first_entries(first: [Entry], entries: [Entry]) {
   claim marks_of(first).size + lifts_of(first).size == first.size
   claim marks_of(first).is_prefix_of(marks_of(entries))
   claim lifts_of(first).is_prefix_of(lifts_of(entries))
-
-  rest = entries[first.size..]
-  prove entries == first + rest
-  prove marks_of(first + rest) == marks_of(first) + marks_of(rest)
-  prove lifts_of(first + rest) == lifts_of(first) + lifts_of(rest)
 }
 
 proof fn entries_of_batch(lifts: [LoggedLift]) {

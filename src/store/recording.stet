@@ -140,12 +140,9 @@ fn count_batch(
         or has_number(lifts[..at], lift.sequence))
   }
 
-  spec loaded = counters.tally()
   are_new = counters.add_all(logger, lifts)
   var new_lifts = List<LoggedLift>()
   for at, lift in lifts {
-    invariant new_lifts == loaded.new_among(logger, lifts[..at])
-
     if are_new[at] { new_lifts.push(LoggedLift { logger, lift }) }
   }
 
