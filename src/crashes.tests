@@ -6,19 +6,25 @@ import server/scenarios {
 import ./checksum
 import ./lift_log { entry_size }
 import ./scenes {
-  add_logger, contents, counters, expect_loggers, expect_totals, killed_at_each_operation, log,
-  record, record_for, remove, remove_logger, start_with_no_new_ids, use_up_ids, with_store,
+  add_logger, contents, counters, expect_loggers, expect_totals, kept_log, killed_at_each_operation,
+  log, record, record_for, remove, remove_logger, start_with_no_new_ids, use_up_ids, with_store,
 }
 
 with scenarios
 
 // One lift for each class, so that the totals show which of them are counted.
 const lifts: List<Text> = ["1 1\n", "2 3\n", "3 9\n"]
-const kept_log = "crane/suspect-1.log"
+const original_line = "original: 1 counted, from 1 to 1, missing none"
+
+// Who sends them: the store's only logger, or b, beside an original that has the first of them.
+table Sender | options: Str {
+  only       | ""
+  b          | "--logger b"
+}
 
 // Sends the lifts as separate batches, with checkpoints between them, and returns what was printed.
-fn send_one_by_one(options: Str = "") -> Text {
-  recorder = start_command("record crane --checkpoint-after 2 {options}")
+fn send_one_by_one(sender: Sender = :only) -> Text {
+  recorder = start_command("record crane --checkpoint-after 2 {sender.options}")
   for lift in lifts {
     recorder.type_text(lift)
     wait(1s)
@@ -40,9 +46,9 @@ fn is_suspect_or_kept() -> Bool { has_bad_entry() or read_file_bytes(kept_log) i
 
 // Returns whether each lift is in the totals, after checking that none is there twice, and that
 // each one that `printed` confirms is there.
-fn counted_lifts(printed: Str, options: Str = "") -> List<Bool> {
+fn counted_lifts(printed: Str, sender: Sender = :only) -> List<Bool> {
   is_warning_due = is_suspect_or_kept()
-  totals = run_command("totals crane {options}")
+  totals = run_command("totals crane {sender.options}")
   expect totals.exit_code == Int(is_warning_due) and totals.stderr.is_empty() != is_warning_due
 
   var counted = List<Bool>()
@@ -58,23 +64,34 @@ fn counted_lifts(printed: Str, options: Str = "") -> List<Bool> {
 
 // Checks the totals before and after recovery, and then that sending all the lifts again leaves
 // each counted exactly once, for good.
-fn expect_exactly_once(printed: Str) {
+fn expect_exactly_once(printed: Str, sender: Sender = :only) {
   // Until recovery, a power cut may still take back a lift that was logged but never confirmed.
-  _ = counted_lifts(printed)
+  _ = counted_lifts(printed, sender)
   is_warning_due = has_bad_entry()
-  recovery = record("")
-  expect recovery.exit_code == 0 and recovery.stdout == ""
+  (recovery, expected) = match sender {
+    :only => (record(""), "")
+    :b => (record_for("original", lifts[0]), "duplicate 1\n")
+  }
+
+  expect recovery.exit_code == 0 and recovery.stdout == expected
   expect recovery.stderr.is_empty() != is_warning_due
 
   var answers = ""
-  for at, is_counted in counted_lifts(printed) {
+  for at, is_counted in counted_lifts(printed, sender) {
     answers.add("{if is_counted { "duplicate" } else { "recorded" }} {at + 1}\n")
   }
 
-  expect record(lifts.join("")) == CommandResult { stdout: answers }
+  expect run_command("record crane {sender.options}", input: lifts.join(""))
+    == CommandResult { stdout: answers }
   remove(kept_log)
   power_loss()
-  expect_totals(1, 1, 1)
+  match sender {
+    :only => expect_totals(1, 1, 1)
+    :b => {
+      expect_loggers([original_line, "b: 3 counted, from 1 to 3, missing none"])
+      expect_totals(2, 1, 1)
+    }
+  }
 }
 
 // Leaves lift 1 confirmed in the log, and after it half of an entry for lift 2.
@@ -158,8 +175,6 @@ test "a kill at any point, and another at any point of the recovery, leaves each
   })
 }
 
-const original_line = "original: 1 counted, from 1 to 1, missing none"
-
 test "whatever fails, a logger is added or not, and running it again finishes the work" {
   with_store(() => {
     _ = leave_torn_log()
@@ -190,30 +205,13 @@ test "wherever adding a logger is killed, no count changes, and its lifts can't 
   })
 }
 
-// Like `expect_exactly_once`, for the logger b, beside the original's one lift.
-fn expect_exactly_once_for_b(printed: Str) {
-  _ = counted_lifts(printed, "--logger b")
-  expect record_for("original", lifts[0]).stdout == "duplicate 1\n"  // This does the recovery.
-
-  var answers = ""
-  for at, is_counted in counted_lifts(printed, "--logger b") {
-    answers.add("{if is_counted { "duplicate" } else { "recorded" }} {at + 1}\n")
-  }
-
-  expect record_for("b", lifts.join("")) == CommandResult { stdout: answers }
-  remove(kept_log)
-  power_loss()
-  expect_loggers([original_line, "b: 3 counted, from 1 to 3, missing none"])
-  expect_totals(2, 1, 1)
-}
-
 test "whatever fails while a second logger's lifts arrive, each counts once, as its own" {
   with_store(() => {
     _ = leave_torn_log()
     add_logger("b")
-    printed = simulate(() => send_one_by_one("--logger b"))
+    printed = simulate(() => send_one_by_one(:b))
     power_loss()
-    expect_exactly_once_for_b(printed)
+    expect_exactly_once(printed, :b)
   })
 }
 
@@ -222,12 +220,12 @@ test "a kill at any point of one logger's run, and of another's recovery, moves 
   with_store(() => {
     _ = leave_torn_log()
     add_logger("b")
-    printed = killed_at_each_operation(80, () => send_one_by_one("--logger b"))
-    counted = counted_lifts(printed, "--logger b")
+    printed = killed_at_each_operation(80, () => send_one_by_one(:b))
+    counted = counted_lifts(printed, :b)
     _ = killed_at_each_operation(40, () => record_for("original", "").stdout)
-    expect counted_lifts(printed, "--logger b") == counted
+    expect counted_lifts(printed, :b) == counted
     expect not is_suspect_or_kept()
-    expect_exactly_once_for_b(printed)
+    expect_exactly_once(printed, :b)
   })
 }
 

@@ -8,9 +8,9 @@ import ./lift_log { entry_size }
 import ./log_mark { Mark, Progress }
 import ./logger { LoggerId }
 import ./scenes {
-  add_logger, contents, counters, expect_loggers, expect_totals, failure, killed_at_each_operation,
-  lines, log, record, record_batches, record_for, remove, remove_logger, start_with_no_new_ids,
-  use_up_ids, with_store, zero,
+  add_logger, contents, counters, expect_loggers, expect_totals, failure, kept_log,
+  killed_at_each_operation, lines, log, record, record_batches, record_for, remove, remove_logger,
+  start_with_no_new_ids, use_up_ids, with_store, zero,
 }
 
 with scenarios
@@ -158,7 +158,7 @@ test "older counters beside a suspect log are reported, and nothing is kept or t
     write_file(log, each(junk + contents(log), contents(log) + junk))
     write_file(counters, older)
     expect_every_command_refused(older_counters)
-    expect read_file_bytes("crane/suspect-1.log") is none
+    expect read_file_bytes(kept_log) is none
   })
 }
 
@@ -454,7 +454,7 @@ test "a store from before loggers is all the original's, even with a torn or sus
     expect listed.stdout == "{original_line}\n" and listed.exit_code == Int(junk_size >= entry_size)
 
     expect run_command("add-logger crane b").exit_code == 0
-    remove("crane/suspect-1.log")
+    remove(kept_log)
     expect_loggers([original_line, "b: 0 counted"])
     expect_totals(2, 1, 2, logger: "original")
   })

@@ -3,13 +3,11 @@ import server/scenarios {
   CommandResult, read_file_bytes, run_command, start_command, wait, write_file,
 }
 import ./scenes {
-  add_logger, contents, counters, expect_loggers, expect_totals, failure, log, record, record_for,
-  remove, remove_logger, use_up_ids, with_machine, with_store,
+  add_logger, contents, counters, expect_loggers, expect_totals, failure, kept_log, log, record,
+  record_for, remove, remove_logger, use_up_ids, with_machine, with_store,
 }
 
 with scenarios
-
-const kept_log = "crane/suspect-1.log"
 
 // Runs a command that mustn't write, even if the log is half-written or suspect.
 fn run_changing_nothing(command: Str, input: Str = "") -> CommandResult {

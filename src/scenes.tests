@@ -10,6 +10,7 @@ import ./main
 
 pub const log = "crane/log"
 pub const counters = "crane/counters"
+pub const kept_log = "crane/suspect-1.log"  // This is where the first one is kept.
 
 pub fn with_machine(scene: fn()) { scenarios.run(main.main, autostart: false, scene) }
 

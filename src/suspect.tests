@@ -8,8 +8,8 @@ import server/scenarios {
 import ./lift { Lift, LoggedLift }
 import ./lift_log { entry_size }
 import ./scenes {
-  add_logger, contents, counters, expect_loggers, expect_totals, killed_at_each_operation, lines,
-  log, record, record_batches, record_for, remove, with_machine, with_store, zero,
+  add_logger, contents, counters, expect_loggers, expect_totals, kept_log, killed_at_each_operation,
+  lines, log, record, record_batches, record_for, remove, with_machine, with_store, zero,
 }
 
 with scenarios
@@ -35,7 +35,7 @@ test "a log whose last 4 KB are zeroed is warned of, and kept before it's trimme
 
     recovery = record("")
     expect recovery.exit_code == 0 and recovery.stderr.contains("suspect-1.log")
-    expect read_file_bytes("crane/suspect-1.log") == damaged
+    expect read_file_bytes(kept_log) == damaged
     expect expect_warning(804).contains("suspect-1.log")
   })
 }
@@ -88,7 +88,7 @@ test "a log that's all junk is warned of and kept, and its lifts can be sent aga
     expect again.exit_code == 0 and again.stderr.contains("suspect-1.log")
     expect again.stdout == "duplicate 3\nrecorded 4\n"
     expect expect_warning(4).contains("suspect-1.log")
-    remove("crane/suspect-1.log")
+    remove(kept_log)
     expect_totals(1, 1, 2)
   })
 }
@@ -122,7 +122,7 @@ test "a bad byte in the mark makes the log suspect, and costs no lift" {
     write_file(log, damaged)
     _ = expect_warning(4)
     expect is_warning(run_command("checkpoint crane").stderr)
-    expect contents("crane/suspect-1.log") == damaged
+    expect contents(kept_log) == damaged
   })
 }
 
@@ -135,7 +135,7 @@ fn leave_suspect_log() -> List<u8> {
 
 test "a log is kept under the first free number, and `totals` warns until all are deleted" {
   with_store(() => {
-    write_file("crane/suspect-1.log", "first")
+    write_file(kept_log, "first")
     write_file("crane/suspect-3.log", "")
     write_file("crane/suspect-notes.log", "not a kept log")
     damaged = leave_suspect_log()
@@ -145,7 +145,7 @@ test "a log is kept under the first free number, and `totals` warns until all ar
     }
 
     expect record("1 1\n") == CommandResult { stdout: "recorded 1\n" }
-    expect contents("crane/suspect-1.log") == "first".bytes
+    expect contents(kept_log) == "first".bytes
     expect contents("crane/suspect-2.log") == damaged
     expect contents("crane/suspect-3.log").is_empty()
 
@@ -214,7 +214,7 @@ test "of several commands that meet a suspect log at once, just one keeps it" {
     commands = ["record", "checkpoint", "totals"]
     results = simulate(only: [], () => tasks.map_index(3, i => run_command("{commands[i]} crane")))
     expect results.map(result => result.exit_code) == [0, 0, 1]
-    expect contents("crane/suspect-1.log") == damaged
+    expect contents(kept_log) == damaged
     expect read_file_bytes("crane/suspect-2.log") is none
   })
 }
@@ -393,18 +393,18 @@ test "any damage is warned of and kept, unless it leaves only whole entries and 
 
     before = run_command("totals crane")
     expect before.exit_code == Int(is_suspect) and is_warning(before.stderr) == is_suspect
-    expect contents(log) == damaged and read_file_bytes("crane/suspect-1.log") is none
+    expect contents(log) == damaged and read_file_bytes(kept_log) is none
 
     trim = run_command("{each("record", "checkpoint")} crane")
     expect trim.exit_code == 0 and is_warning(trim.stderr) == is_suspect
-    expect read_file_bytes("crane/suspect-1.log") == if is_suspect { damaged } else { none }
+    expect read_file_bytes(kept_log) == if is_suspect { damaged } else { none }
 
     after = run_command("totals crane")
     expect (after.exit_code, after.stdout) == (before.exit_code, before.stdout)
 
     // Doing as the warning says puts the count right, and deleting the kept log ends the warning.
     expect record(lines(0, sizes.sum())).exit_code == 0
-    remove("crane/suspect-1.log")
+    remove(kept_log)
     expect_totals(sizes.sum(), 0, 0)
   })
 }
