@@ -3,14 +3,15 @@
 import os
 import subprocess
 
-PROGRAM = os.environ["PROGRAM"]
+from program import PROGRAM, run
+
 MEGABYTE = b"7" * 1_000_000
 
 
 def peak_memory(megabytes):
     """Sends a line of that many digits and then a lift, and checks the answers."""
     store = str(megabytes)
-    subprocess.run([PROGRAM, "init", store, "5"], check=True)
+    run("init", store, "5")
     pipe = subprocess.PIPE
     recorder = subprocess.Popen([PROGRAM, "record", store], stdin=pipe, stdout=pipe, stderr=pipe)
     for _ in range(megabytes):

@@ -6,14 +6,9 @@ import subprocess
 import threading
 from concurrent.futures import ThreadPoolExecutor
 
-PROGRAM = os.environ["PROGRAM"]
+from program import PROGRAM, run, totals
+
 KILLS_PER_SENDER = 150
-
-
-def run(*arguments, lines=""):
-    return subprocess.run(
-        [PROGRAM, *arguments], input=lines, stdout=subprocess.PIPE, text=True, check=True
-    ).stdout
 
 
 def lift_line(number):
@@ -58,7 +53,7 @@ answers = run("record", "crane", lines="".join(map(lift_line, range(confirmed + 
 assert answers.splitlines()[:-1] == [f"duplicate {number}" for number in range(confirmed)]
 
 total = confirmed + 1
-assert run("totals", "crane") == f"up to 5: {total - total // 2}\nover 5: {total // 2}\ntotal: {total}\n"
+assert run("totals", "crane") == totals(total - total // 2, total // 2)
 
 # A kill during a checkpoint may leave a hidden file, which the next checkpoint removes.
 run("checkpoint", "crane")

@@ -3,29 +3,21 @@
 
 Each is added after a mistake that's removed, so half of them take a removed logger's id.
 """
-import os
 import subprocess
 from concurrent.futures import ThreadPoolExecutor
 
-PROGRAM = os.environ["PROGRAM"]
+from program import PROGRAM, run, totals
+
 NAMES = ["original"] + [f"{number:032}" for number in range(99, 0, -1)]
 END, TOP = 20_000, 2**63 - 1
 SKIPPED = range(100, END, 100)
 NUMBERS = [number for number in range(END) if number not in SKIPPED] + [TOP]
 
 
-def run(*arguments, lines=""):
-    return subprocess.check_output([PROGRAM, *arguments], input=lines, text=True)
-
-
 def send(name):
     weight = 1 if name == "original" else 9
     lines = "".join(f"{number} {weight}\n" for number in NUMBERS)
     return run("record", "crane", "--logger", name, lines=lines)
-
-
-def totals(light, heavy):
-    return f"up to 5: {light}\nover 5: {heavy}\ntotal: {light + heavy}\n"
 
 
 run("init", "crane", "5")

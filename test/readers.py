@@ -1,18 +1,13 @@
 #!/usr/bin/env python3
 """Checks that $PROGRAM confirms lifts while several others keep asking it for the totals."""
-import os
-import subprocess
 import threading
 import time
 from concurrent.futures import ThreadPoolExecutor
 
-PROGRAM = os.environ["PROGRAM"]
+from program import run, totals
+
 READERS = 8
 EARLIER_LIFTS = 300_000  # With a gap after each, so that `totals` takes long enough to overlap.
-
-
-def run(*arguments, lines=""):
-    return subprocess.check_output([PROGRAM, *arguments], input=lines, text=True)
 
 
 def keep_reading(done, deadline):
@@ -34,4 +29,4 @@ with ThreadPoolExecutor(READERS) as pool:
     for reader in readers:
         reader.result()
 
-assert run("totals", "crane") == f"up to 5: {EARLIER_LIFTS}\nover 5: 3\ntotal: {EARLIER_LIFTS + 3}\n"
+assert run("totals", "crane") == totals(EARLIER_LIFTS, 3)
