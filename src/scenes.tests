@@ -59,6 +59,31 @@ pub fn failure(message: Str) -> CommandResult {
   CommandResult { exit_code: 3, stderr: "lifts: {message}\n" }
 }
 
+pub const older_counters =
+  "the counters file is older than the log, and lacks lifts that were trimmed"
+
+pub fn expect_every_command_refused(message: Str) {
+  damaged = (read_file_bytes(log), read_file_bytes(counters))
+  for command in [
+    "totals crane",
+    "totals crane --logger original",
+    "totals crane --logger b",
+    "loggers crane",
+    "record crane",
+    "checkpoint crane",
+    "init crane 2.5 5",
+    "add-logger crane original",
+    "add-logger crane spare",
+    "remove-logger crane original",
+    "remove-logger crane b",
+    "record crane --logger original",
+    "record crane --logger b",
+  ] {
+    expect run_command(command, input: "999 1\n") == failure(message)
+    expect (read_file_bytes(log), read_file_bytes(counters)) == damaged
+  }
+}
+
 pub fn expect_totals(light: Int, medium: Int, heavy: Int, logger: Str? = none) {
   stdout = """
     up to 2.5: {light}

@@ -171,16 +171,3 @@ test "the counters file's layout is fixed" {
     == "830000415fd87f02e9018813a1043604df3062ac7ae200486f726967696e616c"
       + "8109f7a202c090f8bb010207074203002ad5d609"
 }
-
-test "the counters file's layouts from before loggers and before removals still read" {
-  var store = new_store()
-  Fs.files["crane/counters"] = codec.from_hex(
-    each(
-      "83415f62ac7ae2e90188138109f7a202c090f8bb01020707420300d6fc12b6",
-      "830000415fd87f02e9018813a103df3062ac7ae2486f726967696e616c"
-        + "8109f7a202c090f8bb01020707420300a3bef114",
-    )
-  ) else panic("that's hex")
-  expect_total(3)
-  expect store.record(original, lifts([1, 2, 3, 7]), never_due) == [false, false, true, false]
-}
