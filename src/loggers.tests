@@ -60,18 +60,6 @@ test "a logger can't be added where there's no store" {
   })
 }
 
-test "adding a logger keeps a suspect log" {
-  with_store(() => {
-    expect record("1 1\n").exit_code == 0
-    damaged = "x".repeat(30).bytes + contents(log)
-    write_file(log, damaged)
-    added = run_command("add-logger crane b")
-    expect added.exit_code == 0 and added.stdout == "" and added.stderr.contains("suspect-1.log")
-    expect contents(kept_log) == damaged
-    expect run_command("totals crane").stdout.ends_with("total: 1\n")
-  })
-}
-
 test "each logger has its own numbers, before and after a checkpoint" {
   with_store(() => {
     expect record("1 1\n3 1\n").exit_code == 0
@@ -130,21 +118,6 @@ test "totals are the whole crane's, or one logger's" {
     expect_totals(1, 1, 0, logger: "original")
     expect_totals(0, 1, 1, logger: "b")
     expect_totals(0, 0, 0, logger: "spare")
-  })
-}
-
-test "every report warns of a suspect or kept log as `totals` does" {
-  with_store(() => {
-    add_logger("b")
-    expect record_for("b", "1 1\n").exit_code == 0
-    command = each("totals crane --logger b", "totals crane --logger original", "loggers crane")
-    stdout = run_command(command).stdout
-
-    write_file(log, contents(log) + "x".repeat(30).bytes)
-    if each(false, true) { expect run_command("checkpoint crane").exit_code == 0 }
-    stderr = run_command("totals crane").stderr
-    expect stderr.contains("suspect")
-    expect run_command(command) == CommandResult { exit_code: 1, stdout, stderr }
   })
 }
 
@@ -312,51 +285,6 @@ test "a recorder goes on if its name is added again before its next lift" {
     recorder.close_input()
     expect recorder.wait_for_exit(1s) == 0 and recorder.stdout() == "recorded 1\n"
     expect_totals(1, 0, 0, logger: "b")
-  })
-}
-
-fn expect_removal_refused_as_suspect() {
-  files = [log, counters, kept_log]
-  before = files.map(file => read_file_bytes(file))
-  expect run_command("remove-logger crane b") == failure(
-    "no logger can be removed while the log is suspect or a kept log is in the folder. "
-      + "First run checkpoint, send recent lifts again, and then delete each suspect-N.log."
-  )
-  expect files.map(file => read_file_bytes(file)) == before
-}
-
-test "a logger can't be removed while damage hides its lift" {
-  with_store(() => {
-    add_logger("b")
-    expect record_for("b", "1 7\n").exit_code == 0
-    var damaged = contents(log)
-    damaged[damaged.size - 10] ^= 1
-    write_file(log, each(damaged, copy "a failing disk has left only this junk in the log\n".bytes))
-    expect_removal_refused_as_suspect()
-
-    expect run_command("checkpoint crane").stderr.contains("suspect-1.log")
-    expect_removal_refused_as_suspect()
-
-    expect record_for("b", "1 7\n") == CommandResult { stdout: "recorded 1\n" }
-    expect run_command("remove-logger crane b")
-      == failure("the logger named b has lifts, so it can't be removed")
-    remove(kept_log)
-    expect_totals(0, 0, 1, logger: "b")
-  })
-}
-
-test "a logger that's added beside a suspect log can be removed once the kept log is deleted" {
-  with_store(() => {
-    expect record("1 1\n").exit_code == 0
-    write_file(log, "x".repeat(30).bytes + contents(log))
-    expect run_command("add-logger crane b").exit_code == 0
-    expect_removal_refused_as_suspect()
-
-    remove(kept_log)
-    write_file("crane/suspect-notes.log", "not a kept log")
-    write_file(log, contents(log) + "x".repeat(each(0, 20)).bytes)  // A kill may leave this much.
-    remove_logger("b")
-    expect_loggers(["original: 1 counted, from 1 to 1, missing none"])
   })
 }
 

@@ -8,8 +8,9 @@ import server/scenarios {
 import ./lift { Lift, LoggedLift }
 import ./lift_log { entry_size }
 import ./scenes {
-  add_logger, contents, counters, expect_loggers, expect_totals, kept_log, killed_at_each_operation,
-  lines, log, record, record_batches, record_for, remove, with_machine, with_store, zero,
+  add_logger, contents, counters, expect_loggers, expect_totals, failure, kept_log,
+  killed_at_each_operation, lines, log, record, record_batches, record_for, remove, remove_logger,
+  with_machine, with_store, zero,
 }
 
 with scenarios
@@ -90,26 +91,6 @@ test "a log that's all junk is warned of and kept, and its lifts can be sent aga
     expect expect_warning(4).contains("suspect-1.log")
     remove(kept_log)
     expect_totals(1, 1, 2)
-  })
-}
-
-test "a logger whose lifts a junk log has taken stays, so they can be sent again" {
-  with_machine(() => {
-    expect run_command("init crane 5") == CommandResult {}
-    add_logger("b")
-    expect record_for("b", "1 7\n3 2\n") == CommandResult { stdout: "recorded 1\nrecorded 3\n" }
-    write_file(log, "a failing disk has left only this junk in the log\n")
-
-    refused = run_command("remove-logger crane b")
-    expect refused.exit_code == 3 and refused.stdout == "" and refused.stderr.contains("suspect")
-    kept = run_command("checkpoint crane")
-    expect kept.exit_code == 0 and kept.stdout == "" and kept.stderr.contains("suspect-1.log")
-    expect run_command("remove-logger crane b") == refused
-
-    expect record_for("b", "1 7\n3 2\n") == CommandResult { stdout: "recorded 1\nrecorded 3\n" }
-    loggers = run_command("loggers crane")
-    expect loggers.exit_code == 1 and is_warning(loggers.stderr)
-    expect loggers.stdout == "original: 0 counted\nb: 2 counted, from 1 to 3, missing 2\n"
   })
 }
 
@@ -251,6 +232,88 @@ test "a kill at any point, and another at any point of the recovery, never loses
     _ = expect_warning(3)
   })
 }
+
+// ## Loggers beside a suspect log
+
+test "every report warns of a suspect or kept log as `totals` does" {
+  with_store(() => {
+    add_logger("b")
+    expect record_for("b", "1 1\n").exit_code == 0
+    command = each("totals crane --logger b", "totals crane --logger original", "loggers crane")
+    stdout = run_command(command).stdout
+
+    write_file(log, contents(log) + "x".repeat(30).bytes)
+    if each(false, true) { expect run_command("checkpoint crane").exit_code == 0 }
+    stderr = run_command("totals crane").stderr
+    expect stderr.contains("suspect")
+    expect run_command(command) == CommandResult { exit_code: 1, stdout, stderr }
+  })
+}
+
+test "adding a logger keeps a suspect log" {
+  with_store(() => {
+    expect record("1 1\n").exit_code == 0
+    damaged = "x".repeat(30).bytes + contents(log)
+    write_file(log, damaged)
+    added = run_command("add-logger crane b")
+    expect added.exit_code == 0 and added.stdout == "" and added.stderr.contains("suspect-1.log")
+    expect contents(kept_log) == damaged
+    expect run_command("totals crane").stdout.ends_with("total: 1\n")
+  })
+}
+
+fn expect_removal_refused_as_suspect() {
+  files = [log, counters, kept_log]
+  before = files.map(file => read_file_bytes(file))
+  expect run_command("remove-logger crane b") == failure(
+    "no logger can be removed while the log is suspect or a kept log is in the folder. "
+      + "First run checkpoint, send recent lifts again, and then delete each suspect-N.log."
+  )
+  expect files.map(file => read_file_bytes(file)) == before
+}
+
+test "a logger whose lifts damage may hide stays, so they can be sent again" {
+  with_store(() => {
+    add_logger("b")
+    (sent, answers) = ("1 7\n3 2\n", CommandResult { stdout: "recorded 1\nrecorded 3\n" })
+    expect record_for("b", sent) == answers
+    var damaged = contents(log)
+    for entry in 0..2 { damaged[damaged.size - entry * entry_size - 10] ^= 1 }
+    write_file(log, each(damaged, copy "a failing disk has left only this junk in the log\n".bytes))
+    expect_removal_refused_as_suspect()
+
+    kept = run_command("checkpoint crane")
+    expect kept.exit_code == 0 and kept.stdout == "" and kept.stderr.contains("suspect-1.log")
+    expect_removal_refused_as_suspect()
+
+    expect record_for("b", sent) == answers
+    expect run_command("remove-logger crane b")
+      == failure("the logger named b has lifts, so it can't be removed")
+    loggers = run_command("loggers crane")
+    expect loggers.exit_code == 1 and is_warning(loggers.stderr)
+    expect loggers.stdout == "original: 0 counted\nb: 2 counted, from 1 to 3, missing 2\n"
+
+    remove(kept_log)
+    expect_totals(1, 0, 1, logger: "b")
+  })
+}
+
+test "a logger that's added beside a suspect log can be removed once the kept log is deleted" {
+  with_store(() => {
+    expect record("1 1\n").exit_code == 0
+    write_file(log, "x".repeat(30).bytes + contents(log))
+    expect run_command("add-logger crane b").exit_code == 0
+    expect_removal_refused_as_suspect()
+
+    remove(kept_log)
+    write_file("crane/suspect-notes.log", "not a kept log")
+    write_file(log, contents(log) + "x".repeat(each(0, 20)).bytes)  // A kill may leave this much.
+    remove_logger("b")
+    expect_loggers(["original: 1 counted, from 1 to 1, missing none"])
+  })
+}
+
+// ## Generated damage
 
 // Each starts at a byte of the log, counting round from its start.
 type Harm = flip(u8) | zero(u8, Length) | lose(u8, Length) | insert(u8, List<u8>)
