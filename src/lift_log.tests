@@ -62,19 +62,19 @@ test "of two entries that share bytes, just the earlier is read" (
     == Decoded { lifts: [earlier] + following, is_suspect: not following.is_empty() }
 }
 
-// Tries every way to split five lifts into batches, with every choice of entries to damage.
-test "a log is suspect just when it has a bad entry, wherever its batches start" {
+test "two batches leave the same bytes as one that has all their lifts" (
+  earlier: List<LoggedLift>,
+  later: List<LoggedLift>,
+) {
+  expect encode_batch(earlier) + encode_batch(later) == encode_batch(earlier + later)
+}
+
+// Tries every choice of entries to damage, out of five.
+test "a log is suspect just when it has a bad entry" {
   lifts = List.filled_by(5, sequence => lift_of(0, sequence, 1))
-  starts = List.filled_by(5, at => at == 0 or each(false, true))
   are_bad = List.filled_by(5, _ => each(false, true))
 
-  var log = List<u8>(), from = 0
-  for to in 1..=5 {
-    if to < 5 and not starts[to] { continue }
-    log.append(encode_batch(lifts[from..to]))
-    from = to
-  }
-
+  var log = encode_batch(lifts)
   for at, _ in log {
     if are_bad[at / entry_size] { log[at] = 0 }
   }
