@@ -17,7 +17,7 @@ import ./counters { Counters }
 import ./crane_tally { CraneTally }
 import ./kept_logs
 import ./lift { Lift, LoggedLift, logged_for }
-import ./lift_log { batch_bytes, is_suspect, is_whole, lifts_in, marks_in, trimmed_bytes }
+import ./lift_log { is_suspect, is_whole, marks_in, trimmed_bytes }
 import ./log_mark { Mark }
 import ./logger { LoggerId, LoggerName, original }
 import ./mismatch

@@ -10,7 +10,7 @@ import ./lift_log { entry_size }
 import ./scenes {
   add_logger, contents, counters, expect_loggers, expect_totals, failure, kept_log,
   killed_at_each_operation, lines, log, record, record_batches, record_for, remove, remove_logger,
-  with_machine, with_store, zero,
+  with_store, zero,
 }
 
 with scenarios
