@@ -25,6 +25,9 @@ called `lifts` here.
   neither.
 - A line with more than 1,024 bytes before its newline is rejected without waiting for its end. No
   part of it counts or is kept, and the lines after it are recorded as usual.
+- Start a new `record` whenever the sender restarts. Otherwise half a line joins the next, so that
+  `17` and then `17 2` make lift 1717.
+- Back up a store while nothing is writing to it, and never by hard links.
 - The exit code is 1 if a line was rejected or `totals` or `loggers` warned, 2 for a wrong command
   line, and 3 if a logger was refused or the store or a stream failed.
 
@@ -61,6 +64,7 @@ the lifts from before there were loggers.
   the kept logs.
 - A removed name is refused as if it had never been added, even by a `record` that's already
   running, when that next has lifts. If only `original` is left, `record` needs no `--logger`.
+- A killed removal can look done before it's on the disk, and running it again syncs nothing.
 - It doesn't count toward the 100. Its name may be added again, and then comes last.
 
 ## How it works
@@ -134,6 +138,8 @@ log is suspect, unless the lost entry was its last.
   `init` then starts from zero.
 - The counters are another store's, or from before the folder was rolled back, and have enough lifts
   for each mark, and its highest number.
+- The log is another crane's, and the counters meet its marks. Its lifts then make this crane's
+  duplicates.
 
 A logged lift may count for a logger that didn't send it in two cases:
 - The counters or the log are an older copy, and the log has also lost that logger's mark.
