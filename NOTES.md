@@ -62,10 +62,10 @@ The owner has accepted two exceptions:
 - Damage that stops every command is reported ahead of anything else, and a suspect log beside it is
   neither kept nor trimmed. A refusal over a logger comes next, and doesn't warn of a suspect log.
   The refusal of a removal while `totals` would warn comes last of all.
-- A weight that's exactly on a limit is in the lighter class, and those above the last limit have a
-  class of their own. The limits can't be changed.
+- A weight that's exactly on a limit is in the lighter class.
 - A log is kept under the lowest free number. Only names like `suspect-1.log`, with a plain number
-  from 1 up, are taken for kept logs. They're never read, so a lift that's only in one doesn't count.
+  from 1 up, are taken for kept logs. They're never read, so a lift that's only in one isn't
+  counted.
 - Counters from an earlier checkpoint still open if no lift has been trimmed since, and no logger
   added, even one that was then removed. Any logger that they have is back, if it was removed since.
 - Only `totals` and `loggers` warn of a log that was kept earlier, and `init` warns of nothing.
@@ -81,7 +81,7 @@ The owner has accepted two exceptions:
 - For every command, `crane/.` and `crane/` name the same folder as `crane`.
 - The folder may be reached through a link, but a file in it that links to somewhere outside is
   refused.
-- `init` may be repeated with the same limits, and changes nothing then.
+- `init` may be repeated with the same limits, and changes nothing then. Other limits are refused.
 - Commands that use a store at once take turns, a batch at a time and in no fixed order. One that's
   suspended during its turn holds up the rest.
 - `totals` and `loggers` write nothing. They include a lift that was logged but not confirmed, which
